@@ -1,0 +1,58 @@
+// What the production manager enters: the cast, the shooting days and the dates to shoot them on.
+// A plan may call someone on a date that they can't make. A Schedule is a plan that doesn't.
+import json { Json }
+import time { Date }
+
+pub type Money = Decimal(2)
+pub type Rate = Money where 0 <= it <= 1_000_000, "Enter a rate from 0 to 1,000,000."
+pub type GapLength = Int where 1 <= it <= 999, "Enter a whole number of days from 1 to 999."
+
+// The shortest gap between two calls for which an actor can be let go without pay.
+pub type Release = not_allowed | calendar_days(GapLength) | shooting_days(GapLength)
+
+pub data Actor {
+  id: Int,
+  name: Text,
+  day_rate: Rate,
+  // Without a rate of its own, a day on hold is paid like a day of work.
+  hold_rate: Rate? = none,
+  release: Release = :not_allowed,
+  unavailable: List<Date> = [],
+}
+
+// A stripboard gives each of these its own color.
+pub table Setting | label: Str {
+  interior_day    | "Int. day"
+  exterior_day    | "Ext. day"
+  interior_night  | "Int. night"
+  exterior_night  | "Ext. night"
+}
+
+// One day's scenes, which move from date to date as a whole. `cast` has the actors' ids.
+pub data Day {
+  name: Text,
+  setting: Setting = :interior_day,
+  cast: List<Int> = [],
+  is_pinned: Bool = false,
+}
+
+// `days[i]` is shot on `dates[i]`. The code calls such an index a slot.
+pub data Plan { title: Text, cast: List<Actor>, dates: List<Date>, days: List<Day> }
+  where dates.size == days.size and is_rising(dates) and has_distinct_ids(cast)
+
+pub Plan is Json
+
+fn is_rising(dates: [Date]) -> Bool {
+  every slot in 1..dates.size { dates[slot - 1] < dates[slot] }
+}
+
+fn has_distinct_ids(cast: [Actor]) -> Bool {
+  cast.all(actor => cast.count(other => other.id == actor.id) == 1)
+}
+
+pub fn Day.calls(self, actor: Actor) -> Bool { @cast.has(actor.id) }
+
+// Whether everyone that the day calls is free on the date.
+pub fn Plan.can_shoot(self, day: Day, date: Date) -> Bool {
+  not @cast.any(actor => day.calls(actor) and actor.unavailable.has(date))
+}

@@ -1,0 +1,42 @@
+import json
+import ./helpers { day_names, plan_of }
+
+fn arranged(plan: Plan, order: [Int]) -> Text? {
+  arrange(plan, order).map(schedule => day_names(schedule.plan))
+}
+
+test "a plan is a schedule only if nobody is called when they're unavailable" {
+  expect Schedule.of(plan_of(["WU.", "UW."])) is not none
+  expect Schedule.of(plan_of(["WU.", "U.!"])) is none
+  expect Schedule.of(plan_of([""])) is not none
+}
+
+test "an order has to use each day once" {
+  plan = plan_of(["W.W"])
+  expect arranged(plan, [2, 0, 1]) == "201"
+  expect arranged(plan, [0, 0, 1]) is none
+  expect arranged(plan, [0, 1]) is none
+  expect arranged(plan, [0, 1, 3]) is none
+  expect arranged(plan, [-1, 0, 1]) is none
+}
+
+test "a pinned day stays where it is" {
+  plan = plan_of(["W.W"], pinned: [1])
+  expect arranged(plan, [2, 1, 0]) == "210"
+  expect arranged(plan, [0, 2, 1]) is none
+}
+
+test "unavailability belongs to the date, and doesn't move with the day" {
+  expect arranged(plan_of(["WU."]), [1, 0, 2]) is none
+  expect arranged(plan_of(["WU."]), [1, 2, 0]) == "120"
+  expect arranged(plan_of(["!.."]), [1, 0, 2]) == "102"
+}
+
+test "saved text that breaks a rule isn't read as a schedule" {
+  saved = json.encode(Schedule.of(plan_of(["WU"])) else panic("it has no clash"))
+  expect json.try_decode<Schedule>(saved) is not none
+  clashing = saved.replace(`"unavailable":["2027-03-02"]`, `"unavailable":["2027-03-01"]`)
+  expect json.try_decode<Schedule>(clashing) is none
+  expect json.try_decode<Schedule>(saved.replace("2027-03-01", "2027-03-05")) is none
+  expect json.try_decode<Schedule>(saved.replace(`"2027-03-01",`, "")) is none
+}
