@@ -1,0 +1,114 @@
+// Which dates an actor is paid for, and what that comes to.
+import time { Date }
+import ./plan { Actor, Money, Plan, Release }
+
+// What an actor is doing on a shooting date. They're `off` before they start and after they finish.
+pub type Mark = off | work | hold | released
+
+// How many days the gap between two calls lacks for an unpaid release: 0 if it's long enough, and
+// none if the actor can't be released at all. The two calls themselves aren't part of the gap.
+pub fn days_short(release: Release, dates: [Date], last_call: Int, next_call: Int) -> Int? {
+  require 0 <= last_call < next_call < dates.size
+  claim (result == 0) == meets_terms(release, dates, last_call, next_call)
+
+  calendar_gap = dates[next_call].day_number() - dates[last_call].day_number() - 1
+  match release {
+    :not_allowed => none
+    :calendar_days(needed) => max(0, needed - calendar_gap)
+    :shooting_days(needed) => max(0, needed - (next_call - last_call - 1))
+  }
+}
+
+spec fn meets_terms(release: Release, dates: [Date], last_call: Int, next_call: Int) -> Bool {
+  require 0 <= last_call < next_call < dates.size
+
+  match release {
+    :not_allowed => false
+    :calendar_days(days) => dates[last_call].day_number() + days < dates[next_call].day_number()
+    :shooting_days(days) => last_call + days < next_call
+  }
+}
+
+// Whether the actor works in both of these slots, and in none between them.
+spec fn is_gap(plan: Plan, actor: Actor, last_call: Int, next_call: Int) -> Bool {
+  0 <= last_call < next_call < plan.days.size
+    and plan.days[last_call].cast.has(actor.id)
+    and plan.days[next_call].cast.has(actor.id)
+    and every slot in last_call + 1..next_call { not plan.days[slot].cast.has(actor.id) }
+}
+
+pub fn mark_at(plan: Plan, actor: Actor, slot: Int) -> Mark {
+  require 0 <= slot < plan.days.size
+  claim (result == :work) == plan.days[slot].cast.has(actor.id)
+
+  // A gap is released if it meets the actor's terms, and is held if it doesn't.
+  claim every last_call in 0..slot {
+    every next_call in slot + 1..plan.days.size {
+      if is_gap(plan, actor, last_call, next_call) {
+        result
+          == if meets_terms(actor.release, plan.dates, last_call, next_call) {
+            :released
+          } else {
+            :hold
+          }
+      }
+    }
+  }
+
+  // No date between two calls is left out, and the film never pays for a date outside them.
+  spec has_started = any earlier in 0..=slot { plan.days[earlier].cast.has(actor.id) }
+  spec has_more = any later in slot..plan.days.size { plan.days[later].cast.has(actor.id) }
+  claim (result != :off) == (has_started and has_more)
+
+  // An actor who agreed to no release is never let go.
+  claim if actor.release == :not_allowed { result != :released }
+
+  if plan.days[slot].calls(actor) { return :work }
+  last_call = call_before(plan, actor, slot) else return :off
+  next_call = call_after(plan, actor, slot) else return :off
+  if days_short(actor.release, plan.dates, last_call, next_call) == 0 { :released } else { :hold }
+}
+
+fn call_before(plan: Plan, actor: Actor, slot: Int) -> Int? {
+  require 0 <= slot < plan.days.size
+
+  for earlier in reverse 0..slot {
+    if plan.days[earlier].calls(actor) { return earlier }
+  }
+
+  none
+}
+
+fn call_after(plan: Plan, actor: Actor, slot: Int) -> Int? {
+  require 0 <= slot < plan.days.size
+
+  for later in slot + 1..plan.days.size {
+    if plan.days[later].calls(actor) { return later }
+  }
+
+  none
+}
+
+pub fn marks(plan: Plan, actor: Actor) -> List<Mark> {
+  claim result.size == plan.days.size
+  claim every slot, mark in result { mark == mark_at(plan, actor, slot) }
+
+  List.filled_by(plan.days.size, slot => mark_at(plan, actor, slot))
+}
+
+// What the actor is paid for one date.
+pub fn pay_for(actor: Actor, mark: Mark) -> Money {
+  claim 0 <= result <= 1_000_000
+
+  match mark {
+    :work => actor.day_rate
+    :hold => actor.hold_rate else actor.day_rate
+    :off | :released => 0
+  }
+}
+
+pub fn actor_cost(plan: Plan, actor: Actor) -> Money {
+  marks(plan, actor).sum(mark => pay_for(actor, mark))
+}
+
+pub fn total_cost(plan: Plan) -> Money { plan.cast.sum(actor => actor_cost(plan, actor)) }
