@@ -1,0 +1,72 @@
+.scroller { overflow-x: auto; border-radius: 0 0 12px 12px }
+
+table { width: 100%; margin: 0; border-collapse: separate; border-spacing: 0; font-size: 0.85rem }
+tr, tr:hover { background: none }
+th, td { padding: 0; border: 0; background: none; font-weight: 400; text-align: center; white-space: nowrap }
+small { display: block; color: var(--muted-foreground); font-size: 0.7rem; line-height: 1.3 }
+
+.after-break { border-left: 1px solid var(--input) }
+.strips .after-break { border-left-color: transparent }
+
+.who {
+  position: sticky;
+  left: 0;
+  z-index: 2;
+  width: 13.5rem;
+  padding: 0 12px 0 20px;
+  background: var(--card);
+  text-align: left;
+}
+
+.who .name { display: block; color: var(--foreground); font-weight: 600; line-height: 1.3 }
+
+.figure { width: 3rem; padding: 0 8px; font-variant-numeric: tabular-nums; text-align: right }
+.figure:last-child { width: 5.5rem; padding-right: 20px }
+.cost { font-weight: 600 }
+.waiting { color: var(--hold-text); font-weight: 600 }
+
+.strips th { min-width: 44px; padding: 12px 2px 0 }
+
+.strip {
+  display: flex;
+  flex-direction: column;
+  align-items: center;
+  justify-content: end;
+  height: 124px;
+  border: 1px solid var(--strip-edge);
+  border-radius: 6px;
+  background: var(--interior-day);
+  color: var(--foreground);
+}
+
+.strip[data-setting=exterior_day] { background: var(--exterior-day) }
+.strip[data-setting=interior_night] { background: var(--interior-night) }
+.strip[data-setting=exterior_night] { background: var(--exterior-night) }
+
+.strip .name { overflow: hidden; font-weight: 600; text-overflow: ellipsis; writing-mode: vertical-rl; rotate: 180deg }
+
+.dates th { padding-block: 6px; border-bottom: 1px solid var(--input); color: var(--muted-foreground); font-size: 0.72rem; vertical-align: bottom }
+.date span { color: var(--foreground); font-size: 0.7rem; letter-spacing: -0.02em }
+
+.actor > * { height: 42px; border-bottom: 1px solid var(--border) }
+.cell { position: relative }
+
+.unavailable {
+  background: repeating-linear-gradient(-45deg, color-mix(in srgb, var(--unavailable) 55%, transparent) 0 1.5px, color-mix(in srgb, var(--unavailable) 8%, transparent) 1.5px 6px);
+}
+
+.mark { display: grid; place-items: center; font-size: 0.72rem; font-weight: 700 }
+.mark[data-mark=work] { position: relative; z-index: 1; height: 28px; margin: 0 1px; border-radius: 6px; background: var(--work); color: var(--on-work) }
+.mark[data-mark=hold] { height: 18px; margin: 0 -2px; background: var(--hold); color: var(--on-hold) }
+
+.mark[data-mark=released] {
+  display: flex;
+  gap: 3px;
+  color: var(--saving);
+}
+
+.mark[data-mark=released]::before, .mark[data-mark=released]::after { content: ""; flex: 1; border-top: 2px dotted }
+
+.by-date > * { height: 56px; padding-bottom: 8px; vertical-align: bottom }
+.by-date .who { color: var(--hold-text); font-weight: 600 }
+.bar { display: block; margin: 0 8px 2px; border-radius: 3px 3px 0 0; background: var(--hold); transition: height 0.2s }

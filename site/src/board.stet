@@ -1,0 +1,98 @@
+// The cast chart, with a row for each actor and a column for each shooting date.
+import icons { Icon }
+import locale
+import time { Date }
+import ./chart { Cell, Chart, Row }
+import ./plan { Actor, Day }
+import ./words
+
+pub view Board(chart: Chart) {
+  <div class="scroller">
+    <table id="board" aria-label="Who works on each day">
+      <thead>
+        <tr class="strips">
+          <td class="who"></td>
+          for slot, day in chart.plan.days key slot {
+            <th scope="col" class.after-break={follows_break(chart.plan.dates, slot)}>
+              <Strip day={day}/>
+            </th>
+          }
+          <td colspan="3"></td>
+        </tr>
+        <Dates dates={chart.plan.dates}/>
+      </thead>
+      <tbody>
+        for row in chart.rows key row.actor.id { <ActorRow row={row} dates={chart.plan.dates}/> }
+      </tbody>
+      <tfoot><WaitingByDate chart={chart}/></tfoot>
+    </table>
+  </div>
+}
+
+// Whether there's a weekend or another day off before this slot.
+fn follows_break(dates: [Date], slot: Int) -> Bool {
+  slot > 0 and dates[slot - 1].plus_days(1) != dates[slot]
+}
+
+view Strip(day: Day) {
+  <div class="strip" data-setting={day.setting}>
+    <span class="name">{day.name}</span>
+    if day.is_pinned { <Icon name={icons.pin}/> }
+  </div>
+}
+
+view Dates(dates: [Date]) {
+  <tr class="dates">
+    <th scope="col" class="who">"Cast"</th>
+    for slot, date in dates key slot {
+      <th scope="col" class="date" class.after-break={follows_break(dates, slot)}>
+        <small>{locale.date(date, :short_weekday)}</small>
+        <span>{locale.date(date, :month_and_day)}</span>
+      </th>
+    }
+    <th scope="col" class="figure">"Work"</th>
+    <th scope="col" class="figure">"Hold"</th>
+    <th scope="col" class="figure">"Cost"</th>
+  </tr>
+}
+
+view ActorRow(row: Row, dates: [Date]) {
+  <tr class="actor">
+    <th scope="row" class="who">
+      <span class="name">{row.actor.name}</span>
+      <small>"{words.money(row.actor.day_rate)} · {words.release(row.actor.release)}"</small>
+    </th>
+    for slot, cell in row.cells key slot {
+      <td
+        class="cell"
+        class.after-break={follows_break(dates, slot)}
+        class.unavailable={cell.is_unavailable}
+      >
+        <span class="mark" data-mark={cell.mark}>{cell.code}</span>
+      </td>
+    }
+    <td class="figure">{row.work_days}</td>
+    <td class="figure" class.waiting={row.hold_days > 0}>{row.hold_days}</td>
+    <td class="figure cost">{words.money(row.total)}</td>
+  </tr>
+}
+
+view WaitingByDate(chart: Chart) {
+  live amounts = chart.hold_pay_by_date()
+  live highest = max(1, @amounts.map(amount => amount.units).max() else 0)
+
+  <tr class="by-date">
+    <th scope="row" class="who">"Paid to wait"</th>
+    for slot, amount in @amounts key slot {
+      <td class.after-break={follows_break(chart.plan.dates, slot)}>
+        if amount > 0 {
+          <span class="bar" style.height="{2 + 24 * amount.units / @highest}px"></span>
+          <small>{locale.compact(amount)}</small>
+        }
+      </td>
+    }
+    <td class="figure">{chart.work_days()}</td>
+    <td class="figure" class.waiting={chart.hold_days() > 0}>{chart.hold_days()}</td>
+    <td class="figure cost">{words.money(chart.total())}</td>
+  </tr>
+}

@@ -1,0 +1,36 @@
+// How amounts, dates and terms are worded, so that every part of the page words them alike.
+import locale
+import time { Date }
+import ./pay { Mark }
+import ./plan { Actor, Money, Release }
+
+// Cents are left out when there are none.
+pub fn money(amount: Money) -> Text {
+  locale.money(amount, "USD", decimals: if amount.units % 100 == 0 { 0 } else { 2 })
+}
+
+pub fn date(day: Date) -> Text {
+  "{locale.date(day, :short_weekday)} {locale.date(day, :month_and_day)}"
+}
+
+pub fn date_span(first: Date, last: Date) -> Text {
+  start = locale.date(first, :month_and_day)
+  if first == last { start } else { "{start} – {locale.date(last, :month_and_day)}" }
+}
+
+pub fn days(count: Int) -> Text { count.with_noun("day", "days") }
+
+pub fn release(terms: Release) -> Text {
+  match terms {
+    :not_allowed => "No release"
+    :calendar_days(count) => "Release at {count.with_noun("calendar day", "calendar days")}"
+    :shooting_days(count) => "Release at {count.with_noun("shooting day", "shooting days")}"
+  }
+}
+
+pub table mark(kind: Mark) -> Str {
+  :off      => "not called"
+  :work     => "works"
+  :hold     => "on paid hold"
+  :released => "released without pay"
+}
