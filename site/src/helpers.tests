@@ -1,6 +1,6 @@
 // Small plans for the tests of the rules.
 import time { Date }
-import ./plan { Actor, Day, Plan }
+import ./plan { Actor, Day, Money, Plan, Release }
 
 // March 1, 2027 is a Monday.
 pub fn march(day: Int) -> Date { Date.of(2027, 3, day) else panic("March has no such day") }
@@ -26,3 +26,52 @@ pub fn plan_of(rows: [Str], pinned: [Int] = []) -> Plan {
 }
 
 pub fn day_names(plan: Plan) -> Text { plan.days.map(day => day.name).join("") }
+
+// A generated film of up to six days and four actors, which is small enough to try every order of.
+pub data Sketch { size: SketchSize, actors: [ActorSketch; 4], pins: [OneInFive; 6] }
+
+pub data ActorSketch {
+  calls: [Bool; 6],
+  absences: [OneInFive; 6],
+  rate: u8,
+  hold_rate: u8?,
+  terms: OneInFive,
+}
+
+pub type SketchSize = Int where 3 <= it <= 6
+pub type OneInFive = first | second | third | fourth | fifth
+
+pub fn Sketch.plan(self) -> Plan {
+  slots = List.filled_by(@size, slot => slot)
+  rows = @actors.map(
+    actor => slots.map(slot => letter(actor.calls[slot], actor.absences[slot] == :fifth)).join("")
+  )
+  var plan = plan_of(rows.map(row => row[..]), pinned: slots.filter(slot => @pins[slot] == :fifth))
+  for index, actor in @actors {
+    plan.cast[index].day_rate = Money.units(Int(actor.rate) * 25)
+    plan.cast[index].hold_rate = actor.hold_rate.map(rate => Money.units(Int(rate) * 25))
+    plan.cast[index].release = terms_of(actor.terms)
+  }
+
+  plan
+}
+
+table letter(is_called: Bool, is_unavailable: Bool) -> Text {
+  true  | true  => "!"
+  true  | false => "W"
+  false | true  => "U"
+  false | false => "."
+}
+
+table terms_of(choice: OneInFive) -> Release {
+  :first or :second => :not_allowed
+  :third            => :shooting_days(2)
+  :fourth           => :calendar_days(3)
+  :fifth            => :calendar_days(5)
+}
+
+pub fn every_order(size: Int) -> List<List<Int>> {
+  if size == 0 { return [[]] }
+  every_order(size - 1)
+    .flat_map(order => List.filled_by(size, at => order[..at] + [size - 1] + order[at..]))
+}
