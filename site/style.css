@@ -14,6 +14,7 @@
   --hold-text: #9a5800;
   --saving: #1d7444;
   --unavailable: #c8503c;
+  --hatching: repeating-linear-gradient(-45deg, #d9604a77 0 1.5px, #d9604a14 1.5px 6px);
 
   /* These are a stripboard's customary colors. */
   --interior-day: #fffefb;

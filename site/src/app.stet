@@ -1,20 +1,30 @@
 // Cast Days and Holds shows what a film pays its actors to wait, and finds a cheaper order of days.
+import widgets/tooltips
 import ./board { Board }
 import ./chart { Chart }
 import ./film
+import ./painting
 import ./summary { Summary }
+import ./toolbar { Toolbar }
 import ./top_bar { TopBar }
 
 view Page() {
-  live chart = Chart.of(film.plan)
+  live chart = Chart.of(painting.preview else film.plan)
 
-  <div class="page">
+  <div class="page" on.keydown.escape={painting.cancel()}>
     <TopBar/>
     <main class="contents">
+      if film.is_unreadable {
+        <p class="alert warning" role="alert">
+          "The film that was saved here can't be read, so this is the example."
+        </p>
+      }
       <Summary chart={@chart}/>
       <section class="panel" aria-label="Cast chart">
+        <Toolbar/>
         <Board chart={@chart}/>
       </section>
     </main>
+    <tooltips.Tooltips/>
   </div>
 }

@@ -8,9 +8,9 @@ test "a first visit shows the example's chart" {
   expect tab.texts(css("h1")) == ["Low Tide"]
   expect tab.texts(css(".strip .name"))[..3] == ["Harbor", "Kitchen", "Boat shed"]
   expect tab.texts(css(".date"))[4..6] == ["Fri Mar 5", "Mon Mar 8"]
-  expect row(tab, 1) == "SW W H W H W W H W H W H W H W H H WF"
-  expect row(tab, 6) == ". . SW H WD R R R R R R R R PW H WF . ."
-  expect tab.count(css(".cell.unavailable")) == 10
+  expect row(tab, 0) == "SW W H W H W W H W H W H W H W H H WF"
+  expect row(tab, 5) == ". . SW H WD R R R R R R R R PW H WF . ."
+  expect tab.count(css(".cell .unavailable")) == 10
 }
 
 test "the example's totals are those worked out by hand" {

@@ -1,6 +1,6 @@
 .scroller { overflow-x: auto; border-radius: 0 0 12px 12px }
 
-table { width: 100%; margin: 0; border-collapse: separate; border-spacing: 0; font-size: 0.85rem }
+table { width: 100%; margin: 0; user-select: none; border-collapse: separate; border-spacing: 0; font-size: 0.85rem }
 tr, tr:hover { background: none }
 th, td { padding: 0; border: 0; background: none; font-weight: 400; text-align: center; white-space: nowrap }
 small { display: block; color: var(--muted-foreground); font-size: 0.7rem; line-height: 1.3 }
@@ -20,8 +20,9 @@ small { display: block; color: var(--muted-foreground); font-size: 0.7rem; line-
 
 .who .name { display: block; color: var(--foreground); font-weight: 600; line-height: 1.3 }
 
-.figure { width: 3rem; padding: 0 8px; font-variant-numeric: tabular-nums; text-align: right }
-.figure:last-child { width: 5.5rem; padding-right: 20px }
+/* These are wide enough that a stroke's new totals don't move the cells under the pointer. */
+.figure { width: 3.2rem; min-width: 3.2rem; padding: 0 8px; font-variant-numeric: tabular-nums; text-align: right }
+.figure:last-child { width: 7rem; min-width: 7rem; padding-right: 20px }
 .cost { font-weight: 600 }
 .waiting { color: var(--hold-text); font-weight: 600 }
 
@@ -49,23 +50,6 @@ small { display: block; color: var(--muted-foreground); font-size: 0.7rem; line-
 .date span { color: var(--foreground); font-size: 0.7rem; letter-spacing: -0.02em }
 
 .actor > * { height: 42px; border-bottom: 1px solid var(--border) }
-.cell { position: relative }
-
-.unavailable {
-  background: repeating-linear-gradient(-45deg, color-mix(in srgb, var(--unavailable) 55%, transparent) 0 1.5px, color-mix(in srgb, var(--unavailable) 8%, transparent) 1.5px 6px);
-}
-
-.mark { display: grid; place-items: center; font-size: 0.72rem; font-weight: 700 }
-.mark[data-mark=work] { position: relative; z-index: 1; height: 28px; margin: 0 1px; border-radius: 6px; background: var(--work); color: var(--on-work) }
-.mark[data-mark=hold] { height: 18px; margin: 0 -2px; background: var(--hold); color: var(--on-hold) }
-
-.mark[data-mark=released] {
-  display: flex;
-  gap: 3px;
-  color: var(--saving);
-}
-
-.mark[data-mark=released]::before, .mark[data-mark=released]::after { content: ""; flex: 1; border-top: 2px dotted }
 
 .by-date > * { height: 56px; padding-bottom: 8px; vertical-align: bottom }
 .by-date .who { color: var(--hold-text); font-weight: 600 }

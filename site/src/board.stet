@@ -2,8 +2,9 @@
 import icons { Icon }
 import locale
 import time { Date }
-import ./chart { Cell, Chart, Row }
-import ./plan { Actor, Day }
+import ./chart { Chart, Row }
+import ./paint_cell { PaintCell }
+import ./plan { Day }
 import ./words
 
 pub view Board(chart: Chart) {
@@ -22,7 +23,9 @@ pub view Board(chart: Chart) {
         <Dates dates={chart.plan.dates}/>
       </thead>
       <tbody>
-        for row in chart.rows key row.actor.id { <ActorRow row={row} dates={chart.plan.dates}/> }
+        for line, row in chart.rows key row.actor.id {
+          <ActorRow chart={chart} line={line} row={row}/>
+        }
       </tbody>
       <tfoot><WaitingByDate chart={chart}/></tfoot>
     </table>
@@ -56,19 +59,21 @@ view Dates(dates: [Date]) {
   </tr>
 }
 
-view ActorRow(row: Row, dates: [Date]) {
+view ActorRow(chart: Chart, line: Size, row: Row) {
   <tr class="actor">
     <th scope="row" class="who">
       <span class="name">{row.actor.name}</span>
       <small>"{words.money(row.actor.day_rate)} · {words.release(row.actor.release)}"</small>
     </th>
     for slot, cell in row.cells key slot {
-      <td
-        class="cell"
-        class.after-break={follows_break(dates, slot)}
-        class.unavailable={cell.is_unavailable}
-      >
-        <span class="mark" data-mark={cell.mark}>{cell.code}</span>
+      <td class="cell" class.after-break={follows_break(chart.plan.dates, slot)}>
+        <PaintCell
+          cell={cell}
+          actor={row.actor}
+          line={line}
+          slot={slot}
+          date={chart.plan.dates[slot]}
+        />
       </td>
     }
     <td class="figure">{row.work_days}</td>

@@ -1,11 +1,25 @@
-// Reads the page back, for the page tests.
-import test_tabs { BrowserTab, css }
+// Opens the page on a small film and reads it back, for the page tests.
+import json
+import test_tabs { BrowserTab, css, open_blank_tab }
+import ./plan { Plan }
+import ./schedule { Schedule }
 
-// The letters in the chart's nth row, with a dot for each empty cell.
-pub fn row(tab: BrowserTab, number: Int) -> Text {
-  codes = tab.texts(css(".actor:nth-child({number}) .cell"))
+pub fn open_film(plan: Plan) -> BrowserTab {
+  tab = open_blank_tab()
+  tab.store(:local, "film", json.encode(Schedule.of(plan) else panic("the film has a clash")))
+  tab.visit("/")
+  tab
+}
+
+pub fn cell(line: Int, slot: Int) -> Text { css("#cell-{line}-{slot}") }
+
+// The letters in a row of the chart, with a dot for each empty cell.
+pub fn row(tab: BrowserTab, line: Int) -> Text {
+  codes = tab.texts(css(".actor:nth-child({line + 1}) .cell"))
   codes.map(code => if code.is_empty() { "." } else { code }).join(" ")
 }
+
+pub fn day_order(tab: BrowserTab) -> Text { tab.texts(css(".strip .name")).join(" ") }
 
 // The cast's cost, the pay for work and the pay for waiting.
 pub fn figures(tab: BrowserTab) -> List<Text> { tab.texts(css(".summary .amount")) }

@@ -12,3 +12,5 @@ h1 { margin: 0; font-size: 1.7rem; line-height: 1.15; overflow-wrap: anywhere }
   color: var(--on-work);
   font-size: 1.4rem;
 }
+
+.commands { display: flex; align-items: center; gap: 4px }

@@ -9,5 +9,25 @@ pub view TopBar() {
       <p class="eyebrow">"Cast Days and Holds"</p>
       <h1>{film.plan.title}</h1>
     </hgroup>
+    <div class="commands">
+      <button
+        class="ghost icon"
+        aria-label="Undo"
+        data-tip="Undo"
+        disabled={not film.can_undo}
+        on.click={film.step_back()}
+      >
+        <Icon name={icons.undo_2}/>
+      </button>
+      <button
+        class="ghost icon"
+        aria-label="Redo"
+        data-tip="Redo"
+        disabled={not film.can_redo}
+        on.click={film.step_forward()}
+      >
+        <Icon name={icons.redo_2}/>
+      </button>
+    </div>
   </header>
 }
