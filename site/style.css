@@ -69,6 +69,9 @@ html, body { background: var(--desk) }
   text-transform: uppercase;
 }
 
+dialog h2, dialog p { margin: 0 }
+dialog footer { display: flex; flex-wrap: wrap; justify-content: end; gap: 8px }
+
 @media (max-width: 700px) {
   .page { gap: 12px; padding: 12px 10px 40px }
 }

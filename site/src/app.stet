@@ -2,6 +2,7 @@
 import widgets/tooltips
 import ./board { Board }
 import ./chart { Chart }
+import ./clash_dialog { ClashDialog }
 import ./film
 import ./painting
 import ./summary { Summary }
@@ -25,6 +26,7 @@ view Page() {
         <Board chart={@chart}/>
       </section>
     </main>
+    if film.clashing is some(plan) { <ClashDialog plan={plan}/> }
     <tooltips.Tooltips/>
   </div>
 }

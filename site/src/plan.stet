@@ -56,3 +56,10 @@ pub fn Day.calls(self, actor: Actor) -> Bool { @cast.has(actor.id) }
 pub fn Plan.can_shoot(self, day: Day, date: Date) -> Bool {
   not @cast.any(actor => day.calls(actor) and actor.unavailable.has(date))
 }
+
+// The people that the day calls who aren't free on the date.
+pub fn Plan.absentees(self, day: Day, date: Date) -> List<Actor> {
+  claim result.is_empty() == @can_shoot(day, date)
+
+  @cast.filter(actor => day.calls(actor) and actor.unavailable.has(date))
+}

@@ -1,0 +1,100 @@
+// A change that would call someone on a date that they can't make is held back here, until the
+// days have been moved to suit it.
+import locale
+import widgets/dialog
+import ./film
+import ./make_room { Obstacle }
+import ./move_list { MoveList }
+import ./plan { Money, Plan }
+import ./revision { Revision }
+import ./words
+
+const most_clashes_shown = 4
+
+type Remedy = reorder(Revision) | impossible(Obstacle)
+
+fn remedy_for(plan: Plan) -> Remedy {
+  order = make_room.find_order(plan) catch obstacle { return :impossible(obstacle) }
+  :reorder(Revision.of(plan, order) else panic("make_room found an order that breaks a rule"))
+}
+
+pub view ClashDialog(plan: Plan) {
+  live remedy = remedy_for(plan)
+
+  <dialog.AlertDialog aria-label="Someone is unavailable" on.close={film.drop_clashing()}>
+    <div class="stack">
+      match @remedy {
+        :reorder(revision) => {
+          <h2>"Move some days to make room?"</h2>
+          <Clashes plan={plan}/>
+          <MoveList moves={revision.moves()}/>
+          <p id="effect">{effect_on_cost(revision.saving)}</p>
+          <footer>
+            <button on.click={film.drop_clashing()}>"Cancel my change"</button>
+            <button class="primary" autofocus on.click={film.keep(revision.after)}>
+              "Move the days"
+            </button>
+          </footer>
+        }
+        :impossible(obstacle) => {
+          <h2>"No order of the days allows that"</h2>
+          <Clashes plan={plan}/>
+          <p id="obstacle">{explain(plan, obstacle)}</p>
+          <footer>
+            <button class="primary" on.click={film.drop_clashing()}>"Cancel my change"</button>
+          </footer>
+        }
+      }
+    </div>
+  </dialog.AlertDialog>
+}
+
+view Clashes(plan: Plan) {
+  live sentences = describe_clashes(plan)
+
+  <div class="alert warning">
+    <div>
+      for index, sentence in @sentences key index {
+        if index < most_clashes_shown { <div class="clash">{sentence}</div> }
+      }
+      if @sentences.size > most_clashes_shown {
+        <div class="clash">"And {@sentences.size - most_clashes_shown} more."</div>
+      }
+    </div>
+  </div>
+}
+
+fn describe_clashes(plan: Plan) -> List<Text> {
+  var sentences = List<Text>()
+  for slot, day in plan.days {
+    date = plan.dates[slot]
+    for actor in plan.absentees(day, date) {
+      sentences.push("{actor.name} can't make {words.date(date)}, when “{day.name}” is shot.")
+    }
+  }
+
+  sentences
+}
+
+fn effect_on_cost(saving: Money) -> Text {
+  if saving == 0 { return "Moving them costs nothing." }
+  if saving > 0 { return "Moving them also saves {words.money(saving)}." }
+  "Moving them adds {words.money(saving.abs())} in holds. A search afterward may win that back."
+}
+
+fn explain(plan: Plan, obstacle: Obstacle) -> Text {
+  match obstacle {
+    :pinned(slot) => "“{plan.days[slot].name}” is pinned to that date. Unpin it, and try again."
+    :crowded(slots, open_slots) => {
+      names = locale.list(slots.map(slot => "“{plan.days[slot].name}”"))
+      dates = locale.list(open_slots.map(slot => words.date(plan.dates[slot])))
+      problem = if open_slots.is_empty() {
+        "No unpinned date suits everyone in {names}."
+      } else {
+        "{names} need {slots.size} dates, and of the unpinned ones their casts can only make {dates}."
+      }
+
+      "{problem} Free up a date, unpin a day or add one, and try again."
+    }
+  }
+}

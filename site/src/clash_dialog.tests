@@ -1,0 +1,49 @@
+import test_tabs { css, open_tab }
+import ./helpers { plan_of }
+import ./reading { cell, day_order, figures, open_film, row }
+
+with test_tabs
+
+test "marking a working date as unavailable offers to move that day" {
+  tab = open_film(plan_of(["WW.."], pinned: [0]))
+  tab.click("Unavailable")
+  tab.click(cell(0, 1))
+  expect tab.texts(css(".clash")) == ["Actor 0 can't make Tue Mar 2, when “1” is shot."]
+  expect tab.texts(css(".moves li")) == ["2 Wed Mar 3 → Tue Mar 2", "1 Tue Mar 2 → Wed Mar 3"]
+  expect tab.has_text(css("#effect"), "Moving them adds $100 in holds.")
+  expect tab.count(css(".cell .unavailable")) == 0
+
+  tab.click("Move the days")
+  expect (day_order(tab), row(tab, 0), figures(tab)[0]) == ("0 2 1 3", "SW H WF .", "$300")
+  expect tab.count(css(".cell .unavailable")) == 1
+
+  tab.click("Undo")
+  expect day_order(tab) == "0 1 2 3" and tab.count(css(".cell .unavailable")) == 0
+}
+
+test "declining leaves the film as it was" {
+  tab = open_film(plan_of(["W.U"]))
+  tab.click(cell(0, 2))
+  expect tab.texts(css("#effect")) == ["Moving them also saves $100."]
+  tab.click("Cancel my change")
+  expect row(tab, 0) == "SWF . ." and tab.is_disabled("Undo")
+}
+
+test "a change that no order allows is refused, with the reason" {
+  tab = open_film(plan_of(["W.UU", "...."], pinned: [3]))
+  tab.click(cell(0, 3))
+  expect tab.texts(css("#obstacle")) == ["“3” is pinned to that date. Unpin it, and try again."]
+  tab.press("escape")
+  tab.drag(cell(0, 1), cell(0, 2))
+  expect tab.has_text(css("#obstacle"), "“0”, “1”, and “2” need 3 dates")
+  expect tab.has_text(css("#obstacle"), "can only make Mon Mar 1 and Tue Mar 2.")
+  expect not tab.is_visible("Move the days")
+}
+
+test "the offer is withdrawn when another tab changes the film" {
+  tab = open_film(plan_of(["W.U"]))
+  tab.click(cell(0, 2))
+  expect tab.is_visible("Move the days")
+  open_tab("/").click(cell(0, 1))
+  expect not tab.is_visible("Move the days")
+}
