@@ -1,0 +1,126 @@
+// Looks for a cheaper order of days by simulated annealing. It works in slices, so that the page
+// can draw its progress. It usually finds the cheapest order, but can't tell that it has.
+import random
+import ./pay
+import ./plan { Plan }
+import ./revision { Revision }
+import ./schedule
+import ./scoring { Score, Scorer }
+
+// Efforts are counted as Scorer.effort counts them. They limit a search to some seconds.
+const most_effort = 600_000_000
+const most_effort_per_slice = 3_000_000
+const fewest_slices = 60
+const most_runs = 24
+
+// A run cools to this fraction of the temperature at which it began.
+const cooling = 0.02
+
+// A run may pass through orders that have clashes, since some good ones can't be reached any other
+// way. The penalty for a clash grows by this factor during the run, to drive them out again.
+const hardening = 60.0
+
+type Candidate { order: List<Int>, score: Score }
+
+pub type Search {
+  plan: Plan,
+  scorer: Scorer,
+  free_slots: List<Int>,
+  rng: random.Rng,
+  current: Candidate,
+  best: Candidate,
+  steps_per_run: Int,
+  steps: Int,
+  pub readonly steps_taken: Int = 0,
+}
+
+pub fn Search.new(plan: Plan, seed: Int) -> Search {
+  scorer = Scorer(plan)
+  order = schedule.same_order(plan.days.size)
+  start = Candidate { order, score: scorer.score(order) }
+  free_slots = order.filter(slot => not plan.days[slot].is_pinned)
+  most_steps = most_effort.ceil_div(scorer.effort())
+  steps_per_run = min(100 * free_slots.size * free_slots.size, most_steps)
+  runs = if free_slots.size < 2 { 0 } else { min(most_steps / steps_per_run, most_runs) }
+  Search {
+    plan,
+    scorer,
+    free_slots,
+    rng: random.new(seed),
+    current: start,
+    best: start,
+    steps_per_run,
+    steps: runs * steps_per_run,
+  }
+}
+
+pub fn Search.is_done(self) -> Bool { @steps_taken >= @steps or @best.score.hold_cents == 0 }
+
+pub fn Search.progress(self) -> F64 {
+  if @is_done() { 1.0 } else { F64(@steps_taken) / F64(@steps) }
+}
+
+// The cheapest order so far, or none if nothing has beaten the plan's own.
+pub fn Search.improvement(self) -> Revision? {
+  claim if result is some(revision) {
+    schedule.is_reordering(@plan, revision.after.plan)
+      and pay.total_cost(revision.after.plan) < pay.total_cost(@plan)
+  }
+
+  revision = try Revision.of(@plan, @best.order)
+  if revision.saving > 0 { revision } else { none }
+}
+
+// Does one slice of the work.
+pub fn Search.advance(edit self) {
+  slice = min(@steps.ceil_div(fewest_slices), most_effort_per_slice.ceil_div(@scorer.effort()))
+  hottest = F64(@scorer.highest_hold_cents())
+  for _ in 0..min(slice, @steps - @steps_taken) {
+    elapsed = F64(@steps_taken % @steps_per_run) / F64(@steps_per_run)
+    @step(hottest * cooling.pow(elapsed), hottest * hardening.pow(elapsed))
+    @steps_taken += 1
+  }
+}
+
+fn Search.step(edit self, temperature: F64, clash_penalty: F64) {
+  order = neighbor(@current.order, @free_slots, edit @rng)
+  next = Candidate { score: @scorer.score(order), order }
+  if next.beats(@best) { @best = next }
+
+  rise = F64(next.score.hold_cents - @current.score.hold_cents)
+    + clash_penalty * F64(next.score.clashes - @current.score.clashes)
+  if rise <= 0.0 or @rng.float() < (-rise / temperature).exp() { @current = next }
+}
+
+// Of two orders that cost the same, the one that moves fewer days is less trouble.
+fn Candidate.beats(self, other: Candidate) -> Bool {
+  if @score.clashes > 0 or @score.hold_cents > other.score.hold_cents { return false }
+  @score.hold_cents < other.score.hold_cents or count_moved(@order) < count_moved(other.order)
+}
+
+fn count_moved(order: [Int]) -> Int {
+  var count = 0
+  for slot, source in order {
+    if slot != source { count += 1 }
+  }
+
+  count
+}
+
+// Swaps two of the unpinned days, reverses a run of them, or has two runs trade places.
+fn neighbor(order: [Int], free_slots: [Int], edit rng: random.Rng) -> List<Int> {
+  one = rng.below(free_slots.size)
+  other = (one + 1 + rng.below(free_slots.size - 1)) % free_slots.size
+  span = free_slots[min(one, other)..max(one, other) + 1]
+  var next: List<Int> = order
+  match rng.below(3) {
+    0 => next.swap(span[0], span[span.size - 1])
+    1 => for at, slot in span { next[slot] = order[span[span.size - 1 - at]] }
+    else => {
+      turn = 1 + rng.below(span.size - 1)
+      for at, slot in span { next[slot] = order[span[(at + turn) % span.size]] }
+    }
+  }
+
+  next
+}
