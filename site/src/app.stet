@@ -1,16 +1,19 @@
 // Cast Days and Holds shows what a film pays its actors to wait, and finds a cheaper order of days.
+import widgets/toasts
 import widgets/tooltips
 import ./board { Board }
 import ./chart { Chart }
 import ./clash_dialog { ClashDialog }
 import ./film
+import ./move_list { MoveList }
 import ./painting
+import ./proposal
 import ./summary { Summary }
 import ./toolbar { Toolbar }
 import ./top_bar { TopBar }
 
 view Page() {
-  live chart = Chart.of(painting.preview else film.plan)
+  live chart = Chart.of(proposal.shown?.after.plan else painting.preview else film.plan)
 
   <div class="page" on.keydown.escape={painting.cancel()}>
     <TopBar/>
@@ -25,8 +28,15 @@ view Page() {
         <Toolbar/>
         <Board chart={@chart}/>
       </section>
+      if proposal.found is some(revision) {
+        <section class="panel aside">
+          <h2>"What moves"</h2>
+          <MoveList moves={revision.moves()}/>
+        </section>
+      }
     </main>
     if film.clashing is some(plan) { <ClashDialog plan={plan}/> }
+    <toasts.ToastList/>
     <tooltips.Tooltips/>
   </div>
 }

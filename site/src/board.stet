@@ -5,6 +5,7 @@ import time { Date }
 import ./chart { Chart, Row }
 import ./paint_cell { PaintCell }
 import ./plan { Day }
+import ./proposal
 import ./words
 
 pub view Board(chart: Chart) {
@@ -15,7 +16,7 @@ pub view Board(chart: Chart) {
           <td class="who"></td>
           for slot, day in chart.plan.days key slot {
             <th scope="col" class.after-break={follows_break(chart.plan.dates, slot)}>
-              <Strip day={day}/>
+              <Strip day={day} shift={(proposal.shown?.order.get(slot) else slot) - slot}/>
             </th>
           }
           <td colspan="3"></td>
@@ -37,8 +38,15 @@ fn follows_break(dates: [Date], slot: Int) -> Bool {
   slot > 0 and dates[slot - 1].plus_days(1) != dates[slot]
 }
 
-view Strip(day: Day) {
-  <div class="strip" data-setting={day.setting}>
+// A day that a proposal has moved slides in from `shift` slots away.
+view Strip(day: Day, shift: Int) {
+  <div
+    key={shift}
+    class="strip"
+    class.moved={shift != 0}
+    style.--shift={shift}
+    data-setting={day.setting}
+  >
     <span class="name">{day.name}</span>
     if day.is_pinned { <Icon name={icons.pin}/> }
   </div>

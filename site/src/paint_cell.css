@@ -1,5 +1,6 @@
 button {
   display: grid;
+  grid-template-columns: 100%;
   align-items: center;
   width: 100%;
   height: 41px;

@@ -2,6 +2,7 @@
 import extra/data_table/cells { Cell }
 import ./film
 import ./plan { Plan }
+import ./proposal
 import ./stroke { Brush, Stroke }
 
 pub var brush = Brush.work
@@ -16,6 +17,7 @@ pub live preview = @current.map(it => it.applied_to(film.plan))
 pub fn choose(chosen: Brush) { @brush = chosen }
 
 pub fn begin(cell: Cell) {
+  if proposal.refuses_edit() { return }
   @started = (Stroke.begin(film.plan, @brush, cell), film.plan)
 }
 
@@ -27,9 +29,8 @@ pub fn cancel() { @started = none }
 
 // Paints or erases one cell, for a tap or a key.
 pub fn dab(cell: Cell) {
-  if @current is none {
-    film.change(Stroke.begin(film.plan, @brush, cell).applied_to(film.plan))
-  }
+  if @current is not none or proposal.refuses_edit() { return }
+  film.change(Stroke.begin(film.plan, @brush, cell).applied_to(film.plan))
 }
 
 // The button may be let go anywhere, so this listens to the whole window.

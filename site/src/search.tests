@@ -1,4 +1,3 @@
-import ./example
 import ./helpers { Sketch, day_names, every_order, plan_of }
 import ./make_room
 

@@ -1,4 +1,4 @@
-.summary { display: flex; flex-wrap: wrap; align-items: center; gap: 16px 40px; padding: 16px 20px }
+.summary { display: flex; flex-wrap: wrap; align-items: center; gap: 12px 32px; padding: 10px 10px 10px 20px }
 .figures { flex: 1 1 30rem; display: grid; gap: 10px }
 
 dl { display: flex; justify-content: space-between; gap: 12px; margin: 0 }

@@ -1,5 +1,6 @@
 // The cast's whole cost, and how much of it buys nothing but waiting.
 import ./chart { Chart }
+import ./search_panel { SearchPanel }
 import ./words
 
 pub view Summary(chart: Chart) {
@@ -28,5 +29,6 @@ pub view Summary(chart: Chart) {
         <span class="hold" style.flex-grow={chart.hold_pay().units}></span>
       </div>
     </div>
+    <SearchPanel has_holds={chart.hold_pay() > 0}/>
   </section>
 }

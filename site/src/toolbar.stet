@@ -1,5 +1,6 @@
 // The brushes, and the key to the chart.
 import ./painting
+import ./proposal
 import ./stroke { Brush }
 
 table hint(brush: Brush) -> Str {
@@ -9,14 +10,32 @@ table hint(brush: Brush) -> Str {
 
 pub view Toolbar() {
   <div class="toolbar">
-    <div class="segmented" role="group" aria-label="Brush">
-      for brush in Brush.all {
-        <button aria-pressed={brush == painting.brush} on.click={painting.choose(brush)}>
-          <span class="swatch" data-paint={brush}></span>
-          {brush.label}
-        </button>
-      }
-    </div>
-    <p class="muted">{hint(painting.brush)}</p>
+    if proposal.found is none { <Brushes/> } else { <Comparison/> }
   </div>
+}
+
+view Brushes() {
+  <div class="segmented" role="group" aria-label="Brush">
+    for brush in Brush.all {
+      <button aria-pressed={brush == painting.brush} on.click={painting.choose(brush)}>
+        <span class="swatch" data-paint={brush}></span>
+        {brush.label}
+      </button>
+    }
+  </div>
+  <p class="muted">{hint(painting.brush)}</p>
+}
+
+view Comparison() {
+  <div class="segmented" role="group" aria-label="Order shown">
+    <button aria-pressed={proposal.is_comparing} on.click={proposal.compare(true)}>
+      "Current order"
+    </button>
+    <button aria-pressed={not proposal.is_comparing} on.click={proposal.compare(false)}>
+      "Revised order"
+    </button>
+  </div>
+  <p class="muted">
+    "Nothing changes until you keep the revised order. Days that move have a green top."
+  </p>
 }

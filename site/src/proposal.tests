@@ -1,0 +1,72 @@
+import test_tabs { BrowserTab, becomes_true, css, open_tab, wait }
+import ./helpers { plan_of }
+import ./reading { cell, day_order, figures, open_film, row }
+
+with test_tabs
+
+fn open_and_search() -> BrowserTab {
+  tab = open_film(plan_of(["WU.W.", "W...W", "..W.U"], pinned: [0]))
+  tab.click("Find a cheaper order")
+  wait(5s)
+  tab
+}
+
+test "a search proposes an order, which is kept on request and can be undone" {
+  tab = open_and_search()
+  expect (day_order(tab), row(tab, 0), row(tab, 1)) == ("0 4 3 2 1", "SW H WF . .", "SW WF . . .")
+  expect tab.texts(css(".search .words")) == ["Saves $400 $1,000 before, and 4 days move."]
+  expect figures(tab) == ["$600", "$500", "$100"]
+  expect tab.texts(css(".moves li"))[0] == "4 Fri Mar 5 → Tue Mar 2"
+  expect tab.count(css(".strip.moved")) == 4 and tab.is_disabled("Undo")
+
+  tab.click("Keep this order")
+  expect day_order(tab) == "0 4 3 2 1" and tab.count(css(".strip.moved")) == 0
+  tab.click("Undo")
+  expect day_order(tab) == "0 1 2 3 4"
+}
+
+test "the two orders can be compared, and discarding restores the film's own" {
+  tab = open_and_search()
+  tab.click("Current order")
+  expect (day_order(tab), figures(tab)[0]) == ("0 1 2 3 4", "$1,000")
+  tab.click("Revised order")
+  expect figures(tab)[0] == "$600"
+  tab.click("Discard")
+  expect (day_order(tab), figures(tab)[0]) == ("0 1 2 3 4", "$1,000")
+}
+
+test "a proposal can't be painted on" {
+  tab = open_and_search()
+  tab.click(cell(1, 3))
+  expect tab.is_visible("Keep or discard the revised order before you change the chart.")
+  tab.click("Discard")
+  expect row(tab, 1) == "SW H H H WF"
+}
+
+test "a proposal is dropped when another tab changes the film" {
+  tab = open_and_search()
+  open_tab("/").click(cell(1, 2))
+  expect not tab.is_visible("Keep this order") and row(tab, 1) == "SW H W H WF"
+}
+
+test "the page says when it found nothing, until the film changes" {
+  tab = open_film(plan_of(["WUW"]))
+  tab.click("Find a cheaper order")
+  wait(5s)
+  expect tab.has_text(css(".search"), "The search found no cheaper order.")
+  tab.click(cell(0, 2))
+  expect tab.has_text(css(".search"), "Nobody is paid to wait")
+  expect tab.is_disabled("Find a cheaper order")
+}
+
+test "a search that's stopped offers the best order so far" {
+  tab = open_tab("/")
+  tab.click("Find a cheaper order")
+  expect becomes_true(1s, () => tab.is_visible(css("#saving")))
+  tab.click("Stop")
+  tab.click("Keep this order")
+  kept = day_order(tab)
+  wait(5s)
+  expect day_order(tab) == kept and figures(tab)[0] != "$69,925"
+  expect tab.texts(css(".strip .name"))[6] == "Ferry"
+}

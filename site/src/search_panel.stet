@@ -1,0 +1,51 @@
+// Starts a search, follows it, and asks what to do with the order that it finds.
+import icons { Icon }
+import ./film
+import ./pay
+import ./proposal
+import ./revision { Revision }
+import ./words
+
+pub view SearchPanel(has_holds: Bool) {
+  <div class="search" class.found={proposal.found is not none} tabindex="-1">
+    if proposal.look_for_cheaper.running {
+      <div class="words">
+        if proposal.found is some(revision) {
+          <Saving revision={revision}/>
+        } else {
+          <strong>"Searching…"</strong>
+        }
+        <progress aria-label="Search" value={proposal.progress}></progress>
+      </div>
+      <button autofocus on.click={proposal.look_for_cheaper.stop()}>"Stop"</button>
+    } else if proposal.found is some(revision) {
+      <div class="words" role="status">
+        <Saving revision={revision}/>
+        <p>
+          "{words.money(pay.total_cost(revision.before))} before, and {words.days(revision.moves().size)} move."
+        </p>
+      </div>
+      <button on.click={proposal.discard()}>"Discard"</button>
+      <button class="primary" autofocus on.click={proposal.accept()}>"Keep this order"</button>
+    } else {
+      <p class="words" role="status">{prospects(has_holds)}</p>
+      <button class="primary" disabled={not has_holds} on.click={proposal.look_for_cheaper()}>
+        <Icon name={icons.shuffle}/>
+        "Find a cheaper order"
+      </button>
+    }
+  </div>
+}
+
+view Saving(revision: Revision) {
+  <strong id="saving">"Saves {words.money(revision.saving)}"</strong>
+}
+
+fn prospects(has_holds: Bool) -> Text {
+  if not has_holds { return "Nobody is paid to wait, so no order is cheaper." }
+  if proposal.has_come_up_empty {
+    return "The search found no cheaper order. Fewer pins or shorter release terms may allow one."
+  }
+
+  "The search leaves pinned days in place, and calls nobody on a date that they can't make."
+}
