@@ -4,6 +4,7 @@ import widgets/tooltips
 import ./board { Board }
 import ./chart { Chart }
 import ./clash_dialog { ClashDialog }
+import ./editors
 import ./film
 import ./move_list { MoveList }
 import ./painting
@@ -36,6 +37,7 @@ view Page() {
       }
     </main>
     if film.clashing is some(plan) { <ClashDialog plan={plan}/> }
+    <editors.Editors/>
     <toasts.ToastList/>
     <tooltips.Tooltips/>
   </div>

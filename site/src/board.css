@@ -18,6 +18,9 @@ small { display: block; color: var(--muted-foreground); font-size: 0.7rem; line-
   text-align: left;
 }
 
+.who button { display: block; width: 100%; max-width: 13rem; padding: 0; text-align: left }
+.who button:hover .name { color: var(--primary-text); text-decoration: underline }
+.who button > * { overflow: hidden; text-overflow: ellipsis; white-space: nowrap }
 .who .name { display: block; color: var(--foreground); font-weight: 600; line-height: 1.3 }
 
 /* These are wide enough that a stroke's new totals don't move the cells under the pointer. */

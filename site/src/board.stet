@@ -3,6 +3,7 @@ import icons { Icon }
 import locale
 import time { Date }
 import ./chart { Chart, Row }
+import ./editors
 import ./paint_cell { PaintCell }
 import ./plan { Day }
 import ./proposal
@@ -70,8 +71,14 @@ view Dates(dates: [Date]) {
 view ActorRow(chart: Chart, line: Size, row: Row) {
   <tr class="actor">
     <th scope="row" class="who">
-      <span class="name">{row.actor.name}</span>
-      <small>"{words.money(row.actor.day_rate)} · {words.release(row.actor.release)}"</small>
+      <button
+        class="plain"
+        aria-label="Edit {row.actor.name}"
+        on.click={editors.open(:actor(row.actor.id))}
+      >
+        <span class="name">{row.actor.name}</span>
+        <small>"{words.money(row.actor.day_rate)} · {words.release(row.actor.release)}"</small>
+      </button>
     </th>
     for slot, cell in row.cells key slot {
       <td class="cell" class.after-break={follows_break(chart.plan.dates, slot)}>

@@ -1,4 +1,6 @@
 // The brushes, and the key to the chart.
+import icons { Icon }
+import ./editors
 import ./painting
 import ./proposal
 import ./stroke { Brush }
@@ -24,6 +26,9 @@ view Brushes() {
     }
   </div>
   <p class="muted">{hint(painting.brush)}</p>
+  <button class="ghost" on.click={editors.open(:actor(none))}>
+    <Icon name={icons.user_plus}/>"Add actor"
+  </button>
 }
 
 view Comparison() {
