@@ -31,30 +31,6 @@ small { display: block; color: var(--muted-foreground); font-size: 0.7rem; line-
 
 .strips th { min-width: 44px; padding: 12px 2px 0 }
 
-.strip {
-  display: flex;
-  flex-direction: column;
-  align-items: center;
-  justify-content: end;
-  height: 124px;
-  border: 1px solid var(--strip-edge);
-  border-radius: 6px;
-  background: var(--interior-day);
-  color: var(--foreground);
-}
-
-.strip[data-setting=exterior_day] { background: var(--exterior-day) }
-.strip[data-setting=interior_night] { background: var(--interior-night) }
-.strip[data-setting=exterior_night] { background: var(--exterior-night) }
-
-.strip.moved { box-shadow: inset 0 4px var(--saving); animation: slide 0.6s cubic-bezier(0.2, 0.8, 0.2, 1) }
-
-@keyframes slide {
-  from { translate: calc(var(--shift) * (100% + 4px)) }
-}
-
-.strip .name { overflow: hidden; font-weight: 600; text-overflow: ellipsis; writing-mode: vertical-rl; rotate: 180deg }
-
 .dates th { padding-block: 6px; border-bottom: 1px solid var(--input); color: var(--muted-foreground); font-size: 0.72rem; vertical-align: bottom }
 .date span { color: var(--foreground); font-size: 0.7rem; letter-spacing: -0.02em }
 

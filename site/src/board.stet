@@ -1,12 +1,10 @@
 // The cast chart, with a row for each actor and a column for each shooting date.
-import icons { Icon }
 import locale
 import time { Date }
 import ./chart { Chart, Row }
 import ./editors
 import ./paint_cell { PaintCell }
-import ./plan { Day }
-import ./proposal
+import ./strip { Strip }
 import ./words
 
 pub view Board(chart: Chart) {
@@ -17,7 +15,7 @@ pub view Board(chart: Chart) {
           <td class="who"></td>
           for slot, day in chart.plan.days key slot {
             <th scope="col" class.after-break={follows_break(chart.plan.dates, slot)}>
-              <Strip day={day} shift={(proposal.shown?.order.get(slot) else slot) - slot}/>
+              <Strip day={day} slot={slot}/>
             </th>
           }
           <td colspan="3"></td>
@@ -37,20 +35,6 @@ pub view Board(chart: Chart) {
 // Whether there's a weekend or another day off before this slot.
 fn follows_break(dates: [Date], slot: Int) -> Bool {
   slot > 0 and dates[slot - 1].plus_days(1) != dates[slot]
-}
-
-// A day that a proposal has moved slides in from `shift` slots away.
-view Strip(day: Day, shift: Int) {
-  <div
-    key={shift}
-    class="strip"
-    class.moved={shift != 0}
-    style.--shift={shift}
-    data-setting={day.setting}
-  >
-    <span class="name">{day.name}</span>
-    if day.is_pinned { <Icon name={icons.pin}/> }
-  </div>
 }
 
 view Dates(dates: [Date]) {

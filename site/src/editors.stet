@@ -1,20 +1,23 @@
 // Which editing dialog is open.
 import ./actor_dialog { ActorDialog }
+import ./day_dialog { DayDialog }
 import ./film
+import ./plan { Plan }
 import ./proposal
 
-// An actor is given by their id, and is none if they're new.
-pub type Editor = actor(id: Int?)
+// The id or the slot is none for a new actor or day.
+pub type Editor = actor(id: Int?) | day(slot: Int?)
 
-var current: Editor? = none
+// The dialog, with the plan that it was opened on.
+var current: (Editor, Plan)? = none
 
 pub fn open(editor: Editor) {
-  if not proposal.refuses_edit() { @current = editor }
+  if not proposal.refuses_edit() { @current = (editor, film.plan) }
 }
 
 fn close() { @current = none }
 
-// A dialog edits the plan that it was opened on, so it goes when another tab changes that.
+// Another tab may change the film while a dialog is open.
 task close_when_stale {
   restart on film.plan
 
@@ -22,12 +25,14 @@ task close_when_stale {
 }
 
 pub view Editors() {
-  editor = @current else return
+  (editor, plan) = @current else return
 
+  if plan != film.plan { return }
   match editor {
     :actor(id) => <ActorDialog
-      actor={film.plan.cast.first_where(actor => actor.id == id)}
+      actor={plan.cast.first_where(actor => actor.id == id)}
       on.close={close()}
     />
+    :day(slot) => <DayDialog plan={plan} slot={slot} on.close={close()}/>
   }
 }

@@ -29,6 +29,9 @@ view Brushes() {
   <button class="ghost" on.click={editors.open(:actor(none))}>
     <Icon name={icons.user_plus}/>"Add actor"
   </button>
+  <button class="ghost" on.click={editors.open(:day(none))}>
+    <Icon name={icons.calendar_plus}/>"Add day"
+  </button>
 }
 
 view Comparison() {

@@ -1,6 +1,7 @@
 // How amounts, dates and terms are worded, so that every part of the page words them alike.
 import locale
 import time { Date }
+import ./calendar { Refusal }
 import ./pay { Mark }
 import ./plan { Actor, Money, Release }
 
@@ -33,4 +34,12 @@ pub table mark(kind: Mark) -> Str {
   :work     => "works"
   :hold     => "on paid hold"
   :released => "released without pay"
+}
+
+pub fn refusal(reason: Refusal) -> Text {
+  match reason {
+    :pinned(day) => "“{day.name}” is pinned to its date."
+    :unavailable(actor, day, when) =>
+      "That would put “{day.name}” on {date(when)}, when {actor.name} is unavailable."
+  }
 }

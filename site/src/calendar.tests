@@ -1,0 +1,34 @@
+import ./helpers { day_names, march, plan_of }
+
+test "a day moves to a free date, or trades places with the day that's there" {
+  plan = plan_of(["W.....W"])
+  on_saturday = move_to_date(plan, 0, march(6))
+  expect day_names(on_saturday) == "1234056"
+  expect on_saturday.dates.map(date => Int(date.day)) == [2, 3, 4, 5, 6, 8, 9]
+  expect day_names(move_to_date(plan, 0, march(3))) == "2103456"
+  expect move_to_date(plan, 0, march(1)) == plan
+}
+
+test "a move is refused for a pin or an absence, on either of the two days" {
+  var plan = plan_of(["W.U.", "U..W"], pinned: [1])
+  plan.cast[0].unavailable.push(march(6))
+  expect move_to_date(plan, 1, march(6)) fails Refusal.pinned(Day { name: "1", .. })
+  expect move_to_date(plan, 0, march(2)) fails Refusal.pinned(Day { name: "1", .. })
+  expect move_to_date(plan, 0, march(6)) fails Refusal.unavailable(
+    Actor { id: 0, .. },
+    Day { name: "0", .. },
+    _,
+  )
+  expect move_to_date(plan, 0, march(4)) fails Refusal.unavailable(
+    Actor { id: 1, .. },
+    Day { name: "3", .. },
+    _,
+  )
+}
+
+test "the next date skips the weekend, unless the film shoots on one" {
+  week = plan_of(["....."])
+  expect next_date(week) == march(8)
+  expect next_date(with_new_day(plan_of([".........."]), Day { name: "x" }, march(6))) == march(13)
+  expect next_date(plan_of([""])) is none
+}

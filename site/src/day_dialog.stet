@@ -1,0 +1,83 @@
+// A shooting day's name, setting and date.
+import locale
+import time { Date }
+import unicode
+import widgets/dialog
+import ./calendar
+import ./film
+import ./plan { Day, Plan, Setting }
+import ./words
+
+// `slot` is none for a new day.
+pub view DayDialog(plan: Plan, slot: Int?, on.close) {
+  live existing = slot.map(it => plan.days[it])
+
+  var name: Text = @existing?.name else ""
+  var setting = @existing?.setting else Setting.interior_day
+  var date: Date? =
+    slot.map(it => plan.dates[it]) else calendar.next_date(plan) else locale.local_date(Clock.now())
+  var problem = ""
+
+  fn refuse(reason: Str) { @problem = reason }
+
+  fn save() {
+    trimmed = unicode.trim(@name)
+    if trimmed.is_empty() { return refuse("Enter a name, such as the day's main set.") }
+    chosen = @date else return refuse("Enter a date.")
+    day = Day { ..(@existing else Day { name: "" }), name: trimmed, setting: @setting }
+    if slot is some(it) {
+      moved = calendar.move_to_date(calendar.with_day(plan, it, day), it, chosen) catch refusal {
+        return refuse(words.refusal(refusal))
+      }
+
+      film.change(moved)
+    } else if plan.dates.has(chosen) {
+      return refuse("Another day is already shot on {words.date(chosen)}.")
+    } else {
+      film.change(calendar.with_new_day(plan, day, chosen))
+    }
+
+    on.close()
+  }
+
+  fn remove(it: Int) {
+    film.change(calendar.without_day(plan, it))
+    on.close()
+  }
+
+  <dialog.Dialog aria-label="Shooting day" on.close={on.close()}>
+    <form class="stack" on.submit={save()}>
+      <h2>
+        if slot is none { "Add a shooting day" } else { "Shooting day" }
+      </h2>
+      <label>"Name" <input autocomplete="off" value={edit @name}/></label>
+      <div class="pair">
+        <label>"Date" <input type="date" value={edit @date}/></label>
+        <label>
+          "Setting"
+          <select value={edit @setting}>
+            for choice in Setting.all { <option value={choice.name}>{choice.label}</option> }
+          </select>
+        </label>
+      </div>
+      if slot is some(it)
+          and @date is some(chosen)
+          and plan.dates.find(chosen) is some(other)
+          and other != it {
+        <p class="muted">
+          "“{plan.days[other].name}” is shot then, so the two days will trade places."
+        </p>
+      }
+      if not @problem.is_empty() { <p class="alert danger" role="alert">{@problem}</p> }
+      <footer>
+        if slot is some(it) {
+          <button type="button" class="ghost remove" on.click={remove(it)}>
+            "Remove this day"
+          </button>
+        }
+        <button type="button" on.click={on.close()}>"Cancel"</button>
+        <button class="primary">"Save"</button>
+      </footer>
+    </form>
+  </dialog.Dialog>
+}

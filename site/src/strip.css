@@ -1,0 +1,42 @@
+.strip {
+  display: grid;
+  grid-template: 28px 96px / 100%;
+  border: 1px solid var(--strip-edge);
+  border-radius: 6px;
+  background: var(--interior-day);
+  color: var(--foreground);
+}
+
+.strip[data-setting=exterior_day] { background: var(--exterior-day) }
+.strip[data-setting=interior_night] { background: var(--interior-night) }
+.strip[data-setting=exterior_night] { background: var(--exterior-night) }
+.strip:hover { border-color: var(--input) }
+
+.moved { box-shadow: inset 0 3px var(--saving) }
+
+@media (prefers-reduced-motion: no-preference) {
+  .moved { animation: slide 0.6s cubic-bezier(0.2, 0.8, 0.2, 1) }
+}
+
+@keyframes slide {
+  from { translate: calc(var(--shift) * (100% + 4px)) }
+}
+
+button { display: flex; justify-content: center; min-height: 0; padding: 0; background: none }
+
+.pin { align-items: center; opacity: 0.3 }
+.pin:hover, .pin:focus-visible { opacity: 0.8 }
+.pin[aria-pressed=true] { color: var(--unavailable); opacity: 1 }
+.pin[aria-pressed=true] :global(svg) { fill: currentColor }
+
+.label { align-items: end; padding-bottom: 8px }
+
+.name {
+  max-height: 88px;
+  overflow: hidden;
+  font-weight: 600;
+  text-overflow: ellipsis;
+  white-space: nowrap;
+  writing-mode: vertical-rl;
+  rotate: 180deg;
+}

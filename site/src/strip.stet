@@ -1,0 +1,44 @@
+// The head of a day's column, which is drawn like a strip of a stripboard.
+import icons { Icon }
+import ./calendar
+import ./editors
+import ./film
+import ./plan { Day }
+import ./proposal
+
+fn toggle_pin(slot: Int) {
+  if proposal.refuses_edit() { return }
+  day = film.plan.days[slot]
+  film.change(calendar.with_day(film.plan, slot, Day { ..day, is_pinned: not day.is_pinned }))
+}
+
+pub view Strip(day: Day, slot: Int) {
+  // A day that a proposal has moved slides in from this many slots away.
+  live shift = (proposal.shown?.order.get(slot) else slot) - slot
+
+  <div
+    key={@shift}
+    class="strip"
+    class.moved={@shift != 0}
+    style.--shift={@shift}
+    data-setting={day.setting}
+  >
+    <button
+      class="plain pin"
+      aria-label="Pin {day.name}"
+      aria-pressed={day.is_pinned}
+      data-tip={if day.is_pinned { "Pinned to this date" } else { "Pin to this date" }}
+      on.click={toggle_pin(slot)}
+    >
+      <Icon name={icons.pin}/>
+    </button>
+    <button
+      class="plain label"
+      aria-label="Edit {day.name}"
+      data-tip="{day.name} · {day.setting.label}"
+      on.click={editors.open(:day(slot))}
+    >
+      <span class="name">{day.name}</span>
+    </button>
+  </div>
+}
