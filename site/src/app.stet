@@ -4,6 +4,7 @@ import widgets/tooltips
 import ./board { Board }
 import ./chart { Chart }
 import ./clash_dialog { ClashDialog }
+import ./day_drag
 import ./editors
 import ./film
 import ./move_list { MoveList }
@@ -13,10 +14,16 @@ import ./summary { Summary }
 import ./toolbar { Toolbar }
 import ./top_bar { TopBar }
 
-view Page() {
-  live chart = Chart.of(proposal.shown?.after.plan else painting.preview else film.plan)
+fn abandon_gesture() {
+  painting.cancel()
+  day_drag.cancel()
+}
 
-  <div class="page" on.keydown.escape={painting.cancel()}>
+view Page() {
+  live chart =
+    Chart.of(proposal.shown?.after.plan else day_drag.preview else painting.preview else film.plan)
+
+  <div class="page" on.keydown.escape={abandon_gesture()}>
     <TopBar/>
     <main class="contents">
       if film.is_unreadable {

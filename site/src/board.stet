@@ -14,7 +14,11 @@ pub view Board(chart: Chart) {
         <tr class="strips">
           <td class="who"></td>
           for slot, day in chart.plan.days key slot {
-            <th scope="col" class.after-break={follows_break(chart.plan.dates, slot)}>
+            <th
+              id="slot-{slot}"
+              scope="col"
+              class.after-break={follows_break(chart.plan.dates, slot)}
+            >
               <Strip day={day} slot={slot}/>
             </th>
           }

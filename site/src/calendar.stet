@@ -67,3 +67,18 @@ fn check_move(plan: Plan, day: Day, date: Date) {
   if day.is_pinned { fail Refusal.pinned(day) }
   if plan.absentees(day, date).first() is some(actor) { fail Refusal.unavailable(actor, day, date) }
 }
+
+// The order in which a day has been slid to another slot. The unpinned days in between each move
+// one place to close the gap, and step over the pinned ones.
+pub fn slid_order(plan: Plan, from: Int, to: Int) -> List<Int> {
+  var order = schedule.same_order(plan.days.size), at = from
+  step = if to > from { 1 } else { -1 }
+  for distance in 1..=(to - from).abs() {
+    slot = from + step * distance
+    if plan.days[slot].is_pinned { continue }
+    order.swap(at, slot)
+    at = slot
+  }
+
+  order
+}

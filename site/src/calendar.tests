@@ -32,3 +32,11 @@ test "the next date skips the weekend, unless the film shoots on one" {
   expect next_date(with_new_day(plan_of([".........."]), Day { name: "x" }, march(6))) == march(13)
   expect next_date(plan_of([""])) is none
 }
+
+test "a day that's slid along steps over the pinned ones" {
+  plan = plan_of(["......"], pinned: [2])
+  expect slid_order(plan, 0, 4) == [1, 3, 2, 4, 0, 5]
+  expect slid_order(plan, 5, 1) == [0, 5, 2, 1, 3, 4]
+  expect slid_order(plan, 0, 2) == [1, 0, 2, 3, 4, 5]
+  expect slid_order(plan, 3, 3) == [0, 1, 2, 3, 4, 5]
+}

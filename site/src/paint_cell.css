@@ -32,7 +32,7 @@ button.unavailable { background: var(--hatching) }
   color: var(--on-work);
 }
 
-/* Only a stroke that hasn't ended can show work on an unavailable date. */
+/* Only a stroke or a drag that hasn't ended can show work on an unavailable date. */
 .unavailable .mark[data-mark=work] { background: var(--unavailable) }
 
 .mark[data-mark=released] { display: flex; gap: 3px; color: var(--saving) }

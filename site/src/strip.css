@@ -12,6 +12,7 @@
 .strip[data-setting=exterior_night] { background: var(--exterior-night) }
 .strip:hover { border-color: var(--input) }
 
+.strip.lifted { border-color: var(--primary); box-shadow: 0 6px 14px #0004; translate: 0 -6px }
 .moved { box-shadow: inset 0 3px var(--saving) }
 
 @media (prefers-reduced-motion: no-preference) {
@@ -29,7 +30,8 @@ button { display: flex; justify-content: center; min-height: 0; padding: 0; back
 .pin[aria-pressed=true] { color: var(--unavailable); opacity: 1 }
 .pin[aria-pressed=true] :global(svg) { fill: currentColor }
 
-.label { align-items: end; padding-bottom: 8px }
+.label { align-items: end; padding-bottom: 8px; cursor: grab }
+.lifted .label { cursor: grabbing }
 
 .name {
   max-height: 88px;

@@ -1,6 +1,7 @@
 // The head of a day's column, which is drawn like a strip of a stripboard.
 import icons { Icon }
 import ./calendar
+import ./day_drag
 import ./editors
 import ./film
 import ./plan { Day }
@@ -19,6 +20,7 @@ pub view Strip(day: Day, slot: Int) {
   <div
     key={@shift}
     class="strip"
+    class.lifted={day_drag.target == slot}
     class.moved={@shift != 0}
     style.--shift={@shift}
     data-setting={day.setting}
@@ -36,6 +38,8 @@ pub view Strip(day: Day, slot: Int) {
       class="plain label"
       aria-label="Edit {day.name}"
       data-tip="{day.name} · {day.setting.label}"
+      on.pointerdown={day_drag.press(slot, event)}
+      on.touchmove={if day_drag.is_lifted { event.prevent_default() }}
       on.click={editors.open(:day(slot))}
     >
       <span class="name">{day.name}</span>

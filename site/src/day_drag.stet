@@ -1,0 +1,77 @@
+// Dragging a day's strip to another date. The film only changes at the drop.
+import page
+import extra/sortable/dragging
+import widgets/toasts
+import ./calendar
+import ./film
+import ./plan { Plan }
+import ./proposal
+import ./words
+
+data Held { plan: Plan, from: Int, to: Int }
+
+var held: Held? = none
+
+live drag =
+  dragging.drag<Int>(on.lift: lift(value), on.follow: aim(), on.drop: drop(), on.cancel: cancel())
+
+live order = @held.map(it => calendar.slid_order(it.plan, it.from, it.to))
+
+pub live is_lifted = @drag.is_lifted
+
+// Where the day would land.
+pub live target = if @held is some(it) and @order is some(slid) { slid.find(it.from) } else { none }
+
+// The plan as it would be after a drop. It may have a clash, which the chart then shows.
+pub live preview = if @held is some(it) and @order is some(slid) {
+  Plan { ..it.plan, days: slid.map(source => it.plan.days[source]) }
+} else {
+  none
+}
+
+pub fn press(slot: Int, event: PointerEvent) { @drag.begin(slot, event.handle) }
+
+pub fn cancel() { @held = none }
+
+fn lift(slot: Int) {
+  if proposal.refuses_edit() { return @drag.stop() }
+  day = film.plan.days.get(slot) else return @drag.stop()
+  if day.is_pinned {
+    toasts.show(words.refusal(:pinned(day)))
+    return @drag.stop()
+  }
+
+  @held = Held { plan: film.plan, from: slot, to: slot }
+}
+
+fn aim() {
+  @held = @held.map(it => Held { ..it, to: slot_at(@drag.pointer.x, it.plan.days.size) })
+}
+
+// The slot whose column is at `x` in the window, or else the nearest one.
+fn slot_at(x: F64, size: Int) -> Int {
+  for slot in 0..size {
+    if page.rect("#slot-{slot}") is some(column) and x < column.x + column.width { return slot }
+  }
+
+  size - 1
+}
+
+fn drop() {
+  it = replace(edit @held, none) else return
+  reordered = calendar.reorder(
+    it.plan,
+    calendar.slid_order(it.plan, it.from, it.to),
+  ) catch refusal {
+    return toasts.show(words.refusal(refusal), kind: :warning)
+  }
+
+  film.keep(reordered)
+}
+
+// Undo or another tab may change the film during a drag.
+task let_go_when_stale {
+  restart on film.plan
+
+  cancel()
+}

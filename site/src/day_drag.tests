@@ -1,0 +1,52 @@
+import test_tabs { BrowserTab, css, open_tab }
+import ./helpers { plan_of }
+import ./reading { cell, day_order, figures, open_film, row }
+
+with test_tabs
+
+fn carry(tab: BrowserTab, name: Str, slot: Int) {
+  tab.hover("Edit {name}")
+  tab.pointer_down()
+  tab.point_at(css("#slot-{slot}"), 10, 60)
+  tab.point_at(css("#slot-{slot}"), 20, 60)
+}
+
+test "a dragged day shows its cost as it goes, and lands around the pins" {
+  tab = open_film(plan_of(["W...W"], pinned: [2]))
+  carry(tab, "0", 3)
+  expect figures(tab)[0] == "$200" and tab.texts(css(".lifted")) == ["0"]
+  tab.pointer_up()
+  expect (day_order(tab), row(tab, 0)) == ("1 3 2 0 4", ". . . SW WF")
+  expect tab.count(css("dialog")) == 0
+  tab.click("Undo")
+  expect day_order(tab) == "0 1 2 3 4"
+}
+
+test "a drop that would push a day onto an unavailable date is refused" {
+  tab = open_film(plan_of(["UW."]))
+  carry(tab, "0", 2)
+  tab.pointer_up()
+  expect tab.is_visible("That would put “1” on Mon Mar 1, when Actor 0 is unavailable.")
+  expect day_order(tab) == "0 1 2"
+}
+
+test "a pinned day can't be lifted" {
+  tab = open_film(plan_of(["W.W"], pinned: [0]))
+  carry(tab, "0", 1)
+  tab.pointer_up()
+  expect tab.is_visible("“0” is pinned to its date.") and day_order(tab) == "0 1 2"
+}
+
+test "Escape, or a change in another tab, abandons a drag" {
+  tab = open_film(plan_of(["W.W"]))
+  other = open_tab("/")
+  carry(tab, "0", 1)
+  tab.press("escape")
+  tab.pointer_up()
+  expect day_order(tab) == "0 1 2"
+
+  carry(tab, "0", 1)
+  other.click(cell(0, 1))
+  tab.pointer_up()
+  expect (day_order(tab), row(tab, 0)) == ("0 1 2", "SW W WF")
+}
