@@ -5,9 +5,9 @@ import ./board { Board }
 import ./chart { Chart }
 import ./clash_dialog { ClashDialog }
 import ./day_drag
+import ./details { Details }
 import ./editors
 import ./film
-import ./move_list { MoveList }
 import ./painting
 import ./proposal
 import ./summary { Summary }
@@ -36,12 +36,7 @@ view Page() {
         <Toolbar/>
         <Board chart={@chart}/>
       </section>
-      if proposal.found is some(revision) {
-        <section class="panel aside">
-          <h2>"What moves"</h2>
-          <MoveList moves={revision.moves()}/>
-        </section>
-      }
+      <Details chart={@chart}/>
     </main>
     if film.clashing is some(plan) { <ClashDialog plan={plan}/> }
     <editors.Editors/>
