@@ -21,6 +21,8 @@ test "the example's totals are those worked out by hand" {
   expect tab.texts(css("#hold-days")) == ["61 days held, 13 released"]
   expect tab.texts(css("#work-days")) == ["46 days"]
   expect tab.texts(css(".actor:nth-child(5) .figure")) == ["5", "9", "$4,275"]
-  expect tab.texts(css(".by-date .figure")) == ["46", "61", "$69,925"]
+  expect tab.texts(css(".totals .figure")) == ["46", "61", "$69,925"]
+  expect tab.texts(css(".totals td"))[..3] == ["3", "2", "3"]
+  expect tab.texts(css(".by-date .figure")) == ["$38,375"]
   expect tab.texts(css(".by-date td"))[..5] == ["", "1.1K", "2.4K", "3.5K", "3.5K"]
 }

@@ -36,6 +36,14 @@ small { display: block; color: var(--muted-foreground); font-size: 0.7rem; line-
 
 .actor > * { height: 42px; border-bottom: 1px solid var(--border) }
 
-.by-date > * { height: 56px; padding-bottom: 8px; vertical-align: bottom }
+.totals > * { height: 28px }
+.by-date > * { height: 52px; padding-bottom: 8px; vertical-align: bottom }
 .by-date .who { color: var(--hold-text); font-weight: 600 }
 .bar { display: block; margin: 0 8px 2px; border-radius: 3px 3px 0 0; background: var(--hold); transition: height 0.2s }
+
+.key-below { --key-flow: row wrap; padding: 4px 14px 14px }
+
+@media (max-width: 700px) {
+  .who { width: 7.5rem; padding: 0 6px 0 12px; box-shadow: 1px 0 var(--border) }
+  .who button { max-width: 6.6rem }
+}

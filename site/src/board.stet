@@ -3,6 +3,7 @@ import locale
 import time { Date }
 import ./chart { Chart, Row }
 import ./editors
+import ./key { Key }
 import ./paint_cell { PaintCell }
 import ./strip { Strip }
 import ./words
@@ -12,7 +13,7 @@ pub view Board(chart: Chart) {
     <table id="board" aria-label="Who works on each day">
       <thead>
         <tr class="strips">
-          <td class="who"></td>
+          <td class="who"><div class="wide-only"><Key/></div></td>
           for slot, day in chart.plan.days key slot {
             <th
               id="slot-{slot}"
@@ -31,9 +32,13 @@ pub view Board(chart: Chart) {
           <ActorRow chart={chart} line={line} row={row}/>
         }
       </tbody>
-      <tfoot><WaitingByDate chart={chart}/></tfoot>
+      <tfoot>
+        <Totals chart={chart}/>
+        <WaitingByDate chart={chart}/>
+      </tfoot>
     </table>
   </div>
+  <div class="narrow-only key-below"><Key/></div>
 }
 
 // Whether there's a weekend or another day off before this slot.
@@ -85,6 +90,18 @@ view ActorRow(chart: Chart, line: Size, row: Row) {
   </tr>
 }
 
+view Totals(chart: Chart) {
+  <tr class="totals">
+    <th scope="row" class="who">"Cast at work"</th>
+    for slot, count in chart.working_by_date() key slot {
+      <td class="muted" class.after-break={follows_break(chart.plan.dates, slot)}>{count}</td>
+    }
+    <td class="figure">{chart.work_days()}</td>
+    <td class="figure" class.waiting={chart.hold_days() > 0}>{chart.hold_days()}</td>
+    <td class="figure cost">{words.money(chart.total())}</td>
+  </tr>
+}
+
 view WaitingByDate(chart: Chart) {
   live amounts = chart.hold_pay_by_date()
   live highest = max(1, @amounts.map(amount => amount.units).max() else 0)
@@ -99,8 +116,6 @@ view WaitingByDate(chart: Chart) {
         }
       </td>
     }
-    <td class="figure">{chart.work_days()}</td>
-    <td class="figure" class.waiting={chart.hold_days() > 0}>{chart.hold_days()}</td>
-    <td class="figure cost">{words.money(chart.total())}</td>
+    <td class="figure waiting" colspan="3">{words.money(chart.hold_pay())}</td>
   </tr>
 }

@@ -77,6 +77,10 @@ pub fn Chart.work_days(self) -> Int { @rows.sum(row => row.work_days) }
 pub fn Chart.hold_days(self) -> Int { @rows.sum(row => row.hold_days) }
 pub fn Chart.released_days(self) -> Int { @rows.sum(row => row.released_days) }
 
+pub fn Chart.working_by_date(self) -> List<Int> {
+  List.filled_by(@plan.dates.size, slot => @rows.count(row => row.cells[slot].mark == :work))
+}
+
 // What's paid to the people who are on hold, for each date.
 pub fn Chart.hold_pay_by_date(self) -> List<Money> {
   List.filled_by(@plan.dates.size, slot => {

@@ -1,6 +1,6 @@
 .details { display: grid; grid-template-columns: minmax(0, 8fr) minmax(0, 5fr); align-items: start; gap: 16px }
-section { padding: 16px 20px }
-h2 { margin: 0 0 10px; font-size: 1.2rem }
+section { --background: var(--card); padding: 16px 20px }
+h2 { margin: 0 0 10px; font: 600 1.3rem var(--font-heading) }
 .waiting { color: var(--hold-text); font-weight: 600 }
 
 ul { margin: 0; padding: 0; list-style: none; font-size: 0.9rem }

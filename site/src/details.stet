@@ -57,12 +57,12 @@ pub view Details(chart: Chart) {
 view PaySheet(chart: Chart) {
   live columns = [
     data_table.column("name", "Actor"),
-    data_table.column("day_rate", "Day rate"),
-    data_table.column("work_days", "Worked"),
-    data_table.column("hold_days", "Held"),
-    data_table.column("released_days", "Released"),
-    data_table.column("hold_pay", "Hold pay"),
-    data_table.column("total", "Total"),
+    data_table.column("day_rate", "Day rate", width: 100),
+    data_table.column("work_days", "Worked", width: 92),
+    data_table.column("hold_days", "Held", width: 76),
+    data_table.column("released_days", "Released", width: 100),
+    data_table.column("hold_pay", "Hold pay", width: 112),
+    data_table.column("total", "Total", width: 112),
   ]
   live sheet = data_table.table(
     chart.rows.map(pay_line),

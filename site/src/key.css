@@ -1,0 +1,10 @@
+ul { display: flex; flex-flow: var(--key-flow, column); gap: 4px 18px; margin: 0; padding: 0; color: var(--muted-foreground); font-size: 0.75rem; list-style: none }
+li { display: flex; align-items: center; gap: 8px; margin: 0 }
+.letters { display: block }
+b { color: var(--foreground) }
+
+.sample { display: grid; place-items: center; width: 26px; height: 17px; border-radius: 4px; font-size: 0.65rem; font-weight: 700; line-height: 1 }
+.work { background: var(--work); color: var(--on-work) }
+.hold { background: var(--hold); color: var(--on-hold) }
+.released { border: 1px solid; color: var(--saving) }
+.unavailable { background: var(--hatching) }
