@@ -77,3 +77,11 @@ dialog .pair { display: grid; grid-template-columns: repeat(2, minmax(0, 1fr)); 
 @media (max-width: 700px) {
   .page { gap: 12px; padding: 12px 10px 40px }
 }
+
+@page { size: landscape; margin: 10mm }
+
+@media print {
+  html, body { background: #fff }
+  .page { display: block; max-width: none; padding: 0 }
+  .page > :not(.printout) { display: none !important }
+}

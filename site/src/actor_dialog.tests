@@ -14,7 +14,7 @@ test "rates and release terms change what a gap costs" {
   tab.click("Save")
   expect row(tab, 0) == "SW H H WD R R PWF"
   expect figures(tab) == ["$951.50", "$751.50", "$200"]
-  expect tab.texts(css(".actor small")) == ["$250.50 · Release at 4 calendar days"]
+  expect tab.texts(css(".actor small")) == ["$250.50 ($100 held) · Release at 4 calendar days"]
 
   tab.click("Edit Actor 0")
   expect tab.value("Shortest unpaid gap") == "4"

@@ -9,6 +9,7 @@ import ./details { Details }
 import ./editors
 import ./film
 import ./painting
+import ./printout { Printout }
 import ./proposal
 import ./summary { Summary }
 import ./toolbar { Toolbar }
@@ -38,6 +39,7 @@ view Page() {
       </section>
       <Details chart={@chart}/>
     </main>
+    <Printout plan={proposal.shown?.after.plan else film.plan} revision={proposal.shown}/>
     if film.clashing is some(plan) { <ClashDialog plan={plan}/> }
     <editors.Editors/>
     <toasts.ToastList/>

@@ -70,7 +70,7 @@ view ActorRow(chart: Chart, line: Size, row: Row) {
         on.click={editors.open(:actor(row.actor.id))}
       >
         <span class="name">{row.actor.name}</span>
-        <small>"{words.money(row.actor.day_rate)} · {words.release(row.actor.release)}"</small>
+        <small>{words.terms(row.actor)}</small>
       </button>
     </th>
     for slot, cell in row.cells key slot {

@@ -21,8 +21,13 @@ pub fn date_span(first: Date, last: Date) -> Text {
 
 pub fn days(count: Int) -> Text { count.with_noun("day", "days") }
 
-pub fn release(terms: Release) -> Text {
-  match terms {
+pub fn terms(actor: Actor) -> Text {
+  holds = actor.hold_rate.map(rate => " ({money(rate)} held)") else ""
+  "{money(actor.day_rate)}{holds} · {release(actor.release)}"
+}
+
+fn release(allowed: Release) -> Text {
+  match allowed {
     :not_allowed => "No release"
     :calendar_days(count) => "Release at {count.with_noun("calendar day", "calendar days")}"
     :shooting_days(count) => "Release at {count.with_noun("shooting day", "shooting days")}"

@@ -1,0 +1,34 @@
+.printout { --key-flow: row wrap; display: none; color: #000; print-color-adjust: exact }
+
+@media print {
+  .printout { display: block }
+}
+
+.sheet + .sheet { break-before: page }
+.changes { max-width: 110mm; padding-top: 6mm; break-inside: avoid }
+
+header { display: flex; align-items: end; justify-content: space-between; gap: 10mm }
+h2 { margin: 0 0 1mm; font: 600 16pt var(--font-heading) }
+p { margin: 0; font-size: 9pt }
+.cost { text-align: right }
+
+table { width: 100%; margin: 3mm 0; border-collapse: collapse; font-size: 7.5pt }
+tr { break-inside: avoid }
+th, td { padding: 1mm 0.4mm; border: 0.2mm solid #999; color: #000; font-size: inherit; text-align: center; white-space: nowrap }
+small { display: block; color: #444; font-size: 6pt; font-weight: 400 }
+
+.who { width: 44mm; padding-left: 1.5mm; font-weight: 700; text-align: left; white-space: normal }
+thead th { vertical-align: bottom }
+.figure { padding-inline: 1.2mm; text-align: right }
+.when { font-size: 6.5pt }
+
+.day span { display: block; max-height: 32mm; margin: 1mm auto; white-space: normal; text-align: left; writing-mode: vertical-rl; rotate: 180deg }
+.day[data-setting=exterior_day] { background: var(--exterior-day) }
+.day[data-setting=interior_night] { background: var(--interior-night) }
+.day[data-setting=exterior_night] { background: var(--exterior-night) }
+
+.code { font-weight: 700 }
+.code[data-mark=work] { background: var(--work); color: var(--on-work) }
+.code[data-mark=hold] { background-color: var(--hold) }
+.code[data-mark=released] { color: var(--saving) }
+.code.unavailable { background-image: var(--hatching) }

@@ -1,0 +1,108 @@
+// The chart as it goes on paper: a Day Out of Days report, which is never shown on the screen.
+import icons { Icon }
+import locale
+import time { Date }
+import ./chart { Chart }
+import ./key { Key }
+import ./move_list { MoveList }
+import ./plan { Plan }
+import ./revision { Revision }
+import ./words
+
+// A longer shoot is split evenly over several sheets, so that no column is cut off.
+const most_dates_per_sheet = 20
+
+// The first slot of each sheet, with the slot after its last.
+fn sheets(size: Int) -> List<(Int, Int)> {
+  count = max(1, size.ceil_div(most_dates_per_sheet))
+  List.filled_by(count, sheet => (size * sheet / count, size * (sheet + 1) / count))
+}
+
+// `revision` is the proposal that `plan` comes from, if it hasn't been kept yet.
+pub view Printout(plan: Plan, revision: Revision?) {
+  live chart = Chart.of(plan)
+
+  <article class="printout">
+    for number, (start, end) in sheets(plan.dates.size) key number {
+      <section class="sheet">
+        <Heading chart={@chart} revision={revision}/>
+        <Sheet chart={@chart} start={start} end={end}/>
+        <Key/>
+      </section>
+    }
+    if revision is some(proposed) {
+      <section class="changes">
+        <h2>"What moves"</h2>
+        <MoveList moves={proposed.moves()}/>
+      </section>
+    }
+  </article>
+}
+
+fn shoot_dates(dates: [Date]) -> Text {
+  first = dates.first() else return "No shooting days"
+  "{dates.size.with_noun("shooting day", "shooting days")}, {locale.date(first)} to {locale.date(dates[dates.size - 1])}"
+}
+
+view Heading(chart: Chart, revision: Revision?) {
+  <header>
+    <div>
+      <h2>"{chart.plan.title}: Day Out of Days"</h2>
+      <p>{shoot_dates(chart.plan.dates)}</p>
+    </div>
+    <div class="cost">
+      <p>
+        "Cast cost "
+        <b>{words.money(chart.total())}</b>
+        ", of which holds are {words.money(chart.hold_pay())}"
+      </p>
+      if revision is some(proposed) {
+        <p><b>"Revised order, not yet kept."</b> " It saves {words.money(proposed.saving)}."</p>
+      }
+    </div>
+  </header>
+}
+
+view Sheet(chart: Chart, start: Int, end: Int) {
+  <table>
+    <thead>
+      <tr>
+        <th rowspan="2" class="who">"Cast"</th>
+        for slot in start..end {
+          day = chart.plan.days[slot]
+          <th class="day" data-setting={day.setting}>
+            if day.is_pinned { <Icon name={icons.pin}/> }
+            <span>{day.name}</span>
+          </th>
+        }
+        <th colspan="3" class="figure">"Whole shoot"</th>
+      </tr>
+      <tr>
+        for date in chart.plan.dates[start..end] {
+          <th class="when">
+            {locale.date(date, :short_weekday)}<br/>{locale.date(date, :month_and_day)}
+          </th>
+        }
+        <th class="figure">"Work"</th>
+        <th class="figure">"Hold"</th>
+        <th class="figure">"Cost"</th>
+      </tr>
+    </thead>
+    <tbody>
+      for row in chart.rows key row.actor.id {
+        <tr>
+          <th class="who">{row.actor.name}<small>{words.terms(row.actor)}</small></th>
+          for slot in start..end {
+            cell = row.cells[slot]
+            <td class="code" class.unavailable={cell.is_unavailable} data-mark={cell.mark}>
+              {cell.code}
+            </td>
+          }
+          <td class="figure">{row.work_days}</td>
+          <td class="figure">{row.hold_days}</td>
+          <td class="figure">{words.money(row.total)}</td>
+        </tr>
+      }
+    </tbody>
+  </table>
+}

@@ -1,0 +1,39 @@
+import test_tabs { css, wait }
+import ./helpers { plan_of }
+import ./reading { open_film }
+
+with test_tabs
+
+test "paper gets the revised chart and what moves, in place of the page" {
+  tab = open_film(plan_of(["W..WU"], pinned: [0]))
+  tab.click("Find a cheaper order")
+  wait(5s)
+  expect not tab.is_visible(css(".printout"))
+  tab.set_printing(true)
+  expect not tab.is_visible(css("#board"))
+  expect tab.texts(css(".printout .day")) == ["0", "3", "2", "1", "4"]
+  expect tab.texts(css(".printout td")) == ["SW", "WF", "", "", "", "2", "0", "$200"]
+  expect tab.count(css(".printout .code.unavailable")) == 1
+  expect tab.texts(css(".printout header p")) == [
+    "5 shooting days, Mar 1, 2027 to Mar 5, 2027",
+    "Cast cost $200, of which holds are $0",
+    "Revised order, not yet kept. It saves $200.",
+  ]
+  expect tab.texts(css(".printout .moves li"))
+    == ["3 Thu Mar 4 → Tue Mar 2", "1 Tue Mar 2 → Thu Mar 4"]
+
+  tab.set_printing(false)
+  tab.click("Discard")
+  tab.set_printing(true)
+  expect tab.texts(css(".printout td")) == ["SW", "H", "H", "WF", "", "2", "2", "$400"]
+  expect tab.texts(css(".printout .cost")) == ["Cast cost $400, of which holds are $200"]
+}
+
+test "a long shoot is split over sheets, with each date on just one" {
+  tab = open_film(plan_of(["W....................W"]))
+  tab.set_printing(true)
+  expect tab.count(css(".sheet")) == 2
+  expect tab.texts(css(".printout .day")) == List.filled_by(22, slot => "{slot}")
+  expect tab.texts(css(".sheet + .sheet .when"))[0] == "Tue Mar 16"
+  expect tab.texts(css(".sheet + .sheet .code")).join("") == "HHHHHHHHHHWF"
+}
