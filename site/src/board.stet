@@ -38,6 +38,11 @@ pub view Board(chart: Chart) {
       </tfoot>
     </table>
   </div>
+  if chart.rows.is_empty() {
+    <p class="empty">"There's nobody in the cast yet. Add an actor to start painting."</p>
+  } else if chart.plan.days.is_empty() {
+    <p class="empty">"There are no shooting days yet. Add a day to start painting."</p>
+  }
   <div class="narrow-only key-below"><Key/></div>
 }
 

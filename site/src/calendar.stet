@@ -31,17 +31,6 @@ pub fn with_new_day(plan: Plan, day: Day, date: Date) -> Plan {
   Plan { ..plan, dates, days }
 }
 
-// The date after the last one. It skips a Saturday or a Sunday unless the film already shoots on
-// one.
-pub fn next_date(plan: Plan) -> Date? {
-  var date = try plan.dates.last()
-  loop {
-    date = try date.plus_days(1)
-    weekday = date.weekday()
-    if weekday <= 5 or plan.dates.any(other => other.weekday() == weekday) { return date }
-  }
-}
-
 // Moves a day to another date. If a day is already shot then, the two trade places.
 pub fn move_to_date(plan: Plan, slot: Int, date: Date) -> Plan {
   if plan.dates.find(date) is some(other_slot) {

@@ -26,13 +26,6 @@ test "a move is refused for a pin or an absence, on either of the two days" {
   )
 }
 
-test "the next date skips the weekend, unless the film shoots on one" {
-  week = plan_of(["....."])
-  expect next_date(week) == march(8)
-  expect next_date(with_new_day(plan_of([".........."]), Day { name: "x" }, march(6))) == march(13)
-  expect next_date(plan_of([""])) is none
-}
-
 test "a day that's slid along steps over the pinned ones" {
   plan = plan_of(["......"], pinned: [2])
   expect slid_order(plan, 0, 4) == [1, 3, 2, 4, 0, 5]

@@ -6,6 +6,7 @@ import widgets/dialog
 import ./calendar
 import ./film
 import ./plan { Day, Plan, Setting }
+import ./week
 import ./words
 
 // `slot` is none for a new day.
@@ -15,7 +16,7 @@ pub view DayDialog(plan: Plan, slot: Int?, on.close) {
   var name: Text = @existing?.name else ""
   var setting = @existing?.setting else Setting.interior_day
   var date: Date? =
-    slot.map(it => plan.dates[it]) else calendar.next_date(plan) else locale.local_date(Clock.now())
+    slot.map(it => plan.dates[it]) else week.next_date(plan) else locale.local_date(Clock.now())
   var problem = ""
 
   fn refuse(reason: Str) { @problem = reason }

@@ -2,11 +2,12 @@
 import ./actor_dialog { ActorDialog }
 import ./day_dialog { DayDialog }
 import ./film
+import ./film_dialogs { NewFilmDialog, SettingsDialog }
 import ./plan { Plan }
 import ./proposal
 
 // The id or the slot is none for a new actor or day.
-pub type Editor = actor(id: Int?) | day(slot: Int?)
+pub type Editor = actor(id: Int?) | day(slot: Int?) | new_film | settings
 
 // The dialog, with the plan that it was opened on.
 var current: (Editor, Plan)? = none
@@ -34,5 +35,7 @@ pub view Editors() {
       on.close={close()}
     />
     :day(slot) => <DayDialog plan={plan} slot={slot} on.close={close()}/>
+    :new_film => <NewFilmDialog on.close={close()}/>
+    :settings => <SettingsDialog plan={plan} on.close={close()}/>
   }
 }

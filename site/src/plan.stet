@@ -36,9 +36,19 @@ pub data Day {
   is_pinned: Bool = false,
 }
 
+// A currency only labels the amounts. Nothing is converted.
+pub type Currency = usd | eur | gbp | cad | aud | nzd | chf | sek | inr | mxn | brl | zar
+
+pub fn Currency.code(self) -> Text { @name.upper_ascii() }
+
 // `days[i]` is shot on `dates[i]`. The code calls such an index a slot.
-pub data Plan { title: Text, cast: List<Actor>, dates: List<Date>, days: List<Day> }
-  where dates.size == days.size and is_rising(dates) and has_distinct_ids(cast)
+pub data Plan {
+  title: Text,
+  currency: Currency = :usd,
+  cast: List<Actor>,
+  dates: List<Date>,
+  days: List<Day>,
+} where dates.size == days.size and is_rising(dates) and has_distinct_ids(cast)
 
 pub Plan is Json
 

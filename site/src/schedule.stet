@@ -69,6 +69,7 @@ pub spec fn is_reordering(before: Plan, after: Plan) -> Bool {
     and identical(after.dates, before.dates)
     and identical(after.cast, before.cast)
     and after.title == before.title
+    and after.currency == before.currency
 }
 
 proof fn keeps_every_day(days: [Day], order: [Int]) {

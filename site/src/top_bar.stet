@@ -1,5 +1,7 @@
 // The film's title, and the commands that apply to the whole film.
 import icons { Icon }
+import widgets/menus { Menu, MenuItem }
+import ./editors
 import ./film
 
 pub view TopBar() {
@@ -28,7 +30,16 @@ pub view TopBar() {
       >
         <Icon name={icons.redo_2}/>
       </button>
+      <FilmMenu/>
       <button on.click={Window.print()}><Icon name={icons.printer}/>"Print"</button>
     </div>
   </header>
+}
+
+view FilmMenu() {
+  <Menu>
+    view label() { "Film" <Icon name={icons.chevron_down}/> }
+    <MenuItem on.click={editors.open(:settings)}>"Title and dates…"</MenuItem>
+    <MenuItem on.click={editors.open(:new_film)}>"New film…"</MenuItem>
+  </Menu>
 }

@@ -2,12 +2,17 @@
 import locale
 import time { Date }
 import ./calendar { Refusal }
+import ./film
 import ./pay { Mark }
 import ./plan { Actor, Money, Release }
 
 // Cents are left out when there are none.
 pub fn money(amount: Money) -> Text {
-  locale.money(amount, "USD", decimals: if amount.units % 100 == 0 { 0 } else { 2 })
+  locale.money(
+    amount,
+    film.plan.currency.code(),
+    decimals: if amount.units % 100 == 0 { 0 } else { 2 },
+  )
 }
 
 pub fn date(day: Date) -> Text {

@@ -1,0 +1,179 @@
+// Starting a new film, and changing the title, currency and dates of this one.
+import locale
+import time { Date }
+import unicode
+import widgets/dialog
+import ./film
+import ./plan { Actor, Currency, Day, Plan, Rate }
+import ./week
+import ./words
+
+type DayCount = Int where 1 <= it <= 200, "Enter from 1 to 200 days. You can add more later."
+
+// The fields that both dialogs have, as they stand while someone is filling them in.
+data Basics { title: Text, currency: Currency, start: Date?, weekdays: List<Int> }
+
+// What to tell someone whose form can't be saved.
+data Problem { sentence: Text }
+
+fn Basics.checked_title(self) -> Text {
+  title = unicode.trim(@title)
+  if title.is_empty() { fail Problem { sentence: "Enter the film's title." } }
+  title
+}
+
+fn Basics.dates(self, count: Int) -> List<Date> {
+  start = @start else fail Problem { sentence: "Enter the first date." }
+  if @weekdays.is_empty() {
+    fail Problem { sentence: "Choose at least one day of the week." }
+  }
+
+  week.lay_out(start, @weekdays, count)
+    else fail Problem { sentence: "Choose an earlier first date." }
+}
+
+fn new_plan(basics: Basics, count: DayCount?, names: Str, rate: Rate?) -> Plan {
+  title = basics.checked_title()
+  dates = basics.dates(count else fail Problem { sentence: "Enter the number of shooting days." })
+  var cast = List<Actor>()
+  for line in names.lines() {
+    name = unicode.trim(line)
+    if name.is_empty() { continue }
+    day_rate = rate else fail Problem { sentence: "Enter a day rate for the cast to start with." }
+    cast.push(Actor { id: cast.size + 1, name, day_rate })
+  }
+
+  days = List.filled_by(dates.size, slot => Day { name: "Set {slot + 1}" })
+  Plan { title, currency: basics.currency, cast, dates, days }
+}
+
+pub view NewFilmDialog(on.close) {
+  var basics = Basics {
+    title: "",
+    currency: film.plan.currency,
+    start: locale.local_date(Clock.now())?.monday().plus_days(7),
+    weekdays: week.usual_weekdays,
+  }
+
+  var count: DayCount? = 10
+  var names = ""
+  var rate: Rate? = 250
+  var problem = ""
+
+  fn start() {
+    plan = new_plan(@basics, @count, @names, @rate) catch found {
+      @problem = found.sentence
+      return
+    }
+
+    film.change(plan)
+    on.close()
+  }
+
+  <dialog.Dialog aria-label="New film" on.close={on.close()}>
+    <form class="stack" on.submit={start()}>
+      <h2>"Start a new film"</h2>
+      <BasicFields basics={edit @basics}/>
+      <label>"Cast, one to a line" <textarea rows="3" value={edit @names}></textarea></label>
+      <div class="pair">
+        <label>"Shooting days" <input inputmode="numeric" value={edit @count}/></label>
+        <label>"Starting day rate" <input inputmode="decimal" value={edit @rate}/></label>
+      </div>
+      <p class="muted">
+        "This takes the place of “{film.plan.title}”. To keep that, save it to a file first."
+      </p>
+      if not @problem.is_empty() { <p class="alert danger" role="alert">{@problem}</p> }
+      <footer>
+        <button type="button" on.click={on.close()}>"Cancel"</button>
+        <button class="primary">"Start"</button>
+      </footer>
+    </form>
+  </dialog.Dialog>
+}
+
+fn basics_of(plan: Plan) -> Basics {
+  Basics {
+    title: plan.title,
+    currency: plan.currency,
+    start: plan.dates.first(),
+    weekdays: week.weekdays_of(plan.dates),
+  }
+}
+
+// Dates that were set one by one are left alone, unless the start or the week has been changed.
+fn changes_dates(plan: Plan, basics: Basics) -> Bool {
+  before = basics_of(plan)
+  basics.start != before.start or basics.weekdays != before.weekdays
+}
+
+fn updated_plan(plan: Plan, basics: Basics) -> Plan {
+  renamed = Plan { ..plan, title: basics.checked_title(), currency: basics.currency }
+  if not changes_dates(plan, basics) { return renamed }
+  dates = basics.dates(plan.days.size)
+  week.with_dates(renamed, dates) catch refusal {
+    fail Problem { sentence: "{words.refusal(refusal)} Unpin it to move the shoot." }
+  }
+}
+
+pub view SettingsDialog(plan: Plan, on.close) {
+  var basics = basics_of(plan)
+  var problem = ""
+
+  fn save() {
+    updated = updated_plan(plan, @basics) catch found {
+      @problem = found.sentence
+      return
+    }
+
+    film.change(updated)
+    on.close()
+  }
+
+  <dialog.Dialog aria-label="Title and dates" on.close={on.close()}>
+    <form class="stack" on.submit={save()}>
+      <h2>"Title and dates"</h2>
+      <BasicFields basics={edit @basics}/>
+      if changes_dates(plan, @basics) {
+        <p class="muted">
+          "The days will be laid out again from the first date, in the same order."
+        </p>
+      }
+      if not @problem.is_empty() { <p class="alert danger" role="alert">{@problem}</p> }
+      <footer>
+        <button type="button" on.click={on.close()}>"Cancel"</button>
+        <button class="primary">"Save"</button>
+      </footer>
+    </form>
+  </dialog.Dialog>
+}
+
+view BasicFields(edit basics: Basics) {
+  fn toggle(weekday: Int) {
+    others = @basics.weekdays.filter(other => other != weekday)
+    @basics.weekdays = if @basics.weekdays.has(weekday) {
+      others
+    } else {
+      (others + [weekday]).sorted()
+    }
+  }
+
+  <label>"Title" <input autocomplete="off" value={edit @basics.title}/></label>
+  <div class="pair">
+    <label>"First date" <input type="date" value={edit @basics.start}/></label>
+    <label>
+      "Currency"
+      <select value={edit @basics.currency}>
+        for currency in Currency.all { <option value={currency.name}>{currency.code()}</option> }
+      </select>
+    </label>
+  </div>
+  <fieldset class="weekdays">
+    <legend>"Working week"</legend>
+    for weekday in 1..=7 {
+      <label>
+        <input type="checkbox" checked={@basics.weekdays.has(weekday)} on.change={toggle(weekday)}/>
+        {locale.weekday_name(weekday, short: true)}
+      </label>
+    }
+  </fieldset>
+}

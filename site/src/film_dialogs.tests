@@ -1,0 +1,75 @@
+import test_tabs { BrowserTab, css, open_tab }
+import ./helpers { plan_of }
+import ./reading { cell, day_order, figures, open_film }
+
+with test_tabs
+
+fn choose(tab: BrowserTab, item: Str) {
+  tab.click("Film")
+  tab.click(item)
+}
+
+test "a new film gets its cast and a working week of dates, and Undo brings the old one back" {
+  tab = open_tab("/")
+  choose(tab, "New film…")
+  tab.type("Title", "Orchard")
+  tab.type("First date", "2027-06-04")
+  tab.click("Sat")
+  tab.click("Mon")
+  tab.type("Cast, one to a line", "Ada\n\n Bo \n")
+  tab.type("Shooting days", "3")
+  tab.type("Currency", "EUR")
+  tab.click("Start")
+  expect tab.texts(css(".date")) == ["Fri Jun 4", "Sat Jun 5", "Tue Jun 8"]
+  expect tab.texts(css(".actor .name")) == ["Ada", "Bo"]
+  tab.click(cell(1, 0))
+  expect figures(tab) == ["€250", "€250", "€0"]
+
+  tab.click("Undo")
+  tab.click("Undo")
+  expect tab.texts(css("h1")) == ["Low Tide"] and figures(tab)[0] == "$69,925"
+}
+
+test "a new film needs a title, a date and a working week, but no cast" {
+  tab = open_tab("/")
+  choose(tab, "New film…")
+  tab.click("Start")
+  expect tab.is_visible("Enter the film's title.")
+  tab.type("Title", "Orchard")
+  for weekday in ["Mon", "Tue", "Wed", "Thu", "Fri"] { tab.click(weekday) }
+  tab.click("Start")
+  expect tab.is_visible("Choose at least one day of the week.")
+  tab.click("Sun")
+  tab.type("First date", "")
+  tab.click("Start")
+  expect tab.is_visible("Enter the first date.")
+  tab.type("First date", "2027-06-04")
+  tab.click("Start")
+  expect tab.is_visible("There's nobody in the cast yet. Add an actor to start painting.")
+}
+
+test "renaming a film leaves its dates alone" {
+  tab = open_film(plan_of(["W.W"]))
+  tab.click("Edit 1")
+  tab.click("Remove this day")
+  choose(tab, "Title and dates…")
+  tab.type("Title", "Orchard")
+  tab.click("Save")
+  expect tab.texts(css("h1, .date")) == ["Orchard", "Mon Mar 1", "Wed Mar 3"]
+}
+
+test "moving the shoot respects pins and unavailable dates" {
+  tab = open_film(plan_of(["WU."], pinned: [2]))
+  choose(tab, "Title and dates…")
+  tab.type("First date", "2027-03-02")
+  tab.click("Save")
+  expect tab.is_visible("“2” is pinned to its date. Unpin it to move the shoot.")
+  tab.click("Cancel")
+
+  tab.click("Pin 2")
+  choose(tab, "Title and dates…")
+  tab.type("First date", "2027-03-02")
+  tab.click("Save")
+  tab.click("Move the days")
+  expect day_order(tab) == "1 0 2" and tab.texts(css(".date"))[0] == "Tue Mar 2"
+}

@@ -1,0 +1,17 @@
+import ./calendar { with_new_day }
+import ./helpers { march, plan_of }
+import ./plan { Day }
+
+test "dates are laid out on the chosen weekdays, from the first on or after the start" {
+  expect lay_out(march(1), [3, 6], 3) == [march(3), march(6), march(10)]
+  expect lay_out(march(1), [], 3) is none
+  expect lay_out(Date.of(9999, 12, 30) else panic("that's a date"), [1], 3) is none
+}
+
+test "the next date follows the film's own working week" {
+  expect next_date(plan_of([".."])) == march(3)
+  expect next_date(plan_of(["....."])) == march(8)
+  expect next_date(with_new_day(plan_of([".........."]), Day { name: "x" }, march(6))) == march(13)
+  expect next_date(with_dates(plan_of(["..."]), [march(6), march(7), march(14)])) == march(20)
+  expect next_date(plan_of([""])) is none
+}
