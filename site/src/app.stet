@@ -1,4 +1,5 @@
 // Cast Days and Holds shows what a film pays its actors to wait, and finds a cheaper order of days.
+import widgets/dialog
 import widgets/toasts
 import widgets/tooltips
 import ./board { Board }
@@ -21,8 +22,7 @@ fn abandon_gesture() {
 }
 
 view Page() {
-  live chart =
-    Chart.of(proposal.shown?.after.plan else day_drag.preview else painting.preview else film.plan)
+  live chart = Chart.of(day_drag.preview else painting.preview else proposal.plan_shown)
 
   <div class="page" on.keydown.escape={abandon_gesture()}>
     <TopBar/>
@@ -39,9 +39,10 @@ view Page() {
       </section>
       <Details chart={@chart}/>
     </main>
-    <Printout plan={proposal.shown?.after.plan else film.plan} revision={proposal.shown}/>
+    <Printout plan={proposal.plan_shown} revision={proposal.shown}/>
     if film.clashing is some(plan) { <ClashDialog plan={plan}/> }
     <editors.Editors/>
+    <dialog.ConfirmDialog/>
     <toasts.ToastList/>
     <tooltips.Tooltips/>
   </div>

@@ -1,7 +1,11 @@
 // Adding, changing and removing the actors of a plan.
 import ./plan { Actor, Plan }
 
-pub fn unused_id(plan: Plan) -> Int { (plan.cast.map(actor => actor.id).max() else 0) + 1 }
+// A file that was edited by hand may have calls for someone who isn't in the cast.
+pub fn unused_id(plan: Plan) -> Int {
+  used = plan.cast.map(actor => actor.id) + plan.days.flat_map(day => day.cast)
+  (used.max() else 0) + 1
+}
 
 // Replaces the actor who has this id, or adds them if there's none.
 pub fn with_actor(plan: Plan, actor: Actor) -> Plan {
@@ -15,7 +19,6 @@ pub fn with_actor(plan: Plan, actor: Actor) -> Plan {
   Plan { ..plan, cast }
 }
 
-// Their calls go too, or the next actor to get this id would inherit them.
 pub fn without_actor(plan: Plan, id: Int) -> Plan {
   var days = plan.days
   for edit day in days { day.cast.retain(other => other != id) }

@@ -1,13 +1,8 @@
-import test_tabs { BrowserTab, css, open_tab }
+import test_tabs { css, open_tab }
 import ./helpers { plan_of }
-import ./reading { cell, day_order, figures, open_film }
+import ./reading { cell, choose, day_order, figures, open_film }
 
 with test_tabs
-
-fn choose(tab: BrowserTab, item: Str) {
-  tab.click("Film")
-  tab.click(item)
-}
 
 test "a new film gets its cast and a working week of dates, and Undo brings the old one back" {
   tab = open_tab("/")

@@ -23,3 +23,9 @@ pub fn day_order(tab: BrowserTab) -> Text { tab.texts(css(".strip .name")).join(
 
 // The cast's cost, the pay for work and the pay for waiting.
 pub fn figures(tab: BrowserTab) -> List<Text> { tab.texts(css(".summary .amount")) }
+
+// Picks an item of the Film menu.
+pub fn choose(tab: BrowserTab, item: Str) {
+  tab.click("Film")
+  tab.click(item)
+}

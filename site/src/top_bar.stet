@@ -1,8 +1,10 @@
 // The film's title, and the commands that apply to the whole film.
 import icons { Icon }
+import uploads
 import widgets/menus { Menu, MenuItem }
 import ./editors
 import ./film
+import ./film_files
 
 pub view TopBar() {
   <header>
@@ -30,6 +32,13 @@ pub view TopBar() {
       >
         <Icon name={icons.redo_2}/>
       </button>
+      <uploads.FileButton
+        accept=".json"
+        multiple={false}
+        on.files={for file in value { film_files.open(file) }}
+      >
+        "Open"
+      </uploads.FileButton>
       <FilmMenu/>
       <button on.click={Window.print()}><Icon name={icons.printer}/>"Print"</button>
     </div>
@@ -41,5 +50,9 @@ view FilmMenu() {
     view label() { "Film" <Icon name={icons.chevron_down}/> }
     <MenuItem on.click={editors.open(:settings)}>"Title and dates…"</MenuItem>
     <MenuItem on.click={editors.open(:new_film)}>"New film…"</MenuItem>
+    <MenuItem on.click={film_files.open_example()}>"Open the example"</MenuItem>
+    <hr/>
+    <MenuItem on.click={film_files.save()}>"Save to a file"</MenuItem>
+    <MenuItem on.click={film_files.export_csv()}>"Export the chart as CSV"</MenuItem>
   </Menu>
 }

@@ -1,0 +1,50 @@
+// Saving the film to a file, and putting another in its place.
+import browser
+import json
+import widgets/dialog
+import widgets/toasts
+import ./chart { Chart }
+import ./example
+import ./film
+import ./plan { Plan }
+import ./proposal
+import ./spreadsheet
+
+pub fn save() {
+  Files.download(File([json.encode(film.plan)], "{film.plan.title}.cast-days.json"))
+}
+
+pub fn export_csv() {
+  Files.download(File([spreadsheet.to_csv(Chart.of(proposal.plan_shown))], "{film.plan.title}.csv"))
+}
+
+pub action open(file: File) {
+  skip if running
+
+  text = await Files.read_text(file) else ""
+  plan = json.try_decode<Plan>(text) else return toasts.show(
+    "“{Files.name(file)}” isn't a film that was saved from this page.",
+    kind: :error,
+  )
+  await replace_film(plan)
+}
+
+pub action open_example() {
+  skip if running
+
+  await replace_film(example.schedule().plan)
+}
+
+// Undo doesn't outlast a reload, so this asks before it replaces someone's own work.
+fn replace_film(plan: Plan) {
+  if film.plan != example.schedule().plan {
+    is_wanted = await dialog.confirm(
+      "Open “{plan.title}”?",
+      detail: "It takes the place of “{film.plan.title}”. To keep that, save it to a file first.",
+      accept: "Open it",
+    )
+    if not is_wanted { return }
+  }
+
+  film.change(plan)
+}

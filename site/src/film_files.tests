@@ -1,0 +1,61 @@
+import test_tabs { BrowserTab, css, open_tab, wait }
+import ./helpers { plan_of }
+import ./reading { choose, day_order, figures, open_film, row }
+
+with test_tabs
+
+fn open_text(tab: BrowserTab, text: Str) {
+  tab.add_file("film.json", "application/json", text.bytes)
+  tab.type(css("input[type=file]"), "film.json")
+}
+
+test "a saved file opens as the same film, once the question has been answered" {
+  tab = open_film(plan_of(["WU.W"], pinned: [3]))
+  choose(tab, "Save to a file")
+  saved = tab.downloads()[0]
+  expect saved.name == "Test.cast-days.json"
+
+  choose(tab, "Open the example")
+  tab.click("Cancel")
+  expect tab.texts(css("h1")) == ["Test"]
+  choose(tab, "Open the example")
+  tab.click("Open it")
+  expect figures(tab)[0] == "$69,925"
+
+  open_text(tab, saved.text())
+  expect row(tab, 0) == "SW H H WF" and tab.attribute("Pin 3", "aria-pressed") == "true"
+  expect tab.count(css(".cell .unavailable")) == 1
+}
+
+test "a file that isn't a film changes nothing" {
+  tab = open_tab("/")
+  open_text(tab, json.encode(plan_of(["W", "W"])).replace(`"id":1`, `"id":0`))
+  expect tab.is_visible("“film.json” isn't a film that was saved from this page.")
+  expect tab.texts(css("h1")) == ["Low Tide"]
+}
+
+test "a file that calls someone who's unavailable has its days moved first" {
+  tab = open_tab("/")
+  open_text(tab, json.encode(plan_of(["!."])))
+  expect tab.texts(css("h1")) == ["Low Tide"]
+  tab.click("Move the days")
+  expect day_order(tab) == "1 0"
+}
+
+test "the CSV has the order that's shown" {
+  tab = open_film(plan_of(["W.W", "WW."], pinned: [0]))
+  choose(tab, "Export the chart as CSV")
+  expect tab.downloads()[0].text().replace("\u{feff}", "").replace(`"`, "").lines() == [
+    "Cast,2027-03-01,2027-03-02,2027-03-03,Work,Hold,Hold pay,Total USD",
+    ",0,1,2,,,,",
+    "Actor 0,SW,H,WF,2,1,100.00,300.00",
+    "Actor 1,SW,WF,,2,0,0.00,200.00",
+    "Total,2,1,1,4,1,100.00,500.00",
+  ]
+
+  tab.click("Pin 0")
+  tab.click("Find a cheaper order")
+  wait(5s)
+  choose(tab, "Export the chart as CSV")
+  expect tab.downloads()[1].text().contains(",1,0,2,")
+}
