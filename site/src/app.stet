@@ -5,6 +5,7 @@ import widgets/tooltips
 import ./board { Board }
 import ./chart { Chart }
 import ./clash_dialog { ClashDialog }
+import ./commands
 import ./day_drag
 import ./details { Details }
 import ./editors
@@ -16,15 +17,10 @@ import ./summary { Summary }
 import ./toolbar { Toolbar }
 import ./top_bar { TopBar }
 
-fn abandon_gesture() {
-  painting.cancel()
-  day_drag.cancel()
-}
-
 view Page() {
   live chart = Chart.of(day_drag.preview else painting.preview else proposal.plan_shown)
 
-  <div class="page" on.keydown.escape={abandon_gesture()}>
+  <div class="page" on.keydown={commands.press(event)}>
     <TopBar/>
     <main class="contents">
       if film.is_unreadable {
@@ -42,6 +38,7 @@ view Page() {
     <Printout plan={proposal.plan_shown} revision={proposal.shown}/>
     if film.clashing is some(plan) { <ClashDialog plan={plan}/> }
     <editors.Editors/>
+    <commands.Help/>
     <dialog.ConfirmDialog/>
     <toasts.ToastList/>
     <tooltips.Tooltips/>

@@ -1,5 +1,6 @@
 import test_tabs { css, open_tab }
-import ./reading { figures, row }
+import ./helpers { plan_of }
+import ./reading { figures, open_film, row }
 
 with test_tabs
 
@@ -25,4 +26,15 @@ test "the example's totals are those worked out by hand" {
   expect tab.texts(css(".totals td"))[..3] == ["3", "2", "3"]
   expect tab.texts(css(".by-date .figure")) == ["$38,375"]
   expect tab.texts(css(".by-date td"))[..5] == ["", "1.1K", "2.4K", "3.5K", "3.5K"]
+}
+
+test "the page fits a phone, where only the chart scrolls sideways" {
+  tab = open_tab("/")
+  tab.resize(360, 740)
+  expect not tab.overflows_horizontally(css("html"))
+}
+
+test "no sequence of clicks and keys makes the page panic" {
+  set_time_limit(3m)
+  simulate(only: [], () => open_film(plan_of(["W.UW", "UW.W"], pinned: [1])).run_random_steps(40))
 }

@@ -2,6 +2,7 @@
 import icons { Icon }
 import uploads
 import widgets/menus { Menu, MenuItem }
+import ./commands
 import ./editors
 import ./film
 import ./film_files
@@ -31,6 +32,9 @@ pub view TopBar() {
         on.click={film.step_forward()}
       >
         <Icon name={icons.redo_2}/>
+      </button>
+      <button class="ghost icon" aria-label="Help" data-tip="Help" on.click={commands.show_help()}>
+        <Icon name={icons.circle_question_mark}/>
       </button>
       <uploads.FileButton
         accept=".json"
