@@ -1,6 +1,7 @@
-.scroller { overflow-x: auto; border-radius: 0 0 12px 12px }
+.scroller { max-height: max(40rem, 100dvh - 2rem); overflow: auto; border-radius: 0 0 12px 12px }
 
 table { width: 100%; margin: 0; user-select: none; border-collapse: separate; border-spacing: 0; font-size: 0.85rem }
+thead { position: sticky; top: 0; z-index: 3; background: var(--card) }
 tr, tr:hover { background: none }
 th, td { padding: 0; border: 0; background: none; font-weight: 400; text-align: center; white-space: nowrap }
 small { display: block; color: var(--muted-foreground); font-size: 0.7rem; line-height: 1.3 }

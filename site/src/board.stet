@@ -9,7 +9,7 @@ import ./strip { Strip }
 import ./words
 
 pub view Board(chart: Chart) {
-  <div class="scroller">
+  <div id="scroller" class="scroller">
     <table id="board" aria-label="Who works on each day">
       <thead>
         <tr class="strips">

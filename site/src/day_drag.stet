@@ -1,4 +1,5 @@
 // Dragging a day's strip to another date. The film only changes at the drop.
+import browser
 import page
 import extra/sortable/dragging
 import widgets/toasts
@@ -67,6 +68,20 @@ fn drop() {
   }
 
   film.keep(reordered)
+}
+
+// A long shoot is wider than the window.
+task scroll_at_edges {
+  run while @held is not none
+
+  scroller = document.get_element_by_id("scroller")?.as<HTMLElement>() else return
+  var last_frame = await Window.next_frame()
+  loop {
+    now = await Window.next_frame()
+    @drag.scroll_near_edges(scroller, now - last_frame)
+    last_frame = now
+    aim()
+  }
 }
 
 // Undo or another tab may change the film during a drag.

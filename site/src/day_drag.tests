@@ -1,4 +1,4 @@
-import test_tabs { BrowserTab, css, open_tab }
+import test_tabs { BrowserTab, css, open_tab, wait }
 import ./helpers { plan_of }
 import ./reading { cell, day_order, figures, open_film, row }
 
@@ -49,4 +49,15 @@ test "Escape, or a change in another tab, abandons a drag" {
   other.click(cell(0, 1))
   tab.pointer_up()
   expect (day_order(tab), row(tab, 0)) == ("0 1 2", "SW W WF")
+}
+
+test "a day that's held at the edge scrolls the chart, and reaches the last date" {
+  tab = open_film(plan_of(["W..................."]))
+  tab.resize(800, 900)
+  tab.hover("Edit 0")
+  tab.pointer_down()
+  tab.point_at(css("#scroller"), tab.bounding_box(css("#scroller")).width - 5.0, 80)
+  wait(3s)
+  tab.pointer_up()
+  expect day_order(tab).ends_with("18 19 0")
 }

@@ -1,5 +1,5 @@
 .details { display: grid; grid-template-columns: minmax(0, 8fr) minmax(0, 5fr); align-items: start; gap: 16px }
-section { --background: var(--card); padding: 16px 20px }
+section { padding: 16px 20px }
 h2 { margin: 0 0 10px; font: 600 1.3rem var(--font-heading) }
 .waiting { color: var(--hold-text); font-weight: 600 }
 
@@ -9,4 +9,8 @@ small { display: block; color: var(--muted-foreground) }
 
 @media (max-width: 1050px) {
   .details { grid-template-columns: minmax(0, 1fr) }
+  section:first-child { order: 1 }
 }
+
+/* The data table paints its cells in the color of the page. */
+section :global(:is(th, td)) { background: var(--card) }

@@ -14,6 +14,7 @@ pub var clashing: Plan? = none
 live store = storage.slot("film", example.schedule(), on.outside_change: yield_to_other_tab())
 
 pub live plan = @store.value.plan
+pub live is_example = @store.value == example.schedule()
 pub live is_unreadable = @store.is_unreadable
 pub live can_undo = @history.can_undo()
 pub live can_redo = @history.can_redo()

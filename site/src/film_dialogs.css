@@ -1,2 +1,2 @@
-.weekdays { display: flex; flex-flow: row wrap; gap: 6px 12px }
-.weekdays label { gap: 5px; margin: 0 }
+.weekdays { display: grid; grid-template-columns: repeat(7, 1fr); gap: 4px }
+.weekdays label { display: grid; grid-template-columns: 100%; justify-items: center; gap: 2px; margin: 0 }

@@ -37,7 +37,7 @@ pub action open_example() {
 
 // Undo doesn't outlast a reload, so this asks before it replaces someone's own work.
 fn replace_film(plan: Plan) {
-  if film.plan != example.schedule().plan {
+  if not film.is_example {
     is_wanted = await dialog.confirm(
       "Open “{plan.title}”?",
       detail: "It takes the place of “{film.plan.title}”. To keep that, save it to a file first.",

@@ -8,7 +8,7 @@ button {
   border-radius: 0;
   cursor: cell;
   outline-offset: -2px;
-  scroll-margin-left: 15rem;
+  scroll-margin: 12rem 0 0 15rem;
 }
 
 button:focus-visible { position: relative; z-index: 1 }

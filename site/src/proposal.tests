@@ -70,3 +70,10 @@ test "a search that's stopped offers the best order so far" {
   expect day_order(tab) == kept and figures(tab)[0] != "$69,925"
   expect tab.texts(css(".strip .name"))[6] == "Ferry"
 }
+
+test "a double click starts the search and doesn't stop it" {
+  tab = open_film(plan_of(["W.W"], pinned: [0]))
+  tab.double_click("Find a cheaper order")
+  wait(5s)
+  expect tab.is_visible("Keep this order")
+}

@@ -17,25 +17,36 @@ pub view SearchPanel(has_holds: Bool) {
         }
         <progress aria-label="Search" value={proposal.progress}></progress>
       </div>
-      <button autofocus on.click={proposal.look_for_cheaper.stop()}>"Stop"</button>
+      <button autofocus on.click={if is_fresh(event) { proposal.look_for_cheaper.stop() }}>
+        "Stop"
+      </button>
     } else if proposal.found is some(revision) {
       <div class="words" role="status">
         <Saving revision={revision}/>
         <p>
-          "{words.money(pay.total_cost(revision.before))} before, and {words.days(revision.moves().size)} move."
+          "{words.money(pay.total_cost(revision.before))} before, and {revision.moves().size} days move."
         </p>
       </div>
       <button on.click={proposal.discard()}>"Discard"</button>
-      <button class="primary" autofocus on.click={proposal.accept()}>"Keep this order"</button>
+      <button class="primary" autofocus on.click={if is_fresh(event) { proposal.accept() }}>
+        "Keep this order"
+      </button>
     } else {
       <p class="words" role="status">{prospects(has_holds)}</p>
-      <button class="primary" disabled={not has_holds} on.click={proposal.look_for_cheaper()}>
+      <button
+        class="primary"
+        disabled={not has_holds}
+        on.click={if is_fresh(event) { proposal.look_for_cheaper() }}
+      >
         <Icon name={icons.shuffle}/>
         "Find a cheaper order"
       </button>
     }
   </div>
 }
+
+// Find, Stop and Keep take each other's place, so a double click would press two of them.
+fn is_fresh(click: PointerEvent) -> Bool { click.click_count < 2 }
 
 view Saving(revision: Revision) {
   <strong id="saving">"Saves {words.money(revision.saving)}"</strong>

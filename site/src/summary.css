@@ -1,7 +1,7 @@
 .summary { display: flex; flex-wrap: wrap; align-items: center; gap: 12px 32px; padding: 10px 10px 10px 20px }
 .figures { flex: 1 1 30rem; display: grid; gap: 10px }
 
-dl { display: flex; justify-content: space-between; gap: 12px; margin: 0 }
+dl { display: grid; grid-template-columns: 1fr 1fr 1.2fr; gap: 12px; margin: 0 }
 dl > div { display: grid; align-content: start; gap: 0 }
 dd { margin: 0; font-size: 0.82rem }
 
@@ -15,5 +15,7 @@ dd { margin: 0; font-size: 0.82rem }
 
 @media (max-width: 700px) {
   .summary { padding: 14px }
+  dl { gap: 6px }
+  dt.eyebrow { letter-spacing: 0.02em; white-space: nowrap }
   .amount { font-size: 1.3rem }
 }

@@ -6,8 +6,8 @@ import ./proposal
 import ./stroke { Brush }
 
 table hint(brush: Brush) -> Str {
-  :work        => "Click or drag over the days that each actor works. Start on paint to erase it."
-  :unavailable => "Click or drag over the dates that each actor can't make. Start on paint to erase it."
+  :work        => "Paint who works on each day. Click a name for rates, or drag a day's strip to move it."
+  :unavailable => "Paint the dates that each actor can't make. A stroke that starts on paint erases it."
 }
 
 pub view Toolbar() {

@@ -14,6 +14,12 @@ pub view TopBar() {
       <p class="eyebrow">"Cast Days and Holds"</p>
       <h1>{film.plan.title}</h1>
     </hgroup>
+    if film.is_example {
+      <p class="example muted">
+        "This is an example to play with. "
+        <button class="link" on.click={editors.open(:new_film)}>"Start your own film"</button>
+      </p>
+    }
     <div class="commands">
       <button
         class="ghost icon"
