@@ -1,4 +1,4 @@
-.scroller { max-height: max(40rem, 100dvh - 2rem); overflow: auto; border-radius: 0 0 12px 12px }
+.scroller { contain: content; will-change: scroll-position; max-height: max(40rem, 100dvh - 2rem); overflow: auto; border-radius: 0 0 12px 12px }
 
 table { width: 100%; margin: 0; user-select: none; border-collapse: separate; border-spacing: 0; font-size: 0.85rem }
 thead { position: sticky; top: 0; z-index: 3; background: var(--card) }
@@ -40,7 +40,7 @@ small { display: block; color: var(--muted-foreground); font-size: 0.7rem; line-
 .totals > * { height: 28px }
 .by-date > * { height: 52px; padding-bottom: 8px; vertical-align: bottom }
 .by-date .who { color: var(--hold-text); font-weight: 600 }
-.bar { display: block; margin: 0 8px 2px; border-radius: 3px 3px 0 0; background: var(--hold); transition: height 0.2s }
+.bar { display: block; margin: 0 8px 2px; border-radius: 3px 3px 0 0; background: var(--hold) }
 
 .key-below { --key-flow: row wrap; padding: 4px 14px 14px }
 

@@ -1,4 +1,6 @@
+/* A large film has thousands of cells, which paint slowly if they're positioned or animated. */
 button {
+  position: static;
   display: grid;
   grid-template-columns: 100%;
   align-items: center;
@@ -7,6 +9,7 @@ button {
   padding: 0;
   border-radius: 0;
   cursor: cell;
+  transition: none;
   outline-offset: -2px;
   scroll-margin: 12rem 0 0 15rem;
 }
@@ -20,11 +23,9 @@ button.unavailable { background: var(--hatching) }
 
 .mark { display: grid; place-items: center; font-size: 0.72rem; font-weight: 700; pointer-events: none }
 .mark[data-mark=off] { place-self: center; width: 3px; height: 3px; border-radius: 50%; background: var(--accent) }
-.mark[data-mark=hold] { height: 18px; margin: 0 -2px; background: var(--hold); color: var(--on-hold) }
+.mark[data-mark=hold] { height: 18px; margin: 0 -1px; background: var(--hold); color: var(--on-hold) }
 
 .mark[data-mark=work] {
-  position: relative;
-  z-index: 1;
   height: 28px;
   margin: 0 1px;
   border-radius: 6px;
