@@ -35,6 +35,6 @@ test "the page fits a phone, where only the chart scrolls sideways" {
 }
 
 test "no sequence of clicks and keys makes the page panic" {
-  set_time_limit(3m)
+  set_time_limit(10m)
   simulate(only: [], () => open_film(plan_of(["W.UW", "UW.W"], pinned: [1])).run_random_steps(40))
 }

@@ -18,6 +18,10 @@ pub data Chart { plan: Plan, rows: List<Row> }
 
 pub fn Chart.of(plan: Plan) -> Chart {
   claim result.total() == pay.total_cost(plan)
+  claim result.rows.size == plan.cast.size
+  claim every line, row in result.rows {
+    every slot, cell in row.cells { cell.mark == pay.mark_at(plan, plan.cast[line], slot) }
+  }
 
   Chart { plan, rows: plan.cast.map(actor => row_of(plan, actor)) }
 }

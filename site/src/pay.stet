@@ -99,6 +99,9 @@ pub fn marks(plan: Plan, actor: Actor) -> List<Mark> {
 // What the actor is paid for one date.
 pub fn pay_for(actor: Actor, mark: Mark) -> Money {
   claim 0 <= result <= 1_000_000
+  claim if mark is :off | :released { result == 0 }
+  claim if mark == :work or (mark == :hold and actor.hold_rate is none) { result == actor.day_rate }
+  claim if mark == :hold and actor.hold_rate is some(rate) { result == rate }
 
   match mark {
     :work => actor.day_rate
@@ -108,6 +111,9 @@ pub fn pay_for(actor: Actor, mark: Mark) -> Money {
 }
 
 pub fn actor_cost(plan: Plan, actor: Actor) -> Money {
+  claim result
+    == range_list(0, plan.days.size).sum(slot => pay_for(actor, mark_at(plan, actor, slot)))
+
   marks(plan, actor).sum(mark => pay_for(actor, mark))
 }
 

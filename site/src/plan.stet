@@ -64,6 +64,10 @@ pub fn Day.calls(self, actor: Actor) -> Bool { @cast.has(actor.id) }
 
 // Whether everyone that the day calls is free on the date.
 pub fn Plan.can_shoot(self, day: Day, date: Date) -> Bool {
+  claim result == every actor in @cast {
+    if day.cast.has(actor.id) { not actor.unavailable.has(date) }
+  }
+
   not @cast.any(actor => day.calls(actor) and actor.unavailable.has(date))
 }
 

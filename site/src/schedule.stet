@@ -36,6 +36,12 @@ pub fn same_order(size: Size) -> List<Int> {
 
 // Whether the order uses each day once, leaves the pinned ones alone and suits the whole cast.
 pub fn is_allowed(plan: Plan, order: [Int]) -> Bool {
+  // An order is refused only for breaking one of the rules.
+  claim result or order.sorted() != range_list(0, plan.days.size) or any slot, source in order {
+    (plan.days[slot].is_pinned and source != slot)
+      or not plan.can_shoot(plan.days[source], plan.dates[slot])
+  }
+
   if order.sorted() != same_order(plan.days.size) { return false }
   for slot, source in order {
     if plan.days[slot].is_pinned and source != slot { return false }
