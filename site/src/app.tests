@@ -28,6 +28,18 @@ test "the example's totals are those worked out by hand" {
   expect tab.texts(css(".by-date td"))[..5] == ["", "1.1K", "2.4K", "3.5K", "3.5K"]
 }
 
+test "the example's bars are drawn to scale, and its weekends are ruled off" {
+  tab = open_tab("/")
+  work = tab.bounding_box(css(".split-bar .work")).width
+  hold = tab.bounding_box(css(".split-bar .hold")).width
+  expect (hold / (work + hold)).to_fixed(2) == "0.55"
+
+  // The waiting costs $1,050 on March 2, and is at its highest, $3,475, on March 5.
+  expect tab.bounding_box(css(".by-date td:nth-of-type(2) .bar")).height == 9.0
+  expect tab.bounding_box(css(".by-date td:nth-of-type(5) .bar")).height == 26.0
+  expect tab.texts(css(".date.after-break")) == ["Mon Mar 8", "Mon Mar 15", "Mon Mar 22"]
+}
+
 test "the page fits a phone, where only the chart scrolls sideways" {
   tab = open_tab("/")
   tab.resize(360, 740)

@@ -64,6 +64,18 @@ test "a tap paints one cell, once" {
   expect row(tab, 2).starts_with("SW W H")
 }
 
+test "a right click, or a finger that scrolls, paints nothing" {
+  tab = open_blank_tab()
+  tab.add_touch_screen()
+  tab.resize(390, 1000)
+  tab.visit("/")
+  tab.right_click(cell(2, 0))
+  tab.finger_down(cell(2, 3), 20, 20)
+  tab.finger_move(cell(2, 1), 20, 20)
+  tab.finger_up()
+  expect tab.is_disabled("Undo")
+}
+
 test "the film is still there after a reload" {
   tab = open_film(plan_of(["W.."]))
   tab.click(cell(0, 2))

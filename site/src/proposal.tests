@@ -35,12 +35,15 @@ test "the two orders can be compared, and discarding restores the film's own" {
   expect (day_order(tab), figures(tab)[0]) == ("0 1 2 3 4", "$1,000")
 }
 
-test "a proposal can't be painted on" {
+test "a proposal can't be painted on, pinned or edited" {
   tab = open_and_search()
   tab.click(cell(1, 3))
   expect tab.is_visible("Keep or discard the revised order before you change the chart.")
+  tab.click("Pin 4")
+  tab.click("Edit 4")
+  expect tab.count(css("dialog")) == 0
   tab.click("Discard")
-  expect row(tab, 1) == "SW H H H WF"
+  expect row(tab, 1) == "SW H H H WF" and tab.is_disabled("Undo")
 }
 
 test "a proposal is dropped when another tab changes the film" {
