@@ -84,7 +84,5 @@ proof fn keeps_every_day(days: [Day], order: [Int]) {
   claim is_permutation(order.map(source => days[source]), days)
 
   slots = range_list(0, days.size)
-  prove is_permutation(order, slots)
   permutation_map(order, slots, source => days[source])
-  prove identical(slots.map(source => days[source]), days)
 }
