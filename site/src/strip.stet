@@ -37,7 +37,7 @@ pub view Strip(day: Day, slot: Int) {
     <button
       class="plain label"
       aria-label="Edit {day.name}"
-      data-tip="{day.name} · {day.setting.label}"
+      data-tip={if day_drag.is_lifted { none } else { "{day.name} · {day.setting.label}" }}
       on.pointerdown={day_drag.press(slot, event)}
       on.touchmove={if day_drag.is_lifted { event.prevent_default() }}
       on.click={editors.open(:day(slot))}
