@@ -33,3 +33,16 @@ test "a day that's slid along steps over the pinned ones" {
   expect slid_order(plan, 0, 2) == [1, 0, 2, 3, 4, 5]
   expect slid_order(plan, 3, 3) == [0, 1, 2, 3, 4, 5]
 }
+
+test "a pinned day may be saved on the date that it has" {
+  plan = plan_of(["W.W"], pinned: [1])
+  expect move_to_date(plan, 1, march(2)) == plan
+}
+
+test "a clash that an order leaves in place is refused like any other" {
+  expect reorder(plan_of(["!.."]), [0, 2, 1]) fails Refusal.unavailable(
+    Actor { id: 0, .. },
+    Day { name: "0", .. },
+    _,
+  )
+}

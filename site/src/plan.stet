@@ -52,7 +52,7 @@ pub data Plan {
 
 pub Plan is Json
 
-fn is_rising(dates: [Date]) -> Bool {
+pub fn is_rising(dates: [Date]) -> Bool {
   every slot in 1..dates.size { dates[slot - 1] < dates[slot] }
 }
 

@@ -16,7 +16,7 @@ pub type Revision {
 
 // Returns none if the order breaks a rule.
 pub fn Revision.of(plan: Plan, order: [Int]) -> Revision? {
-  claim (result is not none) == schedule.is_allowed(plan, order)
+  claim (result is not none) == schedule.obeys_rules(plan, order)
   claim if result is some(revision) {
     schedule.is_reordering(plan, revision.after.plan)
       and revision.saving == pay.total_cost(plan) - pay.total_cost(revision.after.plan)

@@ -1,6 +1,7 @@
 // The rules for putting days on dates. The page only keeps a Schedule, and every change of order
 // goes through `arrange`, so the code that proposes an order doesn't have to be trusted.
 import json { Json }
+import time { Date }
 import ./plan { Day, Plan }
 
 pub type Schedule { pub readonly plan: Plan }
@@ -16,8 +17,7 @@ pub Schedule is Json
 
 // Returns none if the plan calls someone on a date when they're unavailable.
 pub fn Schedule.of(take plan: Plan) -> Schedule? {
-  claim (result is not none)
-    == every slot, day in plan.days { plan.can_shoot(day, plan.dates[slot]) }
+  claim (result is not none) == has_no_clash(plan)
   claim if result is some(schedule) { identical(schedule.plan, plan) }
 
   for slot, day in plan.days {
@@ -27,6 +27,10 @@ pub fn Schedule.of(take plan: Plan) -> Schedule? {
   Schedule { plan }
 }
 
+pub spec fn has_no_clash(plan: Plan) -> Bool {
+  every slot, day in plan.days { plan.can_shoot(day, plan.dates[slot]) }
+}
+
 // An order says, for each slot, which slot its day comes from. This one moves nothing.
 pub fn same_order(size: Size) -> List<Int> {
   claim result == range_list(0, size)
@@ -34,13 +38,27 @@ pub fn same_order(size: Size) -> List<Int> {
   List.filled_by(size, slot => slot)
 }
 
+pub spec fn obeys_rules(plan: Plan, order: [Int]) -> Bool {
+  uses_each_once(order, plan.days.size)
+    and every slot, source in order { may_take(plan, source, slot) }
+}
+
+pub spec fn uses_each_once(order: [Int], size: Int) -> Bool {
+  is_permutation(order, range_list(0, size))
+}
+
+// Whether the day from the slot `source` may be shot in `slot`.
+pub spec fn may_take(plan: Plan, source: Int, slot: Int) -> Bool {
+  0 <= source < plan.days.size
+    and 0 <= slot < plan.days.size
+    and (source == slot or not plan.days[slot].is_pinned)
+    and plan.can_shoot(plan.days[source], plan.dates[slot])
+}
+
 // Whether the order uses each day once, leaves the pinned ones alone and suits the whole cast.
 pub fn is_allowed(plan: Plan, order: [Int]) -> Bool {
-  // An order is refused only for breaking one of the rules.
-  claim result or order.sorted() != range_list(0, plan.days.size) or any slot, source in order {
-    (plan.days[slot].is_pinned and source != slot)
-      or not plan.can_shoot(plan.days[source], plan.dates[slot])
-  }
+  claim never panics
+  claim result == obeys_rules(plan, order)
 
   if order.sorted() != same_order(plan.days.size) { return false }
   for slot, source in order {
@@ -53,7 +71,8 @@ pub fn is_allowed(plan: Plan, order: [Int]) -> Bool {
 
 // Puts the plan's days in a new order, or returns none if that would break a rule.
 pub fn arrange(plan: Plan, order: [Int]) -> Schedule? {
-  claim (result is not none) == is_allowed(plan, order)
+  claim never panics
+  claim (result is not none) == obeys_rules(plan, order)
   claim if result is some(revised) { is_reordering(plan, revised.plan) }
   claim if result is some(revised) {
     every slot, source in order { identical(revised.plan.days[slot], plan.days[source]) }
@@ -76,6 +95,21 @@ pub spec fn is_reordering(before: Plan, after: Plan) -> Bool {
     and identical(after.cast, before.cast)
     and after.title == before.title
     and after.currency == before.currency
+}
+
+// The same, where the dates may change too: each pinned day is still on the date that it had.
+pub spec fn keeps_days(before: Plan, after: Plan) -> Bool {
+  is_permutation(after.days, before.days)
+    and (every slot, day in before.days {
+      if day.is_pinned { is_shot_on(after, day, before.dates[slot]) }
+    })
+    and identical(after.cast, before.cast)
+    and after.title == before.title
+    and after.currency == before.currency
+}
+
+pub spec fn is_shot_on(plan: Plan, day: Day, date: Date) -> Bool {
+  any slot in 0..plan.days.size { identical(plan.days[slot], day) and plan.dates[slot] == date }
 }
 
 proof fn keeps_every_day(days: [Day], order: [Int]) {

@@ -1,7 +1,8 @@
 // Lays shooting dates out on the calendar, by the days of the week that the unit works.
 import time { Date }
 import ./calendar { Refusal }
-import ./plan { Plan }
+import ./plan { Plan, is_rising }
+import ./schedule
 
 // Monday is 1.
 pub const usual_weekdays: List<Int> = [1, 2, 3, 4, 5]
@@ -16,10 +17,17 @@ pub fn weekdays_of(dates: [Date]) -> List<Int> {
 }
 
 // Returns none if there's no weekday to shoot on, or the calendar runs out.
-pub fn lay_out(start: Date, weekdays: [Int], count: Int) -> List<Date>? {
+pub fn lay_out(start: Date, weekdays: [Int], count: Size) -> List<Date>? {
+  claim if result is some(dates) { dates.size == count and is_rising(dates) }
+  claim if result is some(dates) {
+    every date in dates { start <= date and weekdays.has(date.weekday()) }
+  }
+
   if weekdays.is_empty() { return none }
   var dates = List<Date>(), date = start
   while dates.size < count {
+    invariant is_rising(dates) and every earlier in dates { earlier < date }
+
     if weekdays.has(date.weekday()) { dates.push(date) }
     date = try date.plus_days(1)
   }
@@ -35,7 +43,14 @@ pub fn next_date(plan: Plan) -> Date? {
 
 // Puts the days on other dates, in the same order. It fails if that would move a pinned day.
 pub fn with_dates(plan: Plan, dates: [Date]) -> Plan {
-  require dates.size == plan.dates.size
+  require dates.size == plan.dates.size and is_rising(dates)
+  claim never panics
+  claim succeeds == every slot, day in plan.days {
+    if day.is_pinned { dates[slot] == plan.dates[slot] }
+  }
+
+  claim if succeeds { schedule.keeps_days(plan, result) }
+  claim if succeeds { identical(result.days, plan.days) and result.dates == dates }
 
   for slot, day in plan.days {
     if day.is_pinned and dates[slot] != plan.dates[slot] { fail Refusal.pinned(day) }
