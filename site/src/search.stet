@@ -33,8 +33,11 @@ pub type Search {
   steps: Int,
   pub readonly steps_taken: Int = 0,
 }
+  claim every method { identical(@plan, old @plan) }
 
 pub fn Search.new(plan: Plan, seed: Int) -> Search {
+  claim identical(result.plan, plan)
+
   scorer = Scorer(plan)
   order = schedule.same_order(plan.days.size)
   start = Candidate { order, score: scorer.score(order) }
@@ -63,8 +66,10 @@ pub fn Search.progress(self) -> F64 {
 // The cheapest order so far, or none if nothing has beaten the plan's own.
 pub fn Search.improvement(self) -> Revision? {
   claim if result is some(revision) {
-    schedule.is_reordering(@plan, revision.after.plan)
-      and pay.total_cost(revision.after.plan) < pay.total_cost(@plan)
+    identical(revision.before, @plan)
+      and schedule.is_reordering(@plan, revision.after.plan)
+      and revision.saving > 0
+      and pay.total_cost(revision.after.plan) == pay.total_cost(@plan) - revision.saving
   }
 
   revision = try Revision.of(@plan, @best.order)
