@@ -110,11 +110,21 @@ pub fn pay_for(actor: Actor, mark: Mark) -> Money {
   }
 }
 
+// An actor is owed the sum of their pay for each date.
+pub spec fn owed_to(plan: Plan, actor: Actor) -> Money {
+  range_list(0, plan.days.size).sum(slot => pay_for(actor, mark_at(plan, actor, slot)))
+}
+
+pub spec fn owed_to_cast(plan: Plan) -> Money { plan.cast.sum(actor => owed_to(plan, actor)) }
+
 pub fn actor_cost(plan: Plan, actor: Actor) -> Money {
-  claim result
-    == range_list(0, plan.days.size).sum(slot => pay_for(actor, mark_at(plan, actor, slot)))
+  claim result == owed_to(plan, actor)
 
   marks(plan, actor).sum(mark => pay_for(actor, mark))
 }
 
-pub fn total_cost(plan: Plan) -> Money { plan.cast.sum(actor => actor_cost(plan, actor)) }
+pub fn total_cost(plan: Plan) -> Money {
+  claim result == owed_to_cast(plan)
+
+  plan.cast.sum(actor => actor_cost(plan, actor))
+}

@@ -16,7 +16,7 @@ pub type Revision {
   claim schedule.is_reordering(@before, @after.plan)
   claim schedule.obeys_rules(@before, @order)
   claim every slot, source in @order { identical(@after.plan.days[slot], @before.days[source]) }
-  claim @saving == pay.total_cost(@before) - pay.total_cost(@after.plan)
+  claim @saving == pay.owed_to_cast(@before) - pay.owed_to_cast(@after.plan)
 
 // Returns none if the order breaks a rule.
 pub fn Revision.of(plan: Plan, order: [Int]) -> Revision? {

@@ -69,7 +69,7 @@ pub fn Search.improvement(self) -> Revision? {
     identical(revision.before, @plan)
       and schedule.is_reordering(@plan, revision.after.plan)
       and revision.saving > 0
-      and pay.total_cost(revision.after.plan) == pay.total_cost(@plan) - revision.saving
+      and pay.owed_to_cast(revision.after.plan) == pay.owed_to_cast(@plan) - revision.saving
   }
 
   revision = try Revision.of(@plan, @best.order)
