@@ -13,12 +13,14 @@ import ./film
 import ./painting
 import ./printout { Printout }
 import ./proposal
+import ./report { Report }
 import ./summary { Summary }
 import ./toolbar { Toolbar }
 import ./top_bar { TopBar }
 
 view Page() {
   live chart = Chart.of(day_drag.preview else painting.preview else proposal.plan_shown)
+  live report = Report.of(film.plan, proposal.shown)
 
   <div class="page" on.keydown={commands.press(event)}>
     <TopBar/>
@@ -35,7 +37,7 @@ view Page() {
       </section>
       <Details chart={@chart}/>
     </main>
-    <Printout plan={proposal.plan_shown} revision={proposal.shown}/>
+    <Printout report={@report}/>
     if film.clashing is some(plan) { <ClashDialog plan={plan}/> }
     <editors.Editors/>
     <commands.Help/>

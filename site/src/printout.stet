@@ -5,32 +5,20 @@ import time { Date }
 import ./chart { Chart }
 import ./key { Key }
 import ./move_list { MoveList }
-import ./plan { Plan }
+import ./report { Report, sheets }
 import ./revision { Revision }
 import ./words
 
-// A longer shoot is split evenly over several sheets, so that no column is cut off.
-const most_dates_per_sheet = 20
-
-// The first slot of each sheet, with the slot after its last.
-fn sheets(size: Int) -> List<(Int, Int)> {
-  count = max(1, size.ceil_div(most_dates_per_sheet))
-  List.filled_by(count, sheet => (size * sheet / count, size * (sheet + 1) / count))
-}
-
-// `revision` is the proposal that `plan` comes from, if it hasn't been kept yet.
-pub view Printout(plan: Plan, revision: Revision?) {
-  live chart = Chart.of(plan)
-
+pub view Printout(report: Report) {
   <article class="printout">
-    for number, (start, end) in sheets(plan.dates.size) key number {
+    for number, (start, end) in sheets(report.chart.plan.dates.size) key number {
       <section class="sheet">
-        <Heading chart={@chart} revision={revision}/>
-        <Sheet chart={@chart} start={start} end={end}/>
+        <Heading chart={report.chart} revision={report.revision}/>
+        <Sheet chart={report.chart} start={start} end={end}/>
         <Key/>
       </section>
     }
-    if revision is some(proposed) {
+    if report.revision is some(proposed) {
       <section class="changes">
         <h2>"What moves"</h2>
         <MoveList moves={proposed.moves()}/>
