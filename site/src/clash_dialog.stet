@@ -3,20 +3,12 @@
 import locale
 import widgets/dialog
 import ./film
-import ./make_room { Obstacle }
+import ./make_room { Obstacle, remedy_for }
 import ./move_list { MoveList }
 import ./plan { Money, Plan }
-import ./revision { Revision }
 import ./words
 
 const most_clashes_shown = 4
-
-type Remedy = reorder(Revision) | impossible(Obstacle)
-
-fn remedy_for(plan: Plan) -> Remedy {
-  order = make_room.find_order(plan) catch obstacle { return :impossible(obstacle) }
-  :reorder(Revision.of(plan, order) else panic("make_room found an order that breaks a rule"))
-}
 
 pub view ClashDialog(plan: Plan) {
   live remedy = remedy_for(plan)

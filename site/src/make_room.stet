@@ -1,7 +1,10 @@
 // Finds an order for a plan that calls someone on a date when they're unavailable, or the reason
 // that there's none. This is bipartite matching of days to dates, starting from where they are.
 import ./plan { Plan }
+import ./revision { Revision }
 import ./schedule
+
+part proofs/make_room
 
 pub type Obstacle =
   // The day in this slot is pinned to a date that its cast can't make.
@@ -9,10 +12,38 @@ pub type Obstacle =
   // The days in these slots can only be shot in `open_slots`, of which there's one too few.
   | crowded(slots: List<Int>, open_slots: List<Int>)
 
+pub type Remedy = reorder(Revision) | impossible(Obstacle)
+
+pub fn remedy_for(plan: Plan) -> Remedy {
+  // Only a cost that's too large for Money could stop it.
+  claim never panics except [prelude.Slice.sum]
+  claim if result is :reorder(revision) { identical(revision.before, plan) }
+  claim if result is :impossible(_) { has_no_order(plan) }
+
+  order = find_order(plan) catch obstacle { return :impossible(obstacle) }
+  :reorder(Revision.of(plan, order) else never)
+}
+
 // Returns an order for `schedule.arrange`, or fails with an Obstacle.
 pub fn find_order(plan: Plan) -> List<Int> {
+  claim never panics
+  claim if succeeds { schedule.obeys_rules(plan, result) }
+  claim if fails { has_no_order(plan) }
+
   var seats = List<Int?>(), displaced = List<Int>()
   for slot, day in plan.days {
+    invariant seats.size == slot
+    invariant every at in 0..slot {
+      if plan.can_shoot(plan.days[at], plan.dates[at]) {
+        seats[at] == at
+      } else {
+        seats[at] is none and not plan.days[at].is_pinned and displaced.has(at)
+      }
+    }
+
+    invariant every it in displaced { 0 <= it < slot and seats[it] is none }
+    invariant displaced.all_distinct(it => it)
+
     if plan.can_shoot(day, plan.dates[slot]) {
       seats.push(slot)
     } else if day.is_pinned {
@@ -23,30 +54,69 @@ pub fn find_order(plan: Plan) -> List<Int> {
     }
   }
 
-  for day in displaced { seat(plan, edit seats, day) }
-  seats.map(day => day else panic("every displaced day has filled one empty seat"))
+  for done, day in displaced {
+    invariant is_seating(plan, seats)
+    invariant every it in 0..plan.days.size {
+      is_seated(seats, it) == not displaced[done..].has(it)
+    }
+
+    seat(plan, edit seats, day)
+  }
+
+  proof fills_every_seat(plan, seats)
+  order = seats.map(day => day else never)
+  proof is_each_once(order)
+  order
 }
 
 // Gives the day a slot by the shortest chain of moves that ends in an empty one. A day is known by
 // the slot that it has in the plan, and `seats` says which day each slot has now.
 fn seat(plan: Plan, edit seats: List<Int?>, day: Int) {
+  proved require is_seating(plan, seats) and 0 <= day < plan.days.size and not is_seated(seats, day)
+  claim never panics
+  claim if succeeds {
+    is_seating(plan, seats) and seats_one_more(old seats, seats, day)
+  }
+
+  claim if fails { has_no_order(plan) }
+
   var movers: List<Int> = [day]
   var wanted_by = Map<Int, Int>(), next = 0
   while next < movers.size {
+    invariant 0 <= next <= movers.size and identical(seats, old seats)
+    invariant is_frontier(plan, seats, day, movers, wanted_by)
+    invariant every at in 0..next { wants_no_more(plan, movers[at], wanted_by) }
+
     mover = movers[next]
     next += 1
-    for slot in open_slots(plan, mover) {
+    open = open_slots(plan, mover)
+    for done, slot in open {
+      invariant 0 < next <= movers.size
+        and movers[next - 1] == mover
+        and identical(seats, old seats)
+      invariant is_frontier(plan, seats, day, movers, wanted_by)
+      invariant every at in 0..next - 1 { wants_no_more(plan, movers[at], wanted_by) }
+      invariant every at in 0..done { wanted_by.has(open[at]) }
+
       if wanted_by.has(slot) { continue }
       wanted_by[slot] = mover
-      movers.push(seats[slot] else return shift_along(edit seats, wanted_by, slot))
+      movers.push(seats[slot] else return shift_along(plan, edit seats, day, wanted_by, slot))
     }
   }
 
+  proof too_few_slots(plan, movers, wanted_by)
   fail Obstacle.crowded(movers.sorted(), wanted_by.keys().sorted())
 }
 
 // The unpinned slots on whose dates the day's whole cast is free, nearest first.
 fn open_slots(plan: Plan, day: Int) -> List<Int> {
+  require 0 <= day < plan.days.size
+  claim never panics
+  claim every slot in result { is_open(plan, day, slot) }
+  claim every slot in 0..plan.days.size {
+    if is_open(plan, day, slot) { result.has(slot) }
+  }
+
   schedule.same_order(plan.days.size)
     .filter(
       slot => not plan.days[slot].is_pinned and plan.can_shoot(plan.days[day], plan.dates[slot])
@@ -55,12 +125,33 @@ fn open_slots(plan: Plan, day: Int) -> List<Int> {
 }
 
 // Fills the empty slot with the day that wants it, then the slot that this leaves, and so on.
-fn shift_along(edit seats: List<Int?>, wanted_by: Map<Int, Int>, empty_slot: Int) {
+fn shift_along(
+  plan: Plan,
+  edit seats: List<Int?>,
+  day: Int,
+  wanted_by: Map<Int, Int>,
+  empty_slot: Int,
+) {
+  proved require is_seating(plan, seats) and not is_seated(seats, day)
+  proved require is_chain(plan, seats, day, wanted_by)
+  proved require wanted_by.has(empty_slot) and seats.get(empty_slot) == some(none)
+  claim never panics
+  claim is_seating(plan, seats) and seats_one_more(old seats, seats, day)
+
   var slot = empty_slot
   loop {
-    mover = wanted_by.get(slot) else panic("each slot in the chain was reached by a day")
+    invariant is_seating(plan, seats) and is_chain(plan, seats, day, wanted_by)
+    invariant wanted_by.has(slot) and seats.get(slot) == some(none)
+    invariant every it in 0..seats.size { is_seated(seats, it) == is_seated(old seats, it) }
+
+    mover = wanted_by.get(slot) else never
     vacated = seats.find(mover)
     seats[slot] = mover
     slot = vacated else return
+    seats[slot] = none
   }
+}
+
+pub spec fn has_no_order(plan: Plan) -> Bool {
+  every order: List<Int> { not schedule.obeys_rules(plan, order) }
 }

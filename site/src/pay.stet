@@ -118,13 +118,13 @@ pub spec fn owed_to(plan: Plan, actor: Actor) -> Money {
 pub spec fn owed_to_cast(plan: Plan) -> Money { plan.cast.sum(actor => owed_to(plan, actor)) }
 
 pub fn actor_cost(plan: Plan, actor: Actor) -> Money {
-  claim result == owed_to(plan, actor)
+  claim result == owed_to(plan, actor) and result >= 0
 
   marks(plan, actor).sum(mark => pay_for(actor, mark))
 }
 
 pub fn total_cost(plan: Plan) -> Money {
-  claim result == owed_to_cast(plan)
+  claim result == owed_to_cast(plan) and result >= 0
 
   plan.cast.sum(actor => actor_cost(plan, actor))
 }
