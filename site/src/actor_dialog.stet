@@ -55,12 +55,12 @@ pub view ActorDialog(actor: Actor?, on.close) {
       unavailable: actor?.unavailable else [],
     }
 
-    film.change(casting.with_actor(film.plan, saved))
+    film.change(:save_actor(saved))
     on.close()
   }
 
   fn remove(id: Int) {
-    film.change(casting.without_actor(film.plan, id))
+    film.change(:remove_actor(id))
     on.close()
   }
 

@@ -17,6 +17,16 @@ import ./report { Report }
 import ./summary { Summary }
 import ./toolbar { Toolbar }
 import ./top_bar { TopBar }
+import ./film_files
+import ./film_dialogs
+
+// Whichever handler runs, the film is only written by the functions whose claims say how it may
+// change, or by Undo and Redo. Only starting or opening a film may replace it.
+claim never uses Storage.set except [film.write]
+claim never uses film.write except [film.save, film.step_back, film.step_forward]
+claim never uses film.save except [film.offer, film.keep]
+claim never uses film.offer except [film.change, film.replace_with]
+claim never uses film.replace_with except [film_files.replace_film, film_dialogs.NewFilmDialog]
 
 view Page() {
   live chart = Chart.of(day_drag.preview else painting.preview else proposal.plan_shown)

@@ -23,7 +23,7 @@ pub view ClashDialog(plan: Plan) {
           <p id="effect">{effect_on_cost(revision.saving)}</p>
           <footer>
             <button on.click={film.drop_clashing()}>"Cancel my change"</button>
-            <button class="primary" autofocus on.click={film.keep(revision.after)}>
+            <button class="primary" autofocus on.click={film.keep(revision)}>
               "Move the days"
             </button>
           </footer>

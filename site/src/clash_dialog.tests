@@ -47,3 +47,11 @@ test "the offer is withdrawn when another tab changes the film" {
   open_tab("/").click(cell(0, 1))
   expect not tab.is_visible("Move the days")
 }
+
+test "Undo doesn't change the film behind the offer" {
+  tab = open_film(plan_of(["W.U", "..."]))
+  tab.click(cell(1, 0))
+  tab.click(cell(0, 2))
+  tab.press("ctrl+z")
+  expect row(tab, 1) == "SWF . ." and tab.is_visible("Move the days")
+}

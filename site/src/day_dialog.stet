@@ -3,7 +3,6 @@ import locale
 import time { Date }
 import unicode
 import widgets/dialog
-import ./calendar
 import ./film
 import ./plan { Day, Plan, Setting }
 import ./week
@@ -25,24 +24,21 @@ pub view DayDialog(plan: Plan, slot: Int?, on.close) {
     trimmed = unicode.trim(@name)
     if trimmed.is_empty() { return refuse("Enter a name, such as the day's main set.") }
     chosen = @date else return refuse("Enter a date.")
-    day = Day { ..(@existing else Day { name: "" }), name: trimmed, setting: @setting }
     if slot is some(it) {
-      moved = calendar.move_to_date(calendar.with_day(plan, it, day), it, chosen) catch refusal {
+      film.change(:edit_day(it, trimmed, @setting, chosen)) catch refusal {
         return refuse(words.refusal(refusal))
       }
-
-      film.change(moved)
     } else if plan.dates.has(chosen) {
       return refuse("Another day is already shot on {words.date(chosen)}.")
     } else {
-      film.change(calendar.with_new_day(plan, day, chosen))
+      film.change(:add_day(Day { name: trimmed, setting: @setting }, chosen))
     }
 
     on.close()
   }
 
   fn remove(it: Int) {
-    film.change(calendar.without_day(plan, it))
+    film.change(:remove_day(it))
     on.close()
   }
 

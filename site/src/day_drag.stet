@@ -60,14 +60,9 @@ fn slot_at(x: F64, size: Int) -> Int {
 
 fn drop() {
   it = replace(edit @held, none) else return
-  reordered = calendar.reorder(
-    it.plan,
-    calendar.slid_order(it.plan, it.from, it.to),
-  ) catch refusal {
-    return toasts.show(words.refusal(refusal), kind: :warning)
+  film.change(:slide(it.from, it.to)) catch refusal {
+    toasts.show(words.refusal(refusal), kind: :warning)
   }
-
-  film.keep(reordered)
 }
 
 // A long shoot is wider than the window.

@@ -1,9 +1,12 @@
 // The film that's being planned, which is saved in the browser. It's kept as a Schedule, so no
-// handler can leave someone called on a date when they're unavailable.
+// handler can leave someone called on a date when they're unavailable. A handler can't hand over a
+// schedule of its own making either, but only a Change, a Revision or a whole other film.
 import storage
 import extra/undo
+import ./change { Change }
 import ./example
 import ./plan { Plan }
+import ./revision { Revision }
 import ./schedule { Schedule }
 
 var history = undo.History<Schedule>.new(max_steps: 200)
@@ -19,28 +22,65 @@ pub live is_unreadable = @store.is_unreadable
 pub live can_undo = @history.can_undo()
 pub live can_redo = @history.can_redo()
 
+// Fails with a calendar.Refusal.
+pub fn change(wanted: Change) {
+  claim before offer(next) {
+    wanted.is_harmless(@plan, next) and identical(next, wanted.applied_to(@plan))
+  }
+
+  claim if succeeds { offer.calls.size == 1 }
+
+  offer(wanted.applied_to(@plan))
+}
+
+// Puts another film in this one's place. app.stet says who may.
+pub fn replace_with(other: Plan) {
+  claim before offer(next) { identical(next, other) }
+
+  offer(other)
+}
+
+// Keeps a new order of the film's days, or of the change that's waiting for one. An order that was
+// found for some other plan would take back whatever has changed since, so it's ignored.
+pub fn keep(revision: Revision) {
+  claim before save(next) {
+    schedule.is_reordering(@clashing else @plan, next.plan) and identical(next, revision.after)
+  }
+
+  claim if revision.before == old (@clashing else @plan) { save called }
+
+  if revision.before == (@clashing else @plan) { save(revision.after) }
+}
+
+fn offer(next: Plan) {
+  claim before save(saved) { identical(saved.plan, next) }
+  claim if schedule.has_no_clash(next) { save called } else { @clashing == next }
+
+  if Schedule.of(next) is some(valid) { save(valid) } else { @clashing = next }
+}
+
 // Makes this the film's schedule, as one step that can be undone.
-pub fn keep(next: Schedule) {
+fn save(next: Schedule) {
+  claim before write(saved) { identical(saved, next) }
+
   @clashing = none
   if next == @store.value { return }
   @history.record(@store.value)
-  @store.set(next)
+  write(next)
 }
 
-pub fn change(next: Plan) {
-  if Schedule.of(next) is some(valid) { keep(valid) } else { @clashing = next }
-}
+fn write(next: Schedule) { @store.set(next) }
 
 pub fn drop_clashing() { @clashing = none }
 
 pub fn step_back() {
   var restored = copy @store.value
-  if @history.undo(edit restored) { @store.set(restored) }
+  if @history.undo(edit restored) { write(restored) }
 }
 
 pub fn step_forward() {
   var restored = copy @store.value
-  if @history.redo(edit restored) { @store.set(restored) }
+  if @history.redo(edit restored) { write(restored) }
 }
 
 // Undo, or a change that was waiting, would erase what the other tab has just done.

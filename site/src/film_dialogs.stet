@@ -66,7 +66,7 @@ pub view NewFilmDialog(on.close) {
       return
     }
 
-    film.change(plan)
+    film.replace_with(plan)
     on.close()
   }
 
@@ -106,11 +106,10 @@ fn changes_dates(plan: Plan, basics: Basics) -> Bool {
   basics.start != before.start or basics.weekdays != before.weekdays
 }
 
-fn updated_plan(plan: Plan, basics: Basics) -> Plan {
-  renamed = Plan { ..plan, title: basics.checked_title(), currency: basics.currency }
-  if not changes_dates(plan, basics) { return renamed }
-  dates = basics.dates(plan.days.size)
-  week.with_dates(renamed, dates) catch refusal {
+fn save_basics(plan: Plan, basics: Basics) {
+  title = basics.checked_title()
+  dates = if changes_dates(plan, basics) { basics.dates(plan.days.size) } else { plan.dates }
+  film.change(:set_basics(title, basics.currency, dates)) catch refusal {
     fail Problem { sentence: "{words.refusal(refusal)} Unpin it to move the shoot." }
   }
 }
@@ -120,12 +119,11 @@ pub view SettingsDialog(plan: Plan, on.close) {
   var problem = ""
 
   fn save() {
-    updated = updated_plan(plan, @basics) catch found {
+    save_basics(plan, @basics) catch found {
       @problem = found.sentence
       return
     }
 
-    film.change(updated)
     on.close()
   }
 

@@ -46,5 +46,5 @@ fn replace_film(plan: Plan) {
     if not is_wanted { return }
   }
 
-  film.change(plan)
+  film.replace_with(plan)
 }

@@ -30,7 +30,7 @@ pub fn cancel() { @started = none }
 // Paints or erases one cell, for a tap or a key.
 pub fn dab(cell: Cell) {
   if @current is not none or proposal.refuses_edit() { return }
-  film.change(Stroke.begin(film.plan, @brush, cell).applied_to(film.plan))
+  film.change(:paint(Stroke.begin(film.plan, @brush, cell)))
 }
 
 // The button may be let go anywhere, so this listens to the whole window.
@@ -38,7 +38,7 @@ task finish_on_release {
   run while @started is not none
 
   await Window.wait_for(["pointerup"])
-  if @preview is some(painted) { film.change(painted) }
+  if @current is some(finished) { film.change(:paint(finished)) }
   cancel()
 }
 

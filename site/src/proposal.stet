@@ -37,7 +37,7 @@ pub action look_for_cheaper() {
 pub fn accept() {
   revision = @found else return
   discard()
-  film.keep(revision.after)
+  film.keep(revision)
 }
 
 pub fn discard() {

@@ -1,6 +1,5 @@
 // The head of a day's column, which is drawn like a strip of a stripboard.
 import icons { Icon }
-import ./calendar
 import ./day_drag
 import ./editors
 import ./film
@@ -8,9 +7,7 @@ import ./plan { Day }
 import ./proposal
 
 fn toggle_pin(slot: Int) {
-  if proposal.refuses_edit() { return }
-  day = film.plan.days[slot]
-  film.change(calendar.with_day(film.plan, slot, Day { ..day, is_pinned: not day.is_pinned }))
+  if not proposal.refuses_edit() { film.change(:toggle_pin(slot)) }
 }
 
 pub view Strip(day: Day, slot: Int) {

@@ -1,0 +1,86 @@
+// Everything that someone can do to a film by hand. A handler asks for one of these, and doesn't
+// work out the new plan itself, so the claims here hold whichever handler asked.
+import time { Date }
+import ./calendar
+import ./casting
+import ./plan { Actor, Currency, Day, Plan, Setting }
+import ./schedule
+import ./stroke { Stroke }
+import ./week
+
+pub type Change =
+  | paint(Stroke)
+  | save_actor(Actor)
+  | remove_actor(id: Int)
+  | add_day(day: Day, date: Date)
+  | remove_day(slot: Int)
+  | toggle_pin(slot: Int)
+  | edit_day(slot: Int, name: Text, setting: Setting, date: Date)
+  | slide(from: Int, to: Int)
+  | set_basics(title: Text, currency: Currency, dates: List<Date>)
+
+// Fails with a calendar.Refusal. The plan that it returns may have a clash.
+pub fn Change.applied_to(self, plan: Plan) -> Plan {
+  claim if succeeds { @is_harmless(plan, result) }
+
+  // One that moves days does nothing else to them.
+  claim if succeeds and self is :slide(_, _) { schedule.is_reordering(plan, result) }
+  claim if succeeds and self is :edit_day(slot, name, setting, _) {
+    schedule.keeps_days(
+      calendar.with_day(plan, slot, Day { ..plan.days[slot], name, setting }),
+      result,
+    )
+  }
+
+  claim if succeeds and self is :set_basics(_, _, _) { identical(result.days, plan.days) }
+
+  // No other can be refused.
+  claim succeeds or self is :slide(_, _) | :edit_day(_, _, _, _) | :set_basics(_, _, _)
+
+  match self {
+    :paint(stroke) => stroke.applied_to(plan)
+    :save_actor(actor) => casting.with_actor(plan, actor)
+    :remove_actor(id) => casting.without_actor(plan, id)
+    :add_day(day, date) => calendar.with_new_day(plan, day, date)
+    :remove_day(slot) => calendar.without_day(plan, slot)
+    :toggle_pin(slot) => {
+      day = plan.days[slot]
+      calendar.with_day(plan, slot, Day { ..day, is_pinned: not day.is_pinned })
+    }
+    :edit_day(slot, name, setting, date) => {
+      renamed = calendar.with_day(plan, slot, Day { ..plan.days[slot], name, setting })
+      calendar.move_to_date(renamed, slot, date)
+    }
+    :slide(from, to) => calendar.reorder(plan, calendar.slid_order(plan, from, to)).plan
+    :set_basics(title, currency, dates) => week.with_dates(Plan { ..plan, title, currency }, dates)
+  }
+}
+
+// Whatever it's for, a change loses no day, alters no cast and moves no pinned day unless it says
+// so.
+pub spec fn Change.is_harmless(self, before: Plan, after: Plan) -> Bool {
+  gained = match self {
+    :add_day(_, _) => 1
+    :remove_day(_) => -1
+    else => 0
+  }
+
+  after.days.size == before.days.size + gained
+    and (identical(after.cast, before.cast)
+      or self is :paint(_) | :save_actor(_) | :remove_actor(_))
+    and (gained != 0
+      or self is :paint(_) | :remove_actor(_)
+      or is_permutation(after.days.map(day => day.cast), before.days.map(day => day.cast)))
+    and every slot, day in before.days {
+      self == :remove_day(slot) or any at, it in after.days {
+        @may_become(slot, day, it) and (not day.is_pinned or after.dates[at] == before.dates[slot])
+      }
+    }
+}
+
+spec fn Change.may_become(self, slot: Int, day: Day, it: Day) -> Bool {
+  (identical(it.cast, day.cast) or self is :paint(_) | :remove_actor(_))
+    and (it.is_pinned == day.is_pinned or self == :toggle_pin(slot))
+    and ((it.name == day.name and it.setting == day.setting)
+      or (self is :edit_day(edited, _, _, _) and edited == slot))
+}
