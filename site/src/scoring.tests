@@ -1,4 +1,6 @@
+import random
 import ./chart { Chart }
+import ./films { tangled_film }
 import ./helpers { Sketch, every_order }
 
 test "a score agrees with the chart of the same order" (sketch: Sketch, choice: u16) {
@@ -10,4 +12,15 @@ test "a score agrees with the chart of the same order" (sketch: Sketch, choice: 
   expect score.hold_cents == chart.hold_pay().units
   expect (score.clashes > 0)
     == chart.rows.any(row => row.cells.any(cell => cell.mark == :work and cell.is_unavailable))
+}
+
+test "it agrees on a film of 40 days too" (seed: u16) {
+  plan = tangled_film(40, 16, seed)
+  var order = List.filled_by(40, slot => slot), rng = random.new(seed)
+  rng.shuffle(edit order)
+  shuffled = Plan { ..plan, days: order.map(source => plan.days[source]) }
+  score = Scorer(plan).score(order)
+  expect score.hold_cents == Chart.of(shuffled).hold_pay().units
+  expect score.clashes
+    == order.count(slot => not plan.can_shoot(shuffled.days[slot], plan.dates[slot]))
 }

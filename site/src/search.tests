@@ -1,3 +1,7 @@
+import ./chart { Chart }
+import ./cheapest { cheapest_order }
+import ./example
+import ./films { long_film, short_film, tangled_film }
 import ./helpers { Sketch, day_names, every_order, plan_of }
 import ./make_room
 
@@ -40,4 +44,77 @@ test "on a small film it finds the cheapest order there is" (sketch: Sketch) {
   plan = (schedule.arrange(sketch.plan(), start) else panic("that order is allowed")).plan
   savings = every_order(sketch.size).filter_map(order => Revision.of(plan, order)?.saving)
   expect (search_fully(plan)?.saving else 0) == savings.max()
+}
+
+fn hold_cents(plan: Plan) -> Int { Chart.of(plan).hold_pay().units }
+
+fn hold_cents_left(plan: Plan, seed: Int) -> Int {
+  hold_cents(search_fully(plan, seed)?.after.plan else plan)
+}
+
+test "on the example it finds the cheapest order there is" {
+  set_time_limit(5m)
+  plan = example.schedule().plan
+  expect cheapest_order(plan)?.hold_cents == 615_000
+  for seed in 0..5 { expect hold_cents_left(plan, seed) == 615_000 }
+}
+
+test "on films of 16 days it finds the cheapest order there is" {
+  set_time_limit(2m)
+  for seed in 0..15 {
+    film = short_film(16, seed)
+    expect hold_cents_left(film.plan, seed) == film.least_hold_cents
+  }
+}
+
+test "on films of 30 days in two stories it finds the cheapest order there is" {
+  set_time_limit(2m)
+  for seed in 0..8 {
+    film = long_film(2, 15, seed)
+    expect hold_cents_left(film.plan, seed) == film.least_hold_cents
+  }
+}
+
+// It missed the cheapest order on 2 of the first 20 of these films.
+test "on films of 40 days in four stories it mostly finds the cheapest order, and is never far off" {
+  set_time_limit(3m)
+  var misses = 0
+  for seed in 0..12 {
+    film = long_film(4, 10, seed)
+    excess = hold_cents_left(film.plan, seed) - film.least_hold_cents
+    possible_saving = hold_cents(film.plan) - film.least_hold_cents
+    expect 0 <= 100 * excess <= 3 * possible_saving
+    if excess > 0 { misses += 1 }
+  }
+
+  expect misses <= 3
+}
+
+// Nobody knows these films' cheapest orders, so each has the best of 40 searches, in dollars of
+// hold pay. One search averaged 2% more than that, and the worst of the 240 was 7% more.
+data Record { days: Size, actors: Size, seed: Int, start: Int, best: Int }
+
+const records = [
+  Record { days: 30, actors: 12, seed: 1, start: 77_000, best: 32_250 },
+  Record { days: 30, actors: 12, seed: 2, start: 67_450, best: 23_900 },
+  Record { days: 30, actors: 12, seed: 3, start: 72_600, best: 28_650 },
+  Record { days: 40, actors: 16, seed: 1, start: 226_150, best: 79_800 },
+  Record { days: 40, actors: 16, seed: 2, start: 180_550, best: 58_900 },
+  Record { days: 40, actors: 16, seed: 3, start: 196_150, best: 91_750 },
+]
+
+test "on films of 30 and 40 days with tangled casts it comes close to the best orders known" {
+  set_time_limit(3m)
+  var total_cents = 0
+  for record in records {
+    plan = tangled_film(record.days, record.actors, record.seed)
+
+    // The record is no use if the seed has come to give another film.
+    expect hold_cents(plan) == 100 * record.start
+    cents = hold_cents_left(plan, 100)
+    expect cents <= 108 * record.best
+    total_cents += cents
+  }
+
+  expect total_cents <= 103 * records.sum(record => record.best)
 }

@@ -1,0 +1,96 @@
+// Finds the cheapest order exactly, to judge the search by. It's written from the rules in
+// README.md, and shares no code with pay.stet or scoring.stet.
+import time
+import ./helpers { Sketch, every_order }
+import ./plan { Actor, Plan }
+import ./revision { Revision }
+import ./chart
+
+pub data Best { order: List<Int>, hold_cents: Int }
+
+// All that the cost of the later dates depends on: a bit for each day that's been shot, and the
+// last call of each actor who may yet be released.
+data Progress { shot: Int, last_calls: List<Int> }
+
+// Fills one date at a time, and keeps the cheapest way to each Progress. That's quick enough for
+// some 16 days. It returns none if no order is allowed.
+pub fn cheapest_order(plan: Plan) -> Best? {
+  calls = plan.cast.map(actor => days_calling(plan, actor))
+  var ways = Map<Progress, Best>()
+  ways[Progress { shot: 0, last_calls: List.filled(plan.cast.size, -1) }] = Best {
+    order: [],
+    hold_cents: 0,
+  }
+
+  for slot in 0..plan.days.size {
+    choices = List.filled_by(plan.days.size, day => day).filter(day => fits(plan, day, slot))
+    var longer = Map<Progress, Best>()
+    for progress, way in ways {
+      for day in choices {
+        if progress.shot & (1 << day) != 0 { continue }
+        (next, cents) = shoot(plan, calls, progress, day, slot)
+        hold_cents = way.hold_cents + cents
+        if longer.get(next) is some(known) and known.hold_cents <= hold_cents { continue }
+        longer[next] = Best { order: way.order + [day], hold_cents }
+      }
+    }
+
+    ways = longer
+  }
+
+  ways.values().min_by(way => way.hold_cents)
+}
+
+fn days_calling(plan: Plan, actor: Actor) -> Int {
+  var days = 0
+  for index, day in plan.days {
+    if day.cast.has(actor.id) { days |= 1 << index }
+  }
+
+  days
+}
+
+fn fits(plan: Plan, day: Int, slot: Int) -> Bool {
+  (day == slot or not (plan.days[day].is_pinned or plan.days[slot].is_pinned))
+    and not plan.cast.any(
+      actor => plan.days[day].cast.has(actor.id) and actor.unavailable.has(plan.dates[slot])
+    )
+}
+
+// Someone with no release terms is paid date by date, and anyone else when their gap ends.
+fn shoot(plan: Plan, calls: [Int], before: Progress, day: Int, slot: Int) -> (Progress, Int) {
+  var after = Progress { ..before, shot: before.shot | (1 << day) }, cents = 0
+  for place, actor in plan.cast {
+    rate = (actor.hold_rate else actor.day_rate).units
+    is_called = calls[place] & (1 << day) != 0
+    has_more = calls[place] & ~after.shot != 0
+    if actor.release == :not_allowed {
+      if not is_called and has_more and calls[place] & before.shot != 0 { cents += rate }
+    } else if is_called {
+      last_call = before.last_calls[place]
+      if last_call >= 0 and not is_released(plan, actor, last_call, slot) {
+        cents += rate * (slot - last_call - 1)
+      }
+
+      after.last_calls[place] = if has_more { slot } else { -1 }
+    }
+  }
+
+  (after, cents)
+}
+
+fn is_released(plan: Plan, actor: Actor, last_call: Int, next_call: Int) -> Bool {
+  match actor.release {
+    :not_allowed => false
+    :shooting_days(days) => next_call - last_call > days
+    :calendar_days(days) => time.days_between(plan.dates[last_call], plan.dates[next_call]) > days
+  }
+}
+
+test "it agrees with trying every order" (sketch: Sketch) {
+  plan = sketch.plan()
+  costs = every_order(sketch.size)
+    .filter_map(order => Revision.of(plan, order))
+    .map(revision => chart.Chart.of(revision.after.plan).hold_pay().units)
+  expect cheapest_order(plan)?.hold_cents == costs.min()
+}

@@ -1,0 +1,101 @@
+// Films of a real size, each made from a seed.
+import random
+import time { Date }
+import ./cheapest { cheapest_order }
+import ./helpers { march }
+import ./make_room
+import ./plan { Actor, Day, Money, Plan, Release }
+import ./schedule
+import ./week
+
+// A film, with what its holds cost in its cheapest order.
+pub data Puzzle { plan: Plan, least_hold_cents: Int }
+
+// A film whose calls, pins and absences are all drawn at random.
+pub fn tangled_film(size: Size, actors: Size, seed: Int) -> Plan {
+  var rng = random.new(seed)
+  var plan = story(size, actors, 0, edit rng)
+  for place in 3..actors by 4 { plan.cast[place].release = :calendar_days(7) }
+  for place in 5..actors by 4 { plan.cast[place].release = :shooting_days(4) }
+  with_restrictions(plan, edit rng)
+}
+
+pub fn short_film(size: Size, seed: Int) -> Puzzle {
+  plan = tangled_film(size, 8, seed)
+  Puzzle { plan, least_hold_cents: (cheapest_order(plan) else never).hold_cents }
+}
+
+// A film of several stories, each with its own cast. No order pays those casts less than shooting
+// each story by itself in its cheapest order. The guests, pins and absences are then chosen so that
+// this order allows them at no cost, and the days are shuffled.
+pub fn long_film(stories: Size, days_each: Size, seed: Int) -> Puzzle {
+  var rng = random.new(seed)
+  var cast = List<Actor>(), days = List<Day>(), least_hold_cents = 0
+  for _ in 0..stories {
+    alone = story(days_each, 8, cast.size, edit rng)
+    best = cheapest_order(alone) else never
+    cast.extend(alone.cast)
+    days.extend(best.order.map(day => alone.days[day]))
+    least_hold_cents += best.hold_cents
+  }
+
+  var plan = Plan { title: "Long", cast, dates: weekdays(days.size), days }
+  for _ in 0..stories { add_guest(edit plan, edit rng) }
+  Puzzle { plan: shuffled(with_restrictions(plan, edit rng), edit rng), least_hold_cents }
+}
+
+fn weekdays(count: Size) -> List<Date> {
+  week.lay_out(march(1), week.usual_weekdays, count) else never
+}
+
+// The cast runs from a lead who's in most days to one who's in a few.
+fn story(size: Size, actors: Size, first_id: Int, edit rng: random.Rng) -> Plan {
+  var cast = List<Actor>()
+  var days = List.filled_by(size, slot => Day { name: "{first_id}.{slot}" })
+  for rank in 0..actors {
+    cast.push(actor_with(first_id + rank, edit rng))
+    for edit day in days {
+      if rng.below(100) < 60 - 48 * rank / actors { day.cast.push(first_id + rank) }
+    }
+  }
+
+  Plan { title: "Story", cast, dates: weekdays(size), days }
+}
+
+fn actor_with(id: Int, edit rng: random.Rng) -> Actor {
+  Actor { id, name: "Actor {id}", day_rate: Money.units(5000 * (4 + rng.below(21))) }
+}
+
+// A guest works two pairs of days, which are just far enough apart for a release.
+fn add_guest(edit plan: Plan, edit rng: random.Rng) {
+  id = plan.cast.size
+  gap = 5 + rng.below(6)
+  first = rng.below(plan.days.size - gap - 3)
+  calendar_gap = time.days_between(plan.dates[first + 1], plan.dates[first + 2 + gap]) - 1
+  release: Release = if id % 2 == 0 { :shooting_days(gap) } else { :calendar_days(calendar_gap) }
+  plan.cast.push(Actor { ..actor_with(id, edit rng), release })
+  for slot in [first, first + 1, first + 2 + gap, first + 3 + gap] { plan.days[slot].cast.push(id) }
+}
+
+// Pins two days, and makes each actor unavailable on about a tenth of the dates that they have
+// free.
+fn with_restrictions(plan: Plan, edit rng: random.Rng) -> Plan {
+  var cast = plan.cast, days = plan.days
+  for _ in 0..2 { days[rng.below(days.size)].is_pinned = true }
+  for edit actor in cast {
+    for slot, day in days {
+      if not day.calls(actor) and rng.below(10) == 0 { actor.unavailable.push(plan.dates[slot]) }
+    }
+  }
+
+  Plan { ..plan, cast, days }
+}
+
+fn shuffled(plan: Plan, edit rng: random.Rng) -> Plan {
+  free_slots = schedule.same_order(plan.days.size).filter(slot => not plan.days[slot].is_pinned)
+  var sources = copy free_slots, days = plan.days
+  rng.shuffle(edit sources)
+  for at, slot in free_slots { days[slot] = plan.days[sources[at]] }
+  :reorder(revision) = make_room.remedy_for(Plan { ..plan, days }) else never
+  revision.after.plan
+}
