@@ -1,4 +1,7 @@
+import random
+import ./films { tangled_film }
 import ./helpers { Sketch, every_order, plan_of }
+import ./plan { Actor, Day }
 
 test "a plan with no clash is left as it is" {
   expect find_order(plan_of(["WU.", ".WW"])) == [0, 1, 2]
@@ -32,4 +35,39 @@ test "an order is found whenever there is one" (sketch: Sketch) {
   }
 
   expect schedule.is_allowed(plan, order)
+}
+
+test "a chain of moves can run the length of a film" {
+  // Each day but the last can only stay or go one date later, and the last needs the first date.
+  var plan = tangled_film(40, 0, 1)
+  for slot in 0..40 {
+    free = if slot == 39 { [0, 0] } else { [slot, slot + 1] }
+    unavailable = plan.dates.filter(date => not free.any(it => plan.dates[it] == date))
+    plan.cast.push(Actor { id: slot, name: "Actor {slot}", day_rate: 100, unavailable })
+    plan.days[slot] = Day { name: "{slot}", cast: [slot] }
+  }
+
+  expect find_order(plan) == [39] + schedule.same_order(39)
+}
+
+// The proof doesn't say that the search for room ends, or what an obstacle names.
+test "a crowded film of 40 days gets an order, or an obstacle that's real" (seed: u16) {
+  var plan = tangled_film(40, 16, seed), rng = random.new(seed)
+  for _ in 0..rng.below(200) {
+    plan.cast[rng.below(16)].unavailable.push(plan.dates[rng.below(40)])
+  }
+
+  for edit day in plan.days { day.is_pinned = day.is_pinned and rng.below(4) == 0 }
+  match remedy_for(plan) {
+    :reorder(revision) => expect schedule.is_allowed(plan, revision.order)
+    :impossible(:pinned(slot)) =>
+      expect plan.days[slot].is_pinned and not plan.can_shoot(plan.days[slot], plan.dates[slot])
+    :impossible(:crowded(slots, open)) => {
+      expect Set.of(slots).size == open.size + 1
+      expect open == schedule.same_order(40).filter(at => {
+        not plan.days[at].is_pinned
+          and slots.any(slot => plan.can_shoot(plan.days[slot], plan.dates[at]))
+      })
+    }
+  }
 }

@@ -37,3 +37,21 @@ test "a long shoot is split over sheets, with each date on just one" {
   expect tab.texts(css(".sheet + .sheet .when"))[0] == "Tue Mar 16"
   expect tab.texts(css(".sheet + .sheet .code")).join("") == "HHHHHHHHHHWF"
 }
+
+test "paper gets no saving or moves with the current order, or once the revision is kept" {
+  tab = open_film(plan_of(["W..WU"], pinned: [0]))
+  tab.click("Find a cheaper order")
+  wait(5s)
+  tab.click("Current order")
+  tab.set_printing(true)
+  expect tab.texts(css(".printout .day")) == ["0", "1", "2", "3", "4"]
+  expect tab.texts(css(".printout .cost, .printout .moves"))
+    == ["Cast cost $400, of which holds are $200"]
+
+  tab.set_printing(false)
+  tab.click("Keep this order")
+  tab.set_printing(true)
+  expect tab.texts(css(".printout .day")) == ["0", "3", "2", "1", "4"]
+  expect tab.texts(css(".printout .cost, .printout .moves"))
+    == ["Cast cost $200, of which holds are $0"]
+}

@@ -40,3 +40,9 @@ test "saved text that breaks a rule isn't read as a schedule" {
   expect json.try_decode<Schedule>(saved.replace("2027-03-01", "2027-03-05")) is none
   expect json.try_decode<Schedule>(saved.replace(`"2027-03-01",`, "")) is none
 }
+
+test "saved text that shoots two days on one date isn't read as a schedule" {
+  saved = json.encode(Schedule.of(plan_of(["W."])) else panic("it has no clash"))
+  expect json.try_decode<Schedule>(saved.replace("2027-03-02", "2027-03-03")) is not none
+  expect json.try_decode<Schedule>(saved.replace("2027-03-02", "2027-03-01")) is none
+}

@@ -1,0 +1,73 @@
+import json
+import test_tabs { BrowserTab, css, wait }
+import ./helpers { plan_of }
+import ./reading { cell, choose, open_film }
+
+with test_tabs
+
+// Each day that's in the browser's storage, as its name, its date in March and its cast.
+fn saved_days(tab: BrowserTab) -> Text {
+  text = tab.stored(:local, "film") else panic("nothing has been saved")
+  saved = (json.try_decode<Schedule>(text) else panic("what's saved can't be read")).plan
+  List
+    .filled_by(saved.days.size, slot => {
+      day = saved.days[slot]
+      "{day.name}@{saved.dates[slot].day}:{day.cast.map(id => "{id}").join("")}"
+    })
+    .join(" ")
+}
+
+fn set_date(tab: BrowserTab, name: Str, date: Str) {
+  tab.click("Edit {name}")
+  tab.type("Date", date)
+  tab.click("Save")
+}
+
+test "every way of moving days is saved, and Undo and Redo retrace them all" {
+  var film = plan_of(["W.W.", "WW..", "W..W"], pinned: [0])
+  film.cast[1].day_rate = 200
+  film.cast[2].day_rate = 300
+  tab = open_film(film)
+  var steps: List<Text> = [saved_days(tab)]
+  tab.hover("Edit 1")
+  tab.pointer_down()
+  tab.point_at(css("#slot-3"), 10, 60)
+  tab.point_at(css("#slot-3"), 20, 60)
+  tab.pointer_up()
+  steps.push(saved_days(tab))
+  set_date(tab, "2", "2027-03-09")
+  steps.push(saved_days(tab))
+  set_date(tab, "3", "2027-03-09")
+  steps.push(saved_days(tab))
+  choose(tab, "Title and dates…")
+  tab.click("Tue")
+  tab.click("Save")
+  steps.push(saved_days(tab))
+  tab.click("Unavailable")
+  tab.click(cell(1, 2))
+  tab.click("Move the days")
+  steps.push(saved_days(tab))
+  tab.click("Find a cheaper order")
+  wait(5s)
+  tab.click("Keep this order")
+  steps.push(saved_days(tab))
+  expect steps == [
+    "0@1:012 1@2:1 2@3:0 3@4:2",
+    "0@1:012 2@2:0 3@3:2 1@4:1",
+    "0@1:012 3@3:2 1@4:1 2@9:0",
+    "0@1:012 2@3:0 1@4:1 3@9:2",
+    "0@1:012 2@3:0 1@4:1 3@8:2",
+    "0@1:012 1@3:1 2@4:0 3@8:2",
+    "0@1:012 3@3:2 2@4:0 1@8:1",
+  ]
+
+  for step in reverse steps[..steps.size - 1] {
+    tab.click("Undo")
+    expect saved_days(tab) == step
+  }
+
+  for step in steps[1..] {
+    tab.click("Redo")
+    expect saved_days(tab) == step
+  }
+}
