@@ -55,6 +55,7 @@ pub fn find_order(plan: Plan) -> List<Int> {
   }
 
   for done, day in displaced {
+    // The seats break no rule, and only the displaced days that are still to come lack one.
     invariant is_seating(plan, seats)
     invariant every it in 0..plan.days.size {
       is_seated(seats, it) == not displaced[done..].has(it)
@@ -124,7 +125,8 @@ fn open_slots(plan: Plan, day: Int) -> List<Int> {
     .sorted_by(slot => (slot - day).abs())
 }
 
-// Fills the empty slot with the day that wants it, then the slot that this leaves, and so on.
+// Fills the empty slot with the day that wants it, then the slot that this leaves, and so on, until
+// `day` has one. Only the proof reads `plan` and `day`.
 fn shift_along(
   plan: Plan,
   edit seats: List<Int?>,

@@ -1,5 +1,5 @@
-// The rules for putting days on dates. The page only keeps a Schedule, and every change of order
-// goes through `arrange`, so the code that proposes an order doesn't have to be trusted.
+// The rules for putting days on dates. The page only keeps a Schedule, and every new order on the
+// same dates goes through `arrange`, so the code that proposes one doesn't have to be trusted.
 import json { Json }
 import time { Date }
 import ./plan { Day, Plan }

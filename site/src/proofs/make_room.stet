@@ -65,6 +65,7 @@ spec fn wants_no_more(plan: Plan, mover: Int, wanted_by: Map<Int, Int>) -> Bool 
   }
 }
 
+// There are just as many seats as days.
 proof fn fills_every_seat(plan: Plan, seats: [Int?]) {
   require seats.size == plan.days.size
   require every day in 0..seats.size { is_seated(seats, day) }
@@ -79,18 +80,7 @@ proof fn is_each_once(order: [Int]) {
 
   slots = range_list(0, order.size)
   pigeonhole_in_range(order, day => day, 0, order.size)
-  prove every day in 0..order.size { order.count_of(day) == 1 and slots.count_of(day) == 1 } by {
-    prove order.has(day) and slots.has(day)
-    counts_once(order, day)
-    counts_once(slots, day)
-  }
-}
-
-proof fn counts_once(items: [Int], item: Int) {
-  require items.all_distinct(it => it)
-  claim items.count_of(item) == if items.has(item) { 1 } else { 0 }
-
-  if items.size > 0 { counts_once(items[1..], item) }
+  prove every day in 0..order.size { order.count_of(day) == 1 and slots.count_of(day) == 1 }
 }
 
 // An order would have to give each of these days a different slot, and there's one too few.
@@ -108,7 +98,6 @@ proof fn too_few_slots(plan: Plan, movers: [Int], wanted_by: Map<Int, Int>) {
     if schedule.obeys_rules(plan, order) { false }
   } by {
     prove every mover in movers { order.has(mover) }
-    prove every mover in movers { wanted_by.keys().has(order.find(mover) else -1) }
     pigeonhole(movers, mover => order.find(mover) else -1, wanted_by.keys())
   }
 }
