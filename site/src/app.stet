@@ -10,6 +10,8 @@ import ./day_drag
 import ./details { Details }
 import ./editors
 import ./film
+import ./film_dialogs
+import ./film_files
 import ./painting
 import ./printout { Printout }
 import ./proposal
@@ -17,8 +19,6 @@ import ./report { Report }
 import ./summary { Summary }
 import ./toolbar { Toolbar }
 import ./top_bar { TopBar }
-import ./film_files
-import ./film_dialogs
 
 // Whichever handler runs, the film is only written by the functions whose claims say how it may
 // change, or by Undo and Redo. Only starting or opening a film may replace it.

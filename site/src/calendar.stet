@@ -8,6 +8,8 @@ pub type Refusal = pinned(Day) | unavailable(actor: Actor, day: Day, date: Date)
 
 pub fn with_day(plan: Plan, slot: Int, day: Day) -> Plan {
   require 0 <= slot < plan.days.size
+  claim identical(result, Plan { ..plan, days: result.days })
+  claim identical(result.days, plan.days.with_item_at(slot, day))
 
   var days = plan.days
   days[slot] = day

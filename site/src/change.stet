@@ -22,14 +22,13 @@ pub type Change =
 // Fails with a calendar.Refusal. The plan that it returns may have a clash.
 pub fn Change.applied_to(self, plan: Plan) -> Plan {
   claim if succeeds { @is_harmless(plan, result) }
+  claim if succeeds and self is :paint(stroke) { stroke.turns(plan, result) }
 
   // One that moves days does nothing else to them.
   claim if succeeds and self is :slide(_, _) { schedule.is_reordering(plan, result) }
-  claim if succeeds and self is :edit_day(slot, name, setting, _) {
-    schedule.keeps_days(
-      calendar.with_day(plan, slot, Day { ..plan.days[slot], name, setting }),
-      result,
-    )
+  claim if succeeds and self is :edit_day(slot, name, setting, date) {
+    renamed = calendar.with_day(plan, slot, Day { ..plan.days[slot], name, setting })
+    schedule.keeps_days(renamed, result) and calendar.is_move(renamed, slot, date, result)
   }
 
   claim if succeeds and self is :set_basics(_, _, _) { identical(result.days, plan.days) }
