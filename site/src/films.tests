@@ -77,6 +77,20 @@ fn add_guest(edit plan: Plan, edit rng: random.Rng) {
   for slot in [first, first + 1, first + 2 + gap, first + 3 + gap] { plan.days[slot].cast.push(id) }
 }
 
+// Makes each actor unavailable on about this many in a hundred of the dates that they have free.
+pub fn with_absences(plan: Plan, percent: Int, seed: Int) -> Plan {
+  var cast = plan.cast, rng = random.new(seed)
+  for edit actor in cast {
+    for slot, day in plan.days {
+      if not day.calls(actor) and rng.below(100) < percent {
+        actor.unavailable.push(plan.dates[slot])
+      }
+    }
+  }
+
+  Plan { ..plan, cast }
+}
+
 // Pins two days, and makes each actor unavailable on about a tenth of the dates that they have
 // free.
 fn with_restrictions(plan: Plan, edit rng: random.Rng) -> Plan {

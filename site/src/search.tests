@@ -1,7 +1,7 @@
 import ./chart { Chart }
 import ./cheapest { cheapest_order }
 import ./example
-import ./films { long_film, short_film, tangled_film }
+import ./films { long_film, short_film, tangled_film, with_absences }
 import ./helpers { Sketch, day_names, every_order, plan_of }
 import ./make_room
 
@@ -117,4 +117,13 @@ test "on films of 30 and 40 days with tangled casts it comes close to the best o
   }
 
   expect total_cents <= 103 * records.sum(record => record.best)
+}
+
+test "it finds a saving when the cast is often unavailable" {
+  set_time_limit(2m)
+  plan = with_absences(tangled_film(40, 16, 1), 40, 5)
+
+  // The best order known leaves $167,950.
+  expect hold_cents(plan) == 22_615_000
+  expect hold_cents_left(plan, 1) <= 103 * 167_950
 }
