@@ -127,3 +127,34 @@ test "it finds a saving when the cast is often unavailable" {
   expect hold_cents(plan) == 22_615_000
   expect hold_cents_left(plan, 1) <= 103 * 167_950
 }
+
+// The most that someone could save by trading the dates of two days.
+fn best_trade_cents(plan: Plan) -> Int {
+  var most = 0
+  for later in 0..plan.days.size {
+    for earlier in 0..later {
+      var order = schedule.same_order(plan.days.size)
+      order.swap(earlier, later)
+      if Revision.of(plan, order) is some(traded) { most = max(most, traded.saving.units) }
+    }
+  }
+
+  most
+}
+
+test "however busy the cast is, no trade of two days beats the order that it ends with" {
+  set_time_limit(5m)
+  for percent in 0..=90 by 10 {
+    plan = with_absences(tangled_film(36, 14, percent), percent, 1)
+    revised = search_fully(plan)?.after.plan else plan
+    expect (percent, best_trade_cents(revised)) == (percent, 0)
+  }
+}
+
+test "on films of 20 days with busy casts it finds the cheapest order there is" {
+  set_time_limit(5m)
+  for seed in 0..12 {
+    plan = with_absences(tangled_film(20, 10, seed), 40 + 3 * seed, seed)
+    expect (seed, some(hold_cents_left(plan, seed))) == (seed, cheapest_order(plan)?.hold_cents)
+  }
+}
