@@ -12,18 +12,24 @@ pub type Scorer {
   // By actor and by the slot of a call, the first slot whose call would follow a release.
   first_pickups: List<List<Int>>,
   // By day and by slot.
-  can_shoot: List<List<Bool>>,
+  pub readonly can_shoot: List<List<Bool>>,
+  // By day, the unpinned slots that it can be shot in, in order.
+  pub readonly open_slots: List<List<Int>>,
 }
 
 pub fn Scorer.new(plan: Plan) -> Scorer {
   places = List.filled_by(plan.cast.size, place => place)
+  unpinned =
+    List.filled_by(plan.days.size, slot => slot).filter(slot => not plan.days[slot].is_pinned)
+  can_shoot = plan.days.map(day => plan.dates.map(date => plan.can_shoot(day, date)))
   Scorer {
     casts: plan.days.map(day => places.filter(place => day.calls(plan.cast[place]))),
     hold_cents: plan.cast.map(actor => pay.pay_for(actor, :hold).units),
     first_pickups: plan.cast.map(
       actor => List.filled_by(plan.days.size, slot => first_pickup(plan, actor, slot))
     ),
-    can_shoot: plan.days.map(day => plan.dates.map(date => plan.can_shoot(day, date))),
+    can_shoot,
+    open_slots: can_shoot.map(suits => unpinned.filter(slot => suits[slot])),
   }
 }
 

@@ -1,6 +1,7 @@
 // Looks for a cheaper order of days by simulated annealing. It works in slices, so that the page
 // can draw its progress. It usually finds the cheapest order, but can't tell that it has.
 import random
+import ./make_room
 import ./pay
 import ./plan { Plan }
 import ./revision { Revision }
@@ -16,9 +17,14 @@ const most_runs = 24
 // A run cools to this fraction of the temperature at which it began.
 const cooling = 0.02
 
-// A run may pass through orders that have clashes, since some good ones can't be reached any other
-// way. The penalty for a clash grows by this factor during the run, to drive them out again.
-const hardening = 60.0
+// For this first part of a run, an order may have clashes at a price, which lets whole stories
+// change places. No price is sure to drive the clashes out again, so the rest keeps to allowed
+// orders.
+const lenient_part = 0.25
+
+// A clash is mended by a trade with one of this many open slots on either side of it.
+const mending_reach = 2
+const most_mending_trades = 8
 
 type Candidate { order: List<Int>, score: Score }
 
@@ -35,6 +41,7 @@ pub type Search {
 }
   claim every method { identical(@plan, old @plan) }
 
+// The plan has to be free of clashes, as a Schedule's is.
 pub fn Search.new(plan: Plan, seed: Int) -> Search {
   claim identical(result.plan, plan)
 
@@ -82,19 +89,50 @@ pub fn Search.advance(edit self) {
   hottest = F64(@scorer.highest_hold_cents())
   for _ in 0..min(slice, @steps - @steps_taken) {
     elapsed = F64(@steps_taken % @steps_per_run) / F64(@steps_per_run)
-    @step(hottest * cooling.pow(elapsed), hottest * hardening.pow(elapsed))
+    is_strict = elapsed >= lenient_part
+    if is_strict and @current.score.clashes > 0 { @clear_clashes() }
+    var order = neighbor(@current.order, @free_slots, edit @rng)
+    if not is_strict or mend(edit order, @scorer, edit @rng) {
+      @consider(order, hottest * cooling.pow(elapsed), hottest)
+    }
+
     @steps_taken += 1
   }
 }
 
-fn Search.step(edit self, temperature: F64, clash_penalty: F64) {
-  order = neighbor(@current.order, @free_slots, edit @rng)
+fn Search.consider(edit self, take order: List<Int>, temperature: F64, clash_penalty: F64) {
   next = Candidate { score: @scorer.score(order), order }
   if next.beats(@best) { @best = next }
 
   rise = F64(next.score.hold_cents - @current.score.hold_cents)
     + clash_penalty * F64(next.score.clashes - @current.score.clashes)
   if rise <= 0.0 or @rng.float() < (-rise / temperature).exp() { @current = next }
+}
+
+// Goes from the current order to an allowed one that's near it.
+fn Search.clear_clashes(edit self) {
+  reached = Plan { ..@plan, days: @current.order.map(source => @plan.days[source]) }
+  sources = make_room.find_order(reached) catch _ { panic("the plan's own order has no clash") }
+  order = sources.map(source => @current.order[source])
+  @current = Candidate { score: @scorer.score(order), order }
+}
+
+// Trades each day that has a clash with one nearby, which may then need a trade of its own. Returns
+// whether that soon left no clash.
+fn mend(edit order: List<Int>, scorer: Scorer, edit rng: random.Rng) -> Bool {
+  var trades = 0
+  for slot in 0..order.size {
+    while not scorer.can_shoot[order[slot]][slot] {
+      if trades == most_mending_trades { return false }
+      trades += 1
+      open = scorer.open_slots[order[slot]]
+      later = open.partition_point(other => other < slot)
+      nearby = open[max(0, later - mending_reach)..min(open.size, later + mending_reach)]
+      order.swap(slot, nearby[rng.below(nearby.size)])
+    }
+  }
+
+  true
 }
 
 // Of two orders that cost the same, the one that moves fewer days is less trouble.
