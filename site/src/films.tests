@@ -1,10 +1,11 @@
 // Films of a real size, each made from a seed.
 import random
 import time { Date }
+import ./casting
 import ./cheapest { cheapest_order }
 import ./helpers { march }
 import ./make_room
-import ./plan { Actor, Day, Money, Plan, Release }
+import ./plan { Actor, Day, Money, Plan, Rate, Release }
 import ./schedule
 import ./week
 
@@ -75,6 +76,14 @@ fn add_guest(edit plan: Plan, edit rng: random.Rng) {
   release: Release = if id % 2 == 0 { :shooting_days(gap) } else { :calendar_days(calendar_gap) }
   plan.cast.push(Actor { ..actor_with(id, edit rng), release })
   for slot in [first, first + 1, first + 2 + gap, first + 3 + gap] { plan.days[slot].cast.push(id) }
+}
+
+// Adds someone with no release terms, who works in these slots.
+pub fn with_player(plan: Plan, day_rate: Rate, slots: [Int]) -> Plan {
+  id = casting.unused_id(plan)
+  var days = plan.days
+  for slot in slots { days[slot].cast.push(id) }
+  Plan { ..plan, cast: plan.cast + [Actor { id, name: "Player", day_rate }], days }
 }
 
 // Makes each actor unavailable on about this many in a hundred of the dates that they have free.

@@ -1,7 +1,7 @@
 import ./chart { Chart }
 import ./cheapest { cheapest_order }
 import ./example
-import ./films { long_film, short_film, tangled_film, with_absences }
+import ./films { long_film, short_film, tangled_film, with_absences, with_player }
 import ./helpers { Sketch, day_names, every_order, plan_of }
 import ./make_room
 
@@ -157,4 +157,9 @@ test "on films of 20 days with busy casts it finds the cheapest order there is" 
     plan = with_absences(tangled_film(20, 10, seed), 40 + 3 * seed, seed)
     expect (seed, some(hold_cents_left(plan, seed))) == (seed, cheapest_order(plan)?.hold_cents)
   }
+}
+
+test "a star's one day doesn't spoil the search for everyone else" {
+  set_time_limit(2m)
+  expect hold_cents_left(with_player(example.schedule().plan, 100_000, [3]), 1) == 615_000
 }
