@@ -3,7 +3,7 @@ import ./cheapest { cheapest_order }
 import ./example
 import ./films { long_film, short_film, tangled_film, with_absences, with_player }
 import ./helpers { Sketch, day_names, every_order, plan_of }
-import ./make_room
+import ./plan { Money }
 
 fn search_fully(plan: Plan, seed: Int = 1) -> Revision? {
   var search = Search(plan, seed)
@@ -162,4 +162,12 @@ test "on films of 20 days with busy casts it finds the cheapest order there is" 
 test "a star's one day doesn't spoil the search for everyone else" {
   set_time_limit(2m)
   expect hold_cents_left(with_player(example.schedule().plan, 100_000, [3]), 1) == 615_000
+}
+
+test "whatever one actor is paid, from a cent to the most allowed, it finds the cheapest order" {
+  set_time_limit(5m)
+  for power in 0..=8 {
+    plan = with_player(tangled_film(16, 8, power), Money.units(10.pow(power)), [1, 5, 9, 13])
+    expect (power, some(hold_cents_left(plan, 1))) == (power, cheapest_order(plan)?.hold_cents)
+  }
 }
