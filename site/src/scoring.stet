@@ -62,3 +62,9 @@ pub fn Scorer.score(self, order: [Int]) -> Score {
 pub fn Scorer.effort(self) -> Int { 1 + @hold_cents.size + @casts.sum(cast => 1 + cast.size) }
 
 pub fn Scorer.highest_hold_cents(self) -> Int { @hold_cents.max() else 0 }
+
+// The median among those who are paid for holds, so that no one rate sways it.
+pub fn Scorer.usual_hold_cents(self) -> Int {
+  paid = @hold_cents.filter(cents => cents > 0).sorted()
+  if paid.is_empty() { 0 } else { paid[(paid.size - 1) / 2] }
+}

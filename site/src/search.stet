@@ -14,8 +14,8 @@ const most_effort_per_slice = 3_000_000
 const fewest_slices = 60
 const most_runs = 24
 
-// A run cools to this fraction of the temperature at which it began.
-const cooling = 0.02
+// A run cools from the highest hold rate to this fraction of the usual one, which may be far lower.
+const coldest_fraction = 0.03
 
 // For this first part of a run, an order may have clashes at a price, which lets whole stories
 // change places. No price is sure to drive the clashes out again, so the rest keeps to allowed
@@ -87,6 +87,7 @@ pub fn Search.improvement(self) -> Revision? {
 pub fn Search.advance(edit self) {
   slice = min(@steps.ceil_div(fewest_slices), most_effort_per_slice.ceil_div(@scorer.effort()))
   hottest = F64(@scorer.highest_hold_cents())
+  cooling = coldest_fraction * F64(@scorer.usual_hold_cents()) / hottest
   for _ in 0..min(slice, @steps - @steps_taken) {
     elapsed = F64(@steps_taken % @steps_per_run) / F64(@steps_per_run)
     is_strict = elapsed >= lenient_part
