@@ -1,7 +1,7 @@
 import json
 import test_tabs { BrowserTab, css, wait }
 import ./helpers { plan_of }
-import ./reading { cell, choose, open_film }
+import ./reading { cell, choose, open_film, row }
 
 with test_tabs
 
@@ -70,4 +70,20 @@ test "every way of moving days is saved, and Undo and Redo retrace them all" {
     tab.click("Redo")
     expect saved_days(tab) == step
   }
+}
+
+// A tab that's frozen, or in the back/forward cache, isn't told of another tab's save.
+fn save_unheard(tab: BrowserTab, film: Plan) {
+  tab.store(:local, "film", json.encode(Schedule.of(film) else never), is_heard: false)
+}
+
+test "a tab that missed another's save doesn't write over it" {
+  tab = open_film(plan_of(["W...."]))
+  save_unheard(tab, plan_of(["W...W"]))
+  tab.click(cell(0, 1))
+  expect row(tab, 0) == "SW H H H WF"
+  expect tab.is_visible("Another tab had changed the film. It's up to date now, so try that again.")
+  tab.click(cell(0, 1))
+  tab.reload()
+  expect row(tab, 0) == "SW W H H WF"
 }
