@@ -87,3 +87,46 @@ test "a tab that missed another's save doesn't write over it" {
   tab.reload()
   expect row(tab, 0) == "SW W H H WF"
 }
+
+type Way = stroke | pin | form | proposal | making_room | other_film | undo | redo
+
+fn change_by(tab: BrowserTab, way: Way, meanwhile: fn()) {
+  last_click: Text = match way {
+    :stroke => cell(0, 1)
+    :pin => "Pin 1"
+    :form => {
+      tab.click("Edit 1")
+      "Remove this day"
+    }
+    :proposal => {
+      tab.click("Find a cheaper order")
+      wait(5s)
+      "Keep this order"
+    }
+    :making_room => {
+      tab.click(cell(0, 3))
+      "Move the days"
+    }
+    :other_film => {
+      choose(tab, "Open the example")
+      "Open it"
+    }
+    :undo => "Undo"
+    :redo => "Redo"
+  }
+
+  meanwhile()
+  tab.click(last_click)
+}
+
+test "no way of changing the film erases a save that the tab hasn't seen" {
+  set_time_limit(3m)
+  for way in Way.all {
+    tab = open_film(plan_of(["W.WU."]))
+    for step in ["Pin 0", "Pin 4", "Undo"] { tab.click(step) }
+    change_by(tab, way, () => save_unheard(tab, plan_of(["WW"])))
+    expect "{way.name} {saved_days(tab)}" == "{way.name} 0@1:0 1@2:0"
+    expect row(tab, 0) == "SW WF" and tab.is_disabled("Undo") and tab.is_disabled("Redo")
+    tab.close()
+  }
+}
