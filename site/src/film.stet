@@ -3,6 +3,7 @@
 // schedule of its own making either, but only a Change, a Revision or a whole other film.
 import storage
 import extra/undo
+import widgets/toasts
 import ./change { Change }
 import ./example
 import ./plan { Plan }
@@ -69,7 +70,24 @@ fn save(next: Schedule) {
   write(next)
 }
 
-fn write(next: Schedule) { @store.set(next) }
+// A tab that was frozen may have missed another's saves, and mustn't write over them.
+fn write(next: Schedule) {
+  if catch_up() {
+    toasts.show(
+      "Another tab had changed the film. It's up to date now, so try that again.",
+      kind: :warning,
+    )
+  } else {
+    @store.set(next)
+  }
+}
+
+// Reads the saved film again, and returns whether it had changed.
+fn catch_up() -> Bool {
+  shown = copy @store.value
+  @store.read_again()
+  @store.value != shown
+}
 
 pub fn drop_clashing() { @clashing = none }
 

@@ -100,6 +100,8 @@ test "painting goes on when the browser can't save" {
   tab.set_storage_full(true)
   tab.click(cell(0, 2))
   expect row(tab, 0) == "SW H WF"
+  tab.click(cell(0, 1))
+  expect row(tab, 0) == "SW W WF"
 }
 
 test "the page says when what was saved can't be read" {
