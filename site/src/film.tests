@@ -130,3 +130,28 @@ test "no way of changing the film erases a save that the tab hasn't seen" {
     tab.close()
   }
 }
+
+test "while the film isn't saved, the page says so and offers a file" {
+  tab = open_film(plan_of(["W..."]))
+  tab.set_storage_full(true)
+  tab.click(cell(0, 1))
+  expect tab.is_visible(css("#unsaved"))
+  tab.set_storage_full(false)
+  tab.click(cell(0, 2))
+  expect not tab.is_visible(css("#unsaved"))
+  tab.reload()
+  expect row(tab, 0) == "SW W WF ." and tab.browser_messages().is_empty()
+
+  tab.set_storage_full(true)
+  tab.click(cell(0, 3))
+  tab.click("Save it to a file")
+  expect tab.downloads()[0].text() == json.encode(plan_of(["WWWW"]))
+}
+
+test "a reload asks first if it would lose changes that the browser couldn't save" {
+  tab = open_film(plan_of(["W.."]))
+  tab.set_storage_full(true)
+  tab.click(cell(0, 2))
+  tab.reload()
+  expect tab.browser_messages() == ["Leave site?"]
+}

@@ -80,3 +80,14 @@ test "a double click starts the search and doesn't stop it" {
   wait(5s)
   expect tab.is_visible("Keep this order")
 }
+
+test "a reload asks first if it would lose a revised order, and not once that's kept" {
+  tab = open_and_search()
+  tab.reload()
+  expect tab.browser_messages() == ["Leave site?"]
+  tab.click("Find a cheaper order")
+  wait(5s)
+  tab.click("Keep this order")
+  tab.reload()
+  expect tab.browser_messages().size == 1
+}
