@@ -1,4 +1,5 @@
 // Cast Days and Holds shows what a film pays its actors to wait, and finds a cheaper order of days.
+import router
 import widgets/dialog
 import widgets/toasts
 import widgets/tooltips
@@ -28,6 +29,12 @@ claim never uses film.save except [film.offer, film.keep]
 claim never uses film.offer except [film.change, film.replace_with]
 claim never uses film.replace_with except [film_files.replace_film, film_dialogs.NewFilmDialog]
 
+task guard_unsaved_work {
+  run while film.is_unsaved or proposal.found is not none
+
+  await router.ask_before_leaving("Leave, and lose what hasn't been saved?")
+}
+
 view Page() {
   live chart = Chart.of(day_drag.preview else painting.preview else proposal.plan_shown)
   live report = Report.of(film.plan, proposal.shown)
@@ -38,6 +45,12 @@ view Page() {
       if film.is_unreadable {
         <p class="alert warning" role="alert">
           "The film that was saved here can't be read, so this is the example."
+        </p>
+      }
+      if film.is_unsaved {
+        <p id="unsaved" class="alert danger" role="alert">
+          "This browser can't save the film, so your changes will go when the page is closed."
+          <button class="link" on.click={film_files.save()}>"Save it to a file"</button>
         </p>
       }
       <Summary chart={@chart}/>
