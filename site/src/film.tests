@@ -155,3 +155,10 @@ test "a reload asks first if it would lose changes that the browser couldn't sav
   tab.reload()
   expect tab.browser_messages() == ["Leave site?"]
 }
+
+// A test can't kill the browser, so this only checks where the film goes.
+test "a change is saved in the area that outlasts a crash" {
+  tab = open_film(plan_of(["W.."]))
+  tab.click(cell(0, 2))
+  expect tab.stored(:unsent, "film") == json.encode(Schedule.of(plan_of(["W.W"])) else never)
+}
