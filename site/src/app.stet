@@ -43,8 +43,8 @@ view Page() {
     <TopBar/>
     <main class="contents">
       if film.is_unreadable {
-        <p class="alert warning" role="alert">
-          "The film that was saved here can't be read, so this is the example."
+        <p id="unreadable" class="alert warning" role="alert">
+          "The film that was saved here can't be read, so this is {if film.is_example { "the example" } else { "an older copy" }}."
         </p>
       }
       if film.is_unsaved {

@@ -15,16 +15,21 @@ var history = undo.History<Schedule>.new(max_steps: 200)
 // A change that hasn't been made, because it needs the days to be moved first.
 pub var clashing: Plan? = none
 
+// Earlier versions of the page kept the film here. It stands in until the first change is saved.
+live earlier = storage.slot("film", example.schedule(), on.outside_change: yield_to_other_tab())
+
+// Only this area outlasts a browser that's killed.
 live store = storage.slot(
   "film",
-  example.schedule(),
+  @earlier.value,
+  area: :unsent,
   shows_notice: false,
   on.outside_change: yield_to_other_tab(),
 )
 
 pub live plan = @store.value.plan
 pub live is_example = @store.value == example.schedule()
-pub live is_unreadable = @store.is_unreadable
+pub live is_unreadable = @store.is_unreadable or (@store.found is none and @earlier.is_unreadable)
 pub live is_unsaved = @store.has_failed
 pub live can_undo = @history.can_undo()
 pub live can_redo = @history.can_redo()

@@ -1,5 +1,5 @@
 import json
-import test_tabs { BrowserTab, css, wait }
+import test_tabs { BrowserTab, css, open_blank_tab, wait }
 import ./helpers { plan_of }
 import ./reading { cell, choose, open_film, row }
 
@@ -7,7 +7,7 @@ with test_tabs
 
 // Each day that's in the browser's storage, as its name, its date in March and its cast.
 fn saved_days(tab: BrowserTab) -> Text {
-  text = tab.stored(:local, "film") else panic("nothing has been saved")
+  text = tab.stored(:unsent, "film") else panic("nothing has been saved")
   saved = (json.try_decode<Schedule>(text) else panic("what's saved can't be read")).plan
   List
     .filled_by(saved.days.size, slot => {
@@ -26,7 +26,7 @@ fn set_date(tab: BrowserTab, name: Str, date: Str) {
 test "every way of moving days is saved, and Undo and Redo retrace them all" {
   var film = plan_of(["W.W.", "WW..", "W..W"], pinned: [0])
   film.cast[1].day_rate = 200
-  film.cast[2].day_rate = 300
+  film.cast[2].day_rate = 350
   tab = open_film(film)
   var steps: List<Text> = [saved_days(tab)]
   tab.hover("Edit 1")
@@ -74,7 +74,7 @@ test "every way of moving days is saved, and Undo and Redo retrace them all" {
 
 // A tab that's frozen, or in the back/forward cache, isn't told of another tab's save.
 fn save_unheard(tab: BrowserTab, film: Plan) {
-  tab.store(:local, "film", json.encode(Schedule.of(film) else never), is_heard: false)
+  tab.store(:unsent, "film", json.encode(Schedule.of(film) else never), is_heard: false)
 }
 
 test "a tab that missed another's save doesn't write over it" {
@@ -161,4 +161,27 @@ test "a change is saved in the area that outlasts a crash" {
   tab = open_film(plan_of(["W.."]))
   tab.click(cell(0, 2))
   expect tab.stored(:unsent, "film") == json.encode(Schedule.of(plan_of(["W.W"])) else never)
+}
+
+fn open_earlier(text: Str) -> BrowserTab {
+  tab = open_blank_tab()
+  tab.store(:local, "film", text)
+  tab.visit("/")
+  tab
+}
+
+test "a film that an earlier version saved is opened, and can be changed" {
+  tab = open_earlier(json.encode(Schedule.of(plan_of(["W.."])) else never))
+  expect row(tab, 0) == "SWF . ."
+  tab.click(cell(0, 2))
+  expect tab.is_enabled("Undo")
+  tab.reload()
+  expect row(tab, 0) == "SW H WF"
+}
+
+test "the page says when an earlier version's film can't be read, until there's a newer one" {
+  tab = open_earlier("nonsense")
+  expect tab.is_visible(css("#unreadable"))
+  tab.click(cell(0, 2))
+  expect not tab.is_visible(css("#unreadable"))
 }

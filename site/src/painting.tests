@@ -105,8 +105,8 @@ test "painting goes on when the browser can't save" {
 }
 
 test "the page says when what was saved can't be read" {
-  tab = open_blank_tab()
-  tab.store(:local, "film", "nonsense")
-  tab.visit("/")
+  tab = open_tab("/")
+  tab.store(:unsent, "film", "nonsense")
+  tab.reload()
   expect tab.is_visible("The film that was saved here can't be read, so this is the example.")
 }

@@ -1,13 +1,12 @@
 // Opens the page on a small film and reads it back, for the page tests.
 import json
-import test_tabs { BrowserTab, css, open_blank_tab }
+import test_tabs { BrowserTab, css, open_tab }
 import ./plan { Plan }
 import ./schedule { Schedule }
 
 pub fn open_film(plan: Plan) -> BrowserTab {
-  tab = open_blank_tab()
-  tab.store(:local, "film", json.encode(Schedule.of(plan) else panic("the film has a clash")))
-  tab.visit("/")
+  tab = open_tab("/")
+  tab.store(:unsent, "film", json.encode(Schedule.of(plan) else panic("the film has a clash")))
   tab
 }
 
