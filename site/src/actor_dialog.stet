@@ -1,8 +1,8 @@
 // An actor's name, rates and release terms.
 import unicode
-import widgets/dialog
 import ./casting
 import ./film
+import ./form_dialog { FormDialog }
 import ./plan { Actor, GapLength, Rate, Release }
 
 const usual_gap = 10
@@ -64,7 +64,7 @@ pub view ActorDialog(actor: Actor?, on.close) {
     on.close()
   }
 
-  <dialog.Dialog aria-label="Actor" on.close={on.close()}>
+  <FormDialog label="Actor" on.close={on.close()}>
     <form class="stack" on.submit={save()}>
       <h2>
         if actor is none { "Add an actor" } else { "Rates and terms" }
@@ -89,7 +89,7 @@ pub view ActorDialog(actor: Actor?, on.close) {
         <button class="primary">"Save"</button>
       </footer>
     </form>
-  </dialog.Dialog>
+  </FormDialog>
 }
 
 view ReleaseFields(edit terms: Terms, edit gap: GapLength?) {

@@ -63,10 +63,13 @@ test "a new actor doesn't inherit the calls of one who was removed" {
   expect tab.texts(css(".actor .name")) == ["Actor 0", "Ada"] and row(tab, 1) == ". . ."
 }
 
-test "the dialog closes when another tab changes the film" {
+test "the dialog closes, and says why, when another tab changes that actor" {
   tab = open_film(plan_of(["W.."]))
   tab.click("Edit Actor 0")
   expect tab.is_visible("Save")
-  open_tab("/").click(cell(0, 1))
+  other = open_tab("/")
+  other.click("Unavailable")
+  other.click(cell(0, 1))
   expect not tab.is_visible("Save")
+  expect tab.is_visible("Another tab changed what you were editing, so the form was closed.")
 }

@@ -2,8 +2,8 @@
 import locale
 import time { Date }
 import unicode
-import widgets/dialog
 import ./film
+import ./form_dialog { FormDialog }
 import ./plan { Day, Plan, Setting }
 import ./week
 import ./words
@@ -42,7 +42,7 @@ pub view DayDialog(plan: Plan, slot: Int?, on.close) {
     on.close()
   }
 
-  <dialog.Dialog aria-label="Shooting day" on.close={on.close()}>
+  <FormDialog label="Shooting day" on.close={on.close()}>
     <form class="stack" on.submit={save()}>
       <h2>
         if slot is none { "Add a shooting day" } else { "Shooting day" }
@@ -76,5 +76,5 @@ pub view DayDialog(plan: Plan, slot: Int?, on.close) {
         <button class="primary">"Save"</button>
       </footer>
     </form>
-  </dialog.Dialog>
+  </FormDialog>
 }

@@ -2,8 +2,8 @@
 import locale
 import time { Date }
 import unicode
-import widgets/dialog
 import ./film
+import ./form_dialog { FormDialog }
 import ./plan { Actor, Currency, Day, Plan, Rate }
 import ./week
 import ./words
@@ -70,7 +70,7 @@ pub view NewFilmDialog(on.close) {
     on.close()
   }
 
-  <dialog.Dialog aria-label="New film" on.close={on.close()}>
+  <FormDialog label="New film" on.close={on.close()}>
     <form class="stack" on.submit={start()}>
       <h2>"Start a new film"</h2>
       <BasicFields basics={edit @basics}/>
@@ -88,7 +88,7 @@ pub view NewFilmDialog(on.close) {
         <button class="primary">"Start"</button>
       </footer>
     </form>
-  </dialog.Dialog>
+  </FormDialog>
 }
 
 fn basics_of(plan: Plan) -> Basics {
@@ -127,7 +127,7 @@ pub view SettingsDialog(plan: Plan, on.close) {
     on.close()
   }
 
-  <dialog.Dialog aria-label="Title and dates" on.close={on.close()}>
+  <FormDialog label="Title and dates" on.close={on.close()}>
     <form class="stack" on.submit={save()}>
       <h2>"Title and dates"</h2>
       <BasicFields basics={edit @basics}/>
@@ -142,7 +142,7 @@ pub view SettingsDialog(plan: Plan, on.close) {
         <button class="primary">"Save"</button>
       </footer>
     </form>
-  </dialog.Dialog>
+  </FormDialog>
 }
 
 view BasicFields(edit basics: Basics) {

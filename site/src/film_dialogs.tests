@@ -68,3 +68,13 @@ test "moving the shoot respects pins and unavailable dates" {
   tab.click("Move the days")
   expect day_order(tab) == "1 0 2" and tab.texts(css(".date"))[0] == "Tue Mar 2"
 }
+
+test "the title's dialog closes when another tab changes the dates" {
+  tab = open_film(plan_of(["W.W"]))
+  choose(tab, "Title and dates…")
+  expect tab.is_visible("Save")
+  other = open_tab("/")
+  other.click("Edit 0")
+  other.click("Remove this day")
+  expect not tab.is_visible("Save") and not other.has_text(css("body"), "Another tab")
+}
