@@ -1,5 +1,11 @@
 .scroller { contain: content; will-change: scroll-position; max-height: max(40rem, 100dvh - 2rem); overflow: auto; border-radius: 0 0 12px 12px }
 
+/* The focus is scrolled clear of the strips and the names, unless it's on them. A browser leaves
+   a partly hidden column where it is, so this allows for one column more. */
+.scroller { scroll-padding: 12rem 0 0 18rem }
+.scroller:has(thead:focus-within) { scroll-padding-top: 0 }
+.scroller:has(.who:focus-within) { scroll-padding-left: 0 }
+
 table { width: 100%; margin: 0; user-select: none; border-collapse: separate; border-spacing: 0; font-size: 0.85rem }
 thead { position: sticky; top: 0; z-index: 3; background: var(--card) }
 tr, tr:hover { background: none }
@@ -45,6 +51,7 @@ small { display: block; color: var(--muted-foreground); font-size: 0.7rem; line-
 .key-below { --key-flow: row wrap; padding: 4px 14px 14px }
 
 @media (max-width: 700px) {
+  .scroller { scroll-padding-left: 10.5rem }
   .who { width: 7.5rem; padding: 0 6px 0 12px; box-shadow: 1px 0 var(--border) }
   .who button { max-width: 6.6rem }
 }

@@ -11,7 +11,6 @@ button {
   cursor: cell;
   transition: none;
   outline-offset: -2px;
-  scroll-margin: 12rem 0 0 15rem;
 }
 
 button:focus-visible { position: relative; z-index: 1 }
