@@ -55,3 +55,18 @@ test "paper gets no saving or moves with the current order, or once the revision
   expect tab.texts(css(".printout .cost, .printout .moves"))
     == ["Cast cost $200, of which holds are $0"]
 }
+
+test "however long the days' names are, a full sheet is no wider than the paper" {
+  for words in [1, 3, 6, 12, 24] {
+    var film = plan_of(["W..................W"])
+    for slot in 0..20 { film.days[slot].name = "FARMHOUSE ".repeat(words) }
+    film.days[0].name = "KITCHEN/".repeat(words)
+    tab = open_film(film)
+
+    // This is a sheet of Letter on its side, less the margins.
+    tab.resize(980, 740)
+    tab.set_printing(true)
+    expect tab.bounding_box(css(".printout table")).width <= 980.0
+    tab.close()
+  }
+}
