@@ -24,7 +24,7 @@ thead th { vertical-align: bottom }
 .figure { padding-inline: 1.2mm; text-align: right }
 .when { font-size: 6.5pt }
 
-.day span { display: block; max-height: 32mm; margin: 1mm auto; white-space: normal; text-align: left; writing-mode: vertical-rl; rotate: 180deg }
+.day span { display: block; margin: 1mm auto; line-height: 1; overflow-wrap: anywhere; white-space: normal; text-align: left; writing-mode: vertical-rl; rotate: 180deg }
 .day[data-setting=exterior_day] { background: var(--exterior-day) }
 .day[data-setting=interior_night] { background: var(--interior-night) }
 .day[data-setting=exterior_night] { background: var(--exterior-night) }

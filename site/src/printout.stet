@@ -51,6 +51,10 @@ view Heading(chart: Chart, revision: Revision?) {
   </header>
 }
 
+// A name is printed on its side, so each line that it wraps to widens its column. This many
+// millimeters keep it to about three.
+fn name_height(name: Str) -> Int { max(32, 10 + name.char_count() * 3 / 4) }
+
 view Sheet(chart: Chart, start: Int, end: Int) {
   <table>
     <thead>
@@ -60,7 +64,7 @@ view Sheet(chart: Chart, start: Int, end: Int) {
           day = chart.plan.days[slot]
           <th class="day" data-setting={day.setting}>
             if day.is_pinned { <Icon name={icons.pin}/> }
-            <span>{day.name}</span>
+            <span style.max-height="{name_height(day.name)}mm">{day.name}</span>
           </th>
         }
         <th colspan="3" class="figure">"Whole shoot"</th>
