@@ -1,6 +1,7 @@
 // The film that's being planned, which is saved in the browser. It's kept as a Schedule, so no
 // handler can leave someone called on a date when they're unavailable. A handler can't hand over a
 // schedule of its own making either, but only a Change, a Revision or a whole other film.
+import json
 import storage
 import extra/undo
 import widgets/toasts
@@ -14,6 +15,9 @@ var history = undo.History<Schedule>.new(max_steps: 200)
 
 // A change that hasn't been made, because it needs the days to be moved first.
 pub var clashing: Plan? = none
+
+// Whether a change has just been dropped, because it would have erased another tab's.
+var is_behind = false
 
 // Earlier versions of the page kept the film here. It stands in until the first change is saved.
 live earlier = storage.slot("film", example.schedule(), on.outside_change: yield_to_other_tab())
@@ -81,23 +85,26 @@ fn save(next: Schedule) {
   write(next)
 }
 
-// A tab that was frozen may have missed another's saves, and mustn't write over them.
 fn write(next: Schedule) {
-  if catch_up() {
-    toasts.show(
-      "Another tab had changed the film. It's up to date now, so try that again.",
-      kind: :warning,
-    )
-  } else {
-    @store.set(next)
-  }
+  if has_missed_a_save() { @is_behind = true } else { @store.set(next) }
 }
 
-// Reads the saved film again, and returns whether it had changed.
-fn catch_up() -> Bool {
-  shown = copy @store.value
+// A tab that was frozen doesn't hear of another's saves. This doesn't ask the slot to read again,
+// since that runs a handler, and then none of the claims above could be proved.
+fn has_missed_a_save() -> Bool {
+  text = Storage.get(:unsent, "film") else return false
+  not @store.has_failed and json.try_decode<Schedule>(text) != @store.found
+}
+
+task catch_up {
+  run while @is_behind
+
   @store.read_again()
-  @store.value != shown
+  toasts.show(
+    "Another tab had changed the film. It's up to date now, so try that again.",
+    kind: :warning,
+  )
+  @is_behind = false
 }
 
 pub fn drop_clashing() { @clashing = none }

@@ -109,4 +109,6 @@ test "the page says when what was saved can't be read" {
   tab.store(:unsent, "film", "nonsense")
   tab.reload()
   expect tab.is_visible("The film that was saved here can't be read, so this is the example.")
+  tab.click(cell(0, 2))
+  expect row(tab, 0).starts_with("SW W W") and tab.stored(:unsent, "film.unread") == "nonsense"
 }
