@@ -4,7 +4,7 @@ import time { Date }
 import ./calendar
 import ./casting
 import ./plan { Actor, Currency, Day, Plan, Setting }
-import ./schedule
+import ./schedule { is_shot_on }
 import ./stroke { Stroke }
 import ./week
 
@@ -24,14 +24,50 @@ pub fn Change.applied_to(self, plan: Plan) -> Plan {
   claim if succeeds { @is_harmless(plan, result) }
   claim if succeeds and self is :paint(stroke) { stroke.turns(plan, result) }
 
-  // One that moves days does nothing else to them.
-  claim if succeeds and self is :slide(_, _) { schedule.is_reordering(plan, result) }
+  // An actor gets just the rates, terms and unavailable dates that were asked for, and nobody
+  // else's are touched.
+  claim if succeeds and self is :save_actor(actor) {
+    identical(result, casting.with_actor(plan, actor))
+  }
+
+  claim if succeeds and self is :remove_actor(id) {
+    identical(result, casting.without_actor(plan, id))
+  }
+
+  // Adding, removing or pinning a day leaves every other on its date.
+  claim if succeeds and self is :add_day(added, date) {
+    is_shot_on(result, added, date)
+      and every at, day in plan.days { is_shot_on(result, day, plan.dates[at]) }
+  }
+
+  claim if succeeds and self is :remove_day(slot) {
+    identical(result.days, plan.days.without(slot))
+      and identical(result.dates, plan.dates.without(slot))
+  }
+
+  claim if succeeds and self is :toggle_pin(slot) {
+    toggled = Day { ..plan.days[slot], is_pinned: not plan.days[slot].is_pinned }
+    identical(result.days, plan.days.with_item_at(slot, toggled))
+      and identical(result.dates, plan.dates)
+  }
+
+  // One that moves days puts them where it was asked to, and does nothing else to them.
+  claim if succeeds and self is :slide(from, to) {
+    schedule.is_reordering(plan, result)
+      and (plan.days[to].is_pinned or identical(result.days[to], plan.days[from]))
+  }
+
   claim if succeeds and self is :edit_day(slot, name, setting, date) {
     renamed = calendar.with_day(plan, slot, Day { ..plan.days[slot], name, setting })
     schedule.keeps_days(renamed, result) and calendar.is_move(renamed, slot, date, result)
   }
 
-  claim if succeeds and self is :set_basics(_, _, _) { identical(result.days, plan.days) }
+  claim if succeeds and self is :set_basics(title, currency, dates) {
+    identical(result.days, plan.days)
+      and result.dates == dates
+      and result.title == title
+      and result.currency == currency
+  }
 
   // No other can be refused.
   claim succeeds or self is :slide(_, _) | :edit_day(_, _, _, _) | :set_basics(_, _, _)

@@ -78,11 +78,14 @@ fn offer(next: Plan) {
 // Makes this the film's schedule, as one step that can be undone.
 fn save(next: Schedule) {
   claim before write(saved) { identical(saved, next) }
+  claim if next != old @store.value { write called }
+
+  if next != @store.value {
+    @history.record(@store.value)
+    write(next)
+  }
 
   @clashing = none
-  if next == @store.value { return }
-  @history.record(@store.value)
-  write(next)
 }
 
 fn write(next: Schedule) {

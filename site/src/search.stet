@@ -40,6 +40,7 @@ pub type Search {
   pub readonly steps_taken: Int = 0,
 }
   claim every method { identical(@plan, old @plan) }
+  claim @steps_taken >= 0
 
 // The plan has to be free of clashes, as a Schedule's is.
 pub fn Search.new(plan: Plan, seed: Int) -> Search {
@@ -85,6 +86,8 @@ pub fn Search.improvement(self) -> Revision? {
 
 // Does one slice of the work.
 pub fn Search.advance(edit self) {
+  claim @steps == old @steps and (old @is_done() or @steps_taken > old @steps_taken)
+
   slice = min(@steps.ceil_div(fewest_slices), most_effort_per_slice.ceil_div(@scorer.effort()))
   hottest = F64(@scorer.highest_hold_cents())
   cooling = coldest_fraction * F64(@scorer.usual_hold_cents()) / hottest
