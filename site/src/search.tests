@@ -75,7 +75,7 @@ test "on films of 30 days in two stories it finds the cheapest order there is" {
   }
 }
 
-// It missed the cheapest order on 2 of the first 20 of these films.
+// It missed the cheapest order on 2 of the first 40 of these films.
 test "on films of 40 days in four stories it mostly finds the cheapest order, and is never far off" {
   set_time_limit(3m)
   var misses = 0
@@ -90,8 +90,8 @@ test "on films of 40 days in four stories it mostly finds the cheapest order, an
   expect misses <= 3
 }
 
-// Nobody knows these films' cheapest orders, so each has the best of 40 searches, in dollars of
-// hold pay. One search averaged 2% more than that, and the worst of the 240 was 7% more.
+// Nobody knows these films' cheapest orders, so each has the best of 40 earlier searches, in
+// dollars of hold pay. A search can beat those of 40 days.
 data Record { days: Size, actors: Size, seed: Int, start: Int, best: Int }
 
 const records = [
