@@ -32,6 +32,7 @@ fn Editor.shows_same(self, before: Plan, after: Plan) -> Bool {
     :day(none) | :new_film => true
     :settings => before.title == after.title
       and before.currency == after.currency
+      and before.week == after.week
       and before.dates == after.dates
   }
 }

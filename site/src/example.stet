@@ -1,13 +1,13 @@
 // The film that a first visit opens. Its days are in story order, which is an expensive way to
 // shoot.
 import time { Date }
-import ./plan { Actor, Day, Plan }
+import ./plan { Actor, Day, Plan, usual_week }
 import ./schedule { Schedule }
 
 pub fn schedule() -> Schedule {
   days = shooting_days()
   dates = march([1, 2, 3, 4, 5, 8, 9, 10, 11, 12, 15, 16, 17, 18, 19, 22, 23, 24])
-  Schedule.of(Plan { title: "Low Tide", cast: cast(), dates, days })
+  Schedule.of(Plan { title: "Low Tide", week: usual_week, cast: cast(), dates, days })
     else panic("the example calls someone who's unavailable")
 }
 

@@ -41,6 +41,7 @@ test "every way of moving days is saved, and Undo and Redo retrace them all" {
   steps.push(saved_days(tab))
   choose(tab, "Title and dates…")
   tab.click("Tue")
+  tab.click("Fri")
   tab.click("Save")
   steps.push(saved_days(tab))
   tab.click("Unavailable")

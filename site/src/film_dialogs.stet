@@ -4,7 +4,7 @@ import time { Date }
 import unicode
 import ./film
 import ./form_dialog { FormDialog }
-import ./plan { Actor, Currency, Day, Plan, Rate }
+import ./plan { Actor, Currency, Day, Plan, Rate, Week, usual_week }
 import ./week
 import ./words
 
@@ -22,13 +22,13 @@ fn Basics.checked_title(self) -> Text {
   title
 }
 
+fn Basics.checked_week(self) -> Week {
+  Week.of(@weekdays) else fail Problem { sentence: "Choose at least one day of the week." }
+}
+
 fn Basics.dates(self, count: Int) -> List<Date> {
   start = @start else fail Problem { sentence: "Enter the first date." }
-  if @weekdays.is_empty() {
-    fail Problem { sentence: "Choose at least one day of the week." }
-  }
-
-  week.lay_out(start, @weekdays, count)
+  week.lay_out(start, @checked_week(), count)
     else fail Problem { sentence: "Choose an earlier first date." }
 }
 
@@ -44,7 +44,7 @@ fn new_plan(basics: Basics, count: DayCount?, names: Str, rate: Rate?) -> Plan {
   }
 
   days = List.filled_by(dates.size, slot => Day { name: "Set {slot + 1}" })
-  Plan { title, currency: basics.currency, cast, dates, days }
+  Plan { title, currency: basics.currency, week: basics.checked_week(), cast, dates, days }
 }
 
 pub view NewFilmDialog(on.close) {
@@ -52,7 +52,7 @@ pub view NewFilmDialog(on.close) {
     title: "",
     currency: film.plan.currency,
     start: locale.local_date(Clock.now())?.monday().plus_days(7),
-    weekdays: week.usual_weekdays,
+    weekdays: usual_week,
   }
 
   var count: DayCount? = 10
@@ -96,30 +96,32 @@ fn basics_of(plan: Plan) -> Basics {
     title: plan.title,
     currency: plan.currency,
     start: plan.dates.first(),
-    weekdays: week.weekdays_of(plan.dates),
+    weekdays: plan.week,
   }
 }
 
-// Dates that were set one by one are left alone, unless the start or the week has been changed.
-fn changes_dates(plan: Plan, basics: Basics) -> Bool {
-  before = basics_of(plan)
-  basics.start != before.start or basics.weekdays != before.weekdays
-}
-
-fn save_basics(plan: Plan, basics: Basics) {
+fn save_basics(plan: Plan, basics: Basics, lays_out: Bool) {
   title = basics.checked_title()
-  dates = if changes_dates(plan, basics) { basics.dates(plan.days.size) } else { plan.dates }
-  film.change(:set_basics(title, basics.currency, dates)) catch refusal {
+  dates = if lays_out { basics.dates(plan.days.size) } else { plan.dates }
+  weekdays = basics.checked_week()
+  film.change(:set_basics(title, basics.currency, weekdays, dates)) catch refusal {
     fail Problem { sentence: "{words.refusal(refusal)} Unpin it to move the shoot." }
   }
 }
 
 pub view SettingsDialog(plan: Plan, on.close) {
   var basics = basics_of(plan)
+  var leaves_dates = false
   var problem = ""
 
+  live has_new_start = @basics.start != plan.dates.first()
+  live has_new_week = @basics.weekdays != plan.week
+
+  // Dates that were set one by one are left alone, unless the start or the week has been changed.
+  live lays_out = @has_new_start or (@has_new_week and not @leaves_dates)
+
   fn save() {
-    save_basics(plan, @basics) catch found {
+    save_basics(plan, @basics, @lays_out) catch found {
       @problem = found.sentence
       return
     }
@@ -131,7 +133,13 @@ pub view SettingsDialog(plan: Plan, on.close) {
     <form class="stack" on.submit={save()}>
       <h2>"Title and dates"</h2>
       <BasicFields basics={edit @basics}/>
-      if changes_dates(plan, @basics) {
+      if @has_new_week and not @has_new_start {
+        <label>
+          <input type="checkbox" checked={edit @leaves_dates}/>
+          "Leave every date where it is"
+        </label>
+      }
+      if @lays_out {
         <p class="muted">
           "The days will be laid out again from the first date, in the same order."
         </p>

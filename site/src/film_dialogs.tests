@@ -1,6 +1,6 @@
 import test_tabs { css, open_tab }
-import ./helpers { plan_of }
-import ./reading { cell, choose, day_order, figures, open_film }
+import ./helpers { plan_of, plan_on }
+import ./reading { cell, choose, day_order, figures, open_film, ticked_week }
 
 with test_tabs
 
@@ -16,6 +16,7 @@ test "a new film gets its cast and a working week of dates, and Undo brings the 
   tab.type("Currency", "EUR")
   tab.click("Start")
   expect tab.texts(css(".date")) == ["Fri Jun 4", "Sat Jun 5", "Tue Jun 8"]
+  expect ticked_week(tab) == "Tue Wed Thu Fri Sat"
   expect tab.texts(css(".actor .name")) == ["Ada", "Bo"]
   tab.click(cell(1, 0))
   expect figures(tab) == ["€250", "€250", "€0"]
@@ -77,4 +78,61 @@ test "the title's dialog closes when another tab changes the dates" {
   other.click("Edit 0")
   other.click("Remove this day")
   expect not tab.is_visible("Save") and not other.has_text(css("body"), "Another tab")
+}
+
+test "adding, moving or removing a day leaves the working week alone" {
+  tab = open_film(plan_on([1, 3, 9], ["W.W"]))
+  tab.click("Add day")
+  tab.type("Name", "Pier")
+  tab.type("Date", "2027-03-06")
+  tab.click("Save")
+  tab.click("Edit 0")
+  tab.type("Date", "2027-02-28")
+  tab.click("Save")
+  tab.click("Edit 1")
+  tab.click("Remove this day")
+  expect day_order(tab) == "0 Pier 2" and ticked_week(tab) == "Mon Tue Wed Thu Fri"
+}
+
+test "a new week lays the days out again, unless the dates are left where they are" {
+  tab = open_film(plan_on([4, 9], ["WW"]))
+  choose(tab, "Title and dates…")
+  expect not tab.is_visible("Leave every date where it is")
+  tab.click("Sat")
+  expect tab.has_text(css("dialog"), "laid out again")
+  tab.click("Leave every date where it is")
+  expect not tab.has_text(css("dialog"), "laid out again")
+  tab.click("Save")
+  expect tab.texts(css(".date")) == ["Thu Mar 4", "Tue Mar 9"]
+  expect ticked_week(tab) == "Mon Tue Wed Thu Fri Sat"
+
+  choose(tab, "Title and dates…")
+  tab.click("Fri")
+  tab.click("Save")
+  expect tab.texts(css(".date")) == ["Thu Mar 4", "Sat Mar 6"]
+  expect ticked_week(tab) == "Mon Tue Wed Thu Sat"
+}
+
+test "leaving the dates needs a working week, and doesn't override a new first date" {
+  tab = open_film(plan_on([4, 9], ["WW"]))
+  choose(tab, "Title and dates…")
+  for weekday in ["Mon", "Tue", "Wed", "Thu", "Fri"] { tab.click(weekday) }
+  tab.click("Leave every date where it is")
+  tab.click("Save")
+  expect tab.is_visible("Choose at least one day of the week.")
+  tab.click("Sun")
+  tab.type("First date", "2027-03-07")
+  expect not tab.is_visible("Leave every date where it is")
+  tab.click("Save")
+  expect tab.texts(css(".date")) == ["Sun Mar 7", "Sun Mar 14"]
+}
+
+test "the title's dialog closes when another tab changes just the week" {
+  tab = open_film(plan_of(["W.W"]))
+  choose(tab, "Title and dates…")
+  other = open_tab("/")
+  choose(other, "Title and dates…")
+  other.click("Sat")
+  other.click("Save")
+  expect not tab.is_visible("Save")
 }

@@ -1,13 +1,8 @@
-import test_tabs { BrowserTab, css, open_tab, wait }
+import test_tabs { css, open_tab, wait }
 import ./helpers { plan_of }
-import ./reading { choose, day_order, figures, open_film, row }
+import ./reading { choose, day_order, figures, open_film, open_text, row }
 
 with test_tabs
-
-fn open_text(tab: BrowserTab, text: Str) {
-  tab.add_file("film.json", "application/json", text.bytes)
-  tab.type(css("input[type=file]"), "film.json")
-}
 
 test "a saved file opens as the same film, once the question has been answered" {
   tab = open_film(plan_of(["WU.W"], pinned: [3]))

@@ -5,7 +5,7 @@ import ./casting
 import ./cheapest { cheapest_order }
 import ./helpers { march }
 import ./make_room
-import ./plan { Actor, Day, Money, Plan, Rate, Release }
+import ./plan { Actor, Day, Money, Plan, Rate, Release, usual_week }
 import ./schedule
 import ./week
 
@@ -40,14 +40,12 @@ pub fn long_film(stories: Size, days_each: Size, seed: Int) -> Puzzle {
     least_hold_cents += best.hold_cents
   }
 
-  var plan = Plan { title: "Long", cast, dates: weekdays(days.size), days }
+  var plan = Plan { title: "Long", week: usual_week, cast, dates: weekdays(days.size), days }
   for _ in 0..stories { add_guest(edit plan, edit rng) }
   Puzzle { plan: shuffled(with_restrictions(plan, edit rng), edit rng), least_hold_cents }
 }
 
-fn weekdays(count: Size) -> List<Date> {
-  week.lay_out(march(1), week.usual_weekdays, count) else never
-}
+fn weekdays(count: Size) -> List<Date> { week.lay_out(march(1), usual_week, count) else never }
 
 // The cast runs from a lead who's in most days to one who's in a few.
 fn story(size: Size, actors: Size, first_id: Int, edit rng: random.Rng) -> Plan {
@@ -60,7 +58,7 @@ fn story(size: Size, actors: Size, first_id: Int, edit rng: random.Rng) -> Plan 
     }
   }
 
-  Plan { title: "Story", cast, dates: weekdays(size), days }
+  Plan { title: "Story", week: usual_week, cast, dates: weekdays(size), days }
 }
 
 fn actor_with(id: Int, edit rng: random.Rng) -> Actor {

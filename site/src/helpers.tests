@@ -1,6 +1,6 @@
 // Small plans for the tests of the rules.
 import time { Date }
-import ./plan { Actor, Day, Money, Plan, Release }
+import ./plan { Actor, Day, Money, Plan, Release, usual_week }
 
 // March 1, 2027 is a Monday.
 pub fn march(day: Int) -> Date { Date.of(2027, 3, day) else panic("March has no such day") }
@@ -9,7 +9,7 @@ pub fn march(day: Int) -> Date { Date.of(2027, 3, day) else panic("March has no 
 // they're unavailable and ! is both. The days are named from "0", and shot on weekdays from
 // March 1.
 pub fn plan_of(rows: [Str], pinned: [Int] = []) -> Plan {
-  var plan = Plan { title: "Test", cast: [], dates: [], days: [] }
+  var plan = Plan { title: "Test", week: usual_week, cast: [], dates: [], days: [] }
   dates = List.filled_by(rows[0].size, slot => march(1 + slot + slot / 5 * 2))
   var days = List.filled_by(dates.size, slot => Day { name: "{slot}", is_pinned: pinned.has(slot) })
   for id, row in rows {
@@ -23,6 +23,11 @@ pub fn plan_of(rows: [Str], pinned: [Int] = []) -> Plan {
   }
 
   Plan { ..plan, dates, days }
+}
+
+// The same, with the days on these dates in March.
+pub fn plan_on(dates: [Int], rows: [Str]) -> Plan {
+  Plan { ..plan_of(rows), dates: dates.map(march) }
 }
 
 pub fn day_names(plan: Plan) -> Text { plan.days.map(day => day.name).join("") }

@@ -41,8 +41,32 @@ pub type Currency = usd | eur | gbp | cad | aud | nzd | chf | sek | inr | mxn | 
 
 pub fn Currency.code(self) -> Text { @name.upper_ascii() }
 
+// The days of the week that the unit works. Monday is 1.
+pub type Week = List<Int> where not it.is_empty() and it.all(weekday => 1 <= weekday <= 7)
+
+pub const usual_week: Week = [1, 2, 3, 4, 5]
+
 // `days[i]` is shot on `dates[i]`. The code calls such an index a slot.
 pub data Plan {
+  title: Text,
+  currency: Currency = :usd,
+  week: Week,
+  cast: List<Actor>,
+  dates: List<Date>,
+  days: List<Day>,
+} where dates.size == days.size and is_rising(dates) and has_distinct_ids(cast)
+
+pub Plan is Json {
+  is_saved = true
+  version = 2
+  fn upgrade(take old: PlanV1) -> Plan {
+    PlanV1 { title, currency, cast, dates, days } = take old
+    Plan { title, currency, week: week_shown_by(dates), cast, dates, days }
+  }
+}
+
+// A film as it was saved before it kept its working week.
+data PlanV1 {
   title: Text,
   currency: Currency = :usd,
   cast: List<Actor>,
@@ -50,7 +74,16 @@ pub data Plan {
   days: List<Day>,
 } where dates.size == days.size and is_rising(dates) and has_distinct_ids(cast)
 
-pub Plan is Json
+pub PlanV1 is Json
+
+// The weekdays that the film shoots on. A shoot of less than a week can't show its days off, so
+// it's taken to include the usual ones.
+fn week_shown_by(dates: [Date]) -> Week {
+  is_short = dates.is_empty() or time.days_between(dates[0], dates[dates.size - 1]) < 7
+  List.filled_by(7, index => index + 1).filter(weekday => {
+    dates.any(date => date.weekday() == weekday) or (is_short and usual_week.has(weekday))
+  })
+}
 
 pub fn is_rising(dates: [Date]) -> Bool {
   every slot in 1..dates.size { dates[slot - 1] < dates[slot] }

@@ -23,6 +23,20 @@ pub fn day_order(tab: BrowserTab) -> Text { tab.texts(css(".strip .name")).join(
 // The cast's cost, the pay for work and the pay for waiting.
 pub fn figures(tab: BrowserTab) -> List<Text> { tab.texts(css(".summary .amount")) }
 
+// The working week, as "Title and dates" shows it.
+pub fn ticked_week(tab: BrowserTab) -> Text {
+  choose(tab, "Title and dates…")
+  ticked = tab.texts(css(".weekdays label")).filter(weekday => tab.is_checked(weekday))
+  tab.click("Cancel")
+  ticked.join(" ")
+}
+
+// Gives the Open button a file that has this text.
+pub fn open_text(tab: BrowserTab, text: Str) {
+  tab.add_file("film.json", "application/json", text.bytes)
+  tab.type(css("input[type=file]"), "film.json")
+}
+
 // Picks an item of the Film menu.
 pub fn choose(tab: BrowserTab, item: Str) {
   tab.click("Film")

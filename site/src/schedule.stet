@@ -13,7 +13,7 @@ pub type Schedule { pub readonly plan: Plan }
     }
   }
 
-pub Schedule is Json
+pub Schedule is Json { is_saved = true }
 
 // Returns none if the plan calls someone on a date when they're unavailable.
 pub fn Schedule.of(take plan: Plan) -> Schedule? {
@@ -95,6 +95,7 @@ pub spec fn is_reordering(before: Plan, after: Plan) -> Bool {
     and identical(after.cast, before.cast)
     and after.title == before.title
     and after.currency == before.currency
+    and after.week == before.week
 }
 
 // The same, where the dates may change too: each pinned day is still on the date that it had.
@@ -106,6 +107,7 @@ pub spec fn keeps_days(before: Plan, after: Plan) -> Bool {
     and identical(after.cast, before.cast)
     and after.title == before.title
     and after.currency == before.currency
+    and after.week == before.week
 }
 
 pub spec fn is_shot_on(plan: Plan, day: Day, date: Date) -> Bool {

@@ -4,18 +4,6 @@ import ./calendar { Refusal }
 import ./plan { Plan, is_rising }
 import ./schedule
 
-// Monday is 1.
-pub const usual_weekdays: List<Int> = [1, 2, 3, 4, 5]
-
-// The weekdays that the film shoots on. A shoot of less than a week can't show its days off, so
-// it's taken to include the usual ones.
-pub fn weekdays_of(dates: [Date]) -> List<Int> {
-  is_short = dates.is_empty() or time.days_between(dates[0], dates[dates.size - 1]) < 7
-  List.filled_by(7, index => index + 1).filter(weekday => {
-    dates.any(date => date.weekday() == weekday) or (is_short and usual_weekdays.has(weekday))
-  })
-}
-
 // Returns none if there's no weekday to shoot on, or the calendar runs out.
 pub fn lay_out(start: Date, weekdays: [Int], count: Size) -> List<Date>? {
   claim if result is some(dates) { dates.size == count and is_rising(dates) }
@@ -38,7 +26,7 @@ pub fn lay_out(start: Date, weekdays: [Int], count: Size) -> List<Date>? {
 // The working date after the film's last.
 pub fn next_date(plan: Plan) -> Date? {
   last = try plan.dates.last()
-  (try lay_out(try last.plus_days(1), weekdays_of(plan.dates), 1))[0]
+  (try lay_out(try last.plus_days(1), plan.week, 1))[0]
 }
 
 // Puts the days on other dates, in the same order. It fails if that would move a pinned day.

@@ -1,0 +1,51 @@
+import test_tabs { css, open_tab }
+import ./helpers { plan_on }
+import ./reading { open_text, ticked_week }
+
+// A file as the page wrote it before films kept their week. Ann works on each of these dates.
+fn older_file(dates: [Int]) -> Text {
+  listed = dates.map(day => "\"2027-03-{day.zero_pad(2)}\"").join(",")
+  day = `{"name":"Set","setting":"interior_day","cast":[1],"is_pinned":false}`
+  ann = `{"id":1,"name":"Ann","day_rate":1000.00,"release":"not_allowed","unavailable":[]}`
+  `{"title":"Old","currency":"usd","cast":[CAST],"dates":[DATES],"days":[DAYS]}`
+    .replace("CAST", ann)
+    .replace("DATES", listed)
+    .replace("DAYS", dates.map(_ => day).join(","))
+}
+
+fn older_week(dates: [Int]) -> List<Int> { json.decode<Plan>(older_file(dates)).week }
+
+test "an older film takes the weekdays that it shoots on, and a short one the usual ones too" {
+  expect older_week([2, 4, 11]) == [2, 4]
+  expect older_week([6, 13]) == [6]
+  expect older_week([6, 12]) == [1, 2, 3, 4, 5, 6]
+  expect older_week([]) == [1, 2, 3, 4, 5]
+}
+
+test "a film that has a week is read back with that one, and is refused if it's no week" {
+  text = json.encode(Plan { ..plan_on([2, 4, 11], ["WWW"]), week: [1, 7] })
+  expect json.decode<Plan>(text).week == [1, 7]
+  for other in ["[]", "[0,1]", "[1,8]"] {
+    expect json.try_decode<Plan>(text.replace("[1,7]", other)) is none
+  }
+}
+
+test "an older file opens with the week that it had" with test_tabs {
+  tab = open_tab("/")
+  open_text(tab, older_file([2, 4, 11]))
+  expect ticked_week(tab) == "Tue Thu"
+}
+
+test "an older stored film keeps its week, even once a day has moved off it" with test_tabs {
+  for is_earliest in [true, false] {
+    tab = open_tab("/", browser: "{is_earliest}")
+    stored = "\{\"plan\":{older_file([2, 4, 11])}}"
+    tab.store(if is_earliest { :local } else { :unsent }, "film", stored)
+    tab.reload()
+    tab.click(css("#slot-0 .label"))
+    tab.type("Date", "2027-03-01")
+    tab.click("Save")
+    tab.reload()
+    expect tab.texts(css(".date"))[0] == "Mon Mar 1" and ticked_week(tab) == "Tue Thu"
+  }
+}
