@@ -1,5 +1,5 @@
 import test_tabs { css, open_tab }
-import ./helpers { plan_of }
+import ./helpers { plan_of, plan_on }
 import ./reading { figures, open_film, row }
 
 with test_tabs
@@ -38,6 +38,12 @@ test "the example's bars are drawn to scale, and its weekends are ruled off" {
   expect tab.bounding_box(css(".by-date td:nth-of-type(2) .bar")).height == 9.0
   expect tab.bounding_box(css(".by-date td:nth-of-type(5) .bar")).height == 26.0
   expect tab.texts(css(".date.after-break")) == ["Mon Mar 8", "Mon Mar 15", "Mon Mar 22"]
+}
+
+test "someone with no release is paid for the working days on which nothing is shot" {
+  var film = plan_on([1, 5], ["WW"])
+  film.cast[0].day_rate = 1000
+  expect figures(open_film(film)) == ["$5,000", "$2,000", "$3,000"]
 }
 
 test "the page fits a phone, where only the chart scrolls sideways" {
