@@ -1,6 +1,6 @@
 // Small plans for the tests of the rules.
 import time { Date }
-import ./plan { Actor, Day, Money, Plan, Release, usual_week }
+import ./plan { Actor, Day, Money, Plan, Release, Week, usual_week }
 
 // March 1, 2027 is a Monday.
 pub fn march(day: Int) -> Date { Date.of(2027, 3, day) else panic("March has no such day") }
@@ -59,6 +59,39 @@ pub fn Sketch.plan(self) -> Plan {
   }
 
   plan
+}
+
+// The same film, with any working week, and its days shot on any dates.
+pub data SpreadSketch {
+  sketch: Sketch,
+  weekdays: [Bool; 7],
+  start: u8,
+  breaks: [OneInFive; 6],
+}
+
+pub fn SpreadSketch.plan(self) -> Plan {
+  plan = @sketch.plan()
+  var dates = List<Date>(), offset = Int(@start) * 3
+  for slot in 0..plan.days.size {
+    dates.push(march(1).plus_days(offset) else never)
+    offset += 1 + days_off(@breaks[slot])
+  }
+
+  moved = plan.cast.map(actor => Actor {
+    ..actor,
+    unavailable: actor.unavailable.map(date => dates[plan.dates.find(date) else never]),
+  })
+
+  weekdays = List.filled_by(7, index => index + 1).filter(weekday => @weekdays[weekday - 1])
+  Plan { ..plan, week: Week.of(weekdays) else usual_week, cast: moved, dates }
+}
+
+table days_off(choice: OneInFive) -> Int {
+  :first  => 0
+  :second => 1
+  :third  => 2
+  :fourth => 4
+  :fifth  => 17
 }
 
 table letter(is_called: Bool, is_unavailable: Bool) -> Text {
