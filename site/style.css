@@ -22,6 +22,7 @@
   --interior-night: #dbe9fb;
   --exterior-night: #d9f0d9;
   --strip-edge: #0002;
+  --dark-days: #0000000d;
 }
 
 @media screen and (prefers-color-scheme: dark) {
@@ -39,6 +40,7 @@
     --interior-night: #213650;
     --exterior-night: #1f3d28;
     --strip-edge: #fff2;
+    --dark-days: #0005;
   }
 }
 

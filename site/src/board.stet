@@ -1,11 +1,12 @@
-// The cast chart, with a row for each actor and a column for each shooting date.
+// The cast chart, with a row for each actor and a column for each shooting date or run of dark
+// days.
 import locale
-import time { Date }
 import ./chart { Chart, Row }
+import ./columns { Column }
 import ./editors
 import ./key { Key }
-import ./paint_cell { PaintCell }
-import ./strip { Strip }
+import ./paint_cell { DarkCell, PaintCell }
+import ./strip { DarkStrip, Strip }
 import ./words
 
 pub view Board(chart: Chart) {
@@ -14,18 +15,22 @@ pub view Board(chart: Chart) {
       <thead>
         <tr class="strips">
           <td class="who"><div class="wide-only"><Key/></div></td>
-          for slot, day in chart.plan.days key slot {
+          for at, column in chart.columns key at {
             <th
-              id="slot-{slot}"
+              id={if column.is_dark { "dark-{column.slot}" } else { "slot-{column.slot}" }}
               scope="col"
-              class.after-break={follows_break(chart.plan.dates, slot)}
+              class.after-break={follows_break(chart.columns, at)}
             >
-              <Strip day={day} slot={slot}/>
+              if column.is_dark {
+                <DarkStrip title={column.title(chart.plan)}/>
+              } else {
+                <Strip day={chart.plan.days[column.slot]} slot={column.slot}/>
+              }
             </th>
           }
           <td colspan="3"></td>
         </tr>
-        <Dates dates={chart.plan.dates}/>
+        <Dates columns={chart.columns}/>
       </thead>
       <tbody>
         for line, row in chart.rows key row.actor.id {
@@ -46,18 +51,18 @@ pub view Board(chart: Chart) {
   <div class="narrow-only key-below"><Key/></div>
 }
 
-// Whether there's a weekend or another day off before this slot.
-fn follows_break(dates: [Date], slot: Int) -> Bool {
-  slot > 0 and dates[slot - 1].plus_days(1) != dates[slot]
+// Whether there's a weekend or another day off before this column.
+fn follows_break(columns: [Column], at: Int) -> Bool {
+  at > 0 and columns[at - 1].last.plus_days(1) != columns[at].first
 }
 
-view Dates(dates: [Date]) {
+view Dates(columns: [Column]) {
   <tr class="dates">
     <th scope="col" class="who">"Cast"</th>
-    for slot, date in dates key slot {
-      <th scope="col" class="date" class.after-break={follows_break(dates, slot)}>
-        <small>{locale.date(date, :short_weekday)}</small>
-        <span>{locale.date(date, :month_and_day)}</span>
+    for at, column in columns key at {
+      <th scope="col" class="date" class.after-break={follows_break(columns, at)}>
+        <small>{locale.date(column.first, :short_weekday)}</small>
+        <span>{locale.date(column.first, :month_and_day)}</span>
       </th>
     }
     <th scope="col" class="figure">"Work"</th>
@@ -78,15 +83,20 @@ view ActorRow(chart: Chart, line: Size, row: Row) {
         <small>{words.terms(row.actor)}</small>
       </button>
     </th>
-    for slot, cell in row.cells key slot {
-      <td class="cell" class.after-break={follows_break(chart.plan.dates, slot)}>
-        <PaintCell
-          cell={cell}
-          actor={row.actor}
-          line={line}
-          slot={slot}
-          date={chart.plan.dates[slot]}
-        />
+    for at, cell in row.cells key at {
+      column = chart.columns[at]
+      <td class="cell" class.after-break={follows_break(chart.columns, at)}>
+        if column.is_dark {
+          <DarkCell cell={cell}/>
+        } else {
+          <PaintCell
+            cell={cell}
+            actor={row.actor}
+            line={line}
+            slot={column.slot}
+            date={column.first}
+          />
+        }
       </td>
     }
     <td class="figure">{row.work_days}</td>
@@ -98,8 +108,8 @@ view ActorRow(chart: Chart, line: Size, row: Row) {
 view Totals(chart: Chart) {
   <tr class="totals">
     <th scope="row" class="who">"Cast at work"</th>
-    for slot, count in chart.working_by_date() key slot {
-      <td class="muted" class.after-break={follows_break(chart.plan.dates, slot)}>{count}</td>
+    for at, count in chart.working_by_column() key at {
+      <td class="muted" class.after-break={follows_break(chart.columns, at)}>{count}</td>
     }
     <td class="figure">{chart.work_days()}</td>
     <td class="figure" class.waiting={chart.hold_days() > 0}>{chart.hold_days()}</td>
@@ -108,13 +118,13 @@ view Totals(chart: Chart) {
 }
 
 view WaitingByDate(chart: Chart) {
-  live amounts = chart.hold_pay_by_date()
+  live amounts = chart.hold_pay_by_column()
   live highest = max(1, @amounts.map(amount => amount.units).max() else 0)
 
   <tr class="by-date">
     <th scope="row" class="who">"Paid to wait"</th>
-    for slot, amount in @amounts key slot {
-      <td class.after-break={follows_break(chart.plan.dates, slot)}>
+    for at, amount in @amounts key at {
+      <td class.after-break={follows_break(chart.columns, at)}>
         if amount > 0 {
           <span class="bar" style.height="{2 + 24 * amount.units / @highest}px"></span>
           <small>{locale.compact(amount)}</small>

@@ -1,7 +1,9 @@
 // Everything that the cast chart shows, worked out here so that the views only have to draw it.
+import ./columns { Column, columns_of, dark_days_before }
 import ./pay { Mark }
 import ./plan { Actor, Money, Plan }
 
+// `pay` is for all the days in the cell's column.
 pub data Cell { mark: Mark, code: Text, is_unavailable: Bool, pay: Money }
 
 pub data Row {
@@ -14,15 +16,19 @@ pub data Row {
   total: Money,
 }
 
-pub type Chart { pub readonly plan: Plan, pub readonly rows: List<Row> }
+pub type Chart {
+  pub readonly plan: Plan,
+  pub readonly columns: List<Column>,
+  pub readonly rows: List<Row>,
+}
   claim @rows.size == @plan.cast.size
-  claim every line, row in @rows { is_row_of(@plan, @plan.cast[line], row) }
+  claim every line, row in @rows { is_row_of(@plan, @columns, @plan.cast[line], row) }
 
-// The row is this actor's, with a cell for every date, and figures that are their own.
-spec fn is_row_of(plan: Plan, actor: Actor, row: Row) -> Bool {
+// The row is this actor's, with a cell for every column, and figures that are their own.
+spec fn is_row_of(plan: Plan, columns: [Column], actor: Actor, row: Row) -> Bool {
   identical(row.actor, actor)
-    and row.cells.size == plan.dates.size
-    and (every slot, cell in row.cells { is_cell_of(plan, actor, slot, cell) })
+    and row.cells.size == columns.size
+    and (every at, cell in row.cells { is_cell_of(plan, actor, columns[at], cell) })
     and row.work_days == calls_of(plan, actor)
     and row.hold_days == days_marked(plan, actor, :hold)
     and row.released_days == days_marked(plan, actor, :released)
@@ -31,31 +37,38 @@ spec fn is_row_of(plan: Plan, actor: Actor, row: Row) -> Bool {
     and row.total == pay.owed_to(plan, actor)
 }
 
-spec fn is_cell_of(plan: Plan, actor: Actor, slot: Int, cell: Cell) -> Bool {
-  require 0 <= slot < plan.days.size
+spec fn is_cell_of(plan: Plan, actor: Actor, column: Column, cell: Cell) -> Bool {
+  require 0 <= column.slot < plan.days.size
 
-  cell.mark == pay.mark_at(plan, actor, slot)
-    and cell.code == letters(plan, actor, slot)
-    and cell.is_unavailable == actor.unavailable.has(plan.dates[slot])
-    and cell.pay == pay.pay_for(actor, cell.mark)
+  cell.mark == pay.mark_in(plan, actor, column)
+    and cell.code == letters(plan, actor, column)
+    and cell.is_unavailable
+      == (not column.is_dark and actor.unavailable.has(plan.dates[column.slot]))
+    and cell.pay == pay.pay_for(actor, cell.mark) * column.days
 }
 
 spec fn calls_of(plan: Plan, actor: Actor) -> Int { plan.days.count(day => day.cast.has(actor.id)) }
 
 spec fn days_marked(plan: Plan, actor: Actor, mark: Mark) -> Int {
-  range_list(0, plan.days.size).count(slot => pay.mark_at(plan, actor, slot) == mark)
+  range_list(0, plan.days.size).sum(slot => {
+    (if pay.mark_at(plan, actor, slot) == mark { 1 } else { 0 })
+      + (if pay.mark_before(plan, actor, slot) == mark { dark_days_before(plan, slot) } else { 0 })
+  })
 }
 
 // S is on an actor's first call and F on their last. D comes just before a release, and P just
 // after.
-spec fn letters(plan: Plan, actor: Actor, slot: Int) -> Str {
-  require 0 <= slot < plan.days.size
+spec fn letters(plan: Plan, actor: Actor, column: Column) -> Str {
+  require 0 <= column.slot < plan.days.size
 
+  slot = column.slot
   is_first = every earlier in 0..slot { not plan.days[earlier].cast.has(actor.id) }
   is_last = every later in slot + 1..plan.days.size { not plan.days[later].cast.has(actor.id) }
-  is_pickup = slot > 0 and pay.mark_at(plan, actor, slot - 1) == :released
-  is_drop = slot + 1 < plan.days.size and pay.mark_at(plan, actor, slot + 1) == :released
-  match pay.mark_at(plan, actor, slot) {
+  is_pickup = slot > 0
+    and (pay.mark_at(plan, actor, slot - 1) == :released or is_dark_release(plan, actor, slot))
+  is_drop = slot + 1 < plan.days.size
+    and (pay.mark_at(plan, actor, slot + 1) == :released or is_dark_release(plan, actor, slot + 1))
+  match pay.mark_in(plan, actor, column) {
     :off => ""
     :hold => "H"
     :released => "R"
@@ -65,50 +78,62 @@ spec fn letters(plan: Plan, actor: Actor, slot: Int) -> Str {
   }
 }
 
+// Whether there are dark days just before the slot, for which the actor is released.
+spec fn is_dark_release(plan: Plan, actor: Actor, slot: Int) -> Bool {
+  require 0 <= slot < plan.days.size
+
+  dark_days_before(plan, slot) > 0 and pay.mark_before(plan, actor, slot) == :released
+}
+
 pub fn Chart.of(plan: Plan) -> Chart {
   claim identical(result.plan, plan)
 
-  Chart { plan, rows: plan.cast.map(actor => row_of(plan, actor)) }
+  columns = columns_of(plan)
+  Chart { plan, columns, rows: plan.cast.map(actor => row_of(plan, columns, actor)) }
 }
 
-fn row_of(plan: Plan, actor: Actor) -> Row {
-  claim is_row_of(plan, actor, result)
+fn row_of(plan: Plan, columns: [Column], actor: Actor) -> Row {
+  claim is_row_of(plan, columns, actor, result)
 
-  marks = pay.marks(plan, actor)
-  cells = List.filled_by(marks.size, slot => Cell {
-    mark: marks[slot],
-    code: code_at(marks, slot),
-    is_unavailable: actor.unavailable.has(plan.dates[slot]),
-    pay: pay.pay_for(actor, marks[slot]),
+  marks = columns.map(column => pay.mark_in(plan, actor, column))
+  cells = List.filled_by(columns.size, at => Cell {
+    mark: marks[at],
+    code: code_at(marks, at),
+    is_unavailable: not columns[at].is_dark and actor.unavailable.has(columns[at].first),
+    pay: pay.pay_for(actor, marks[at]) * columns[at].days,
   })
 
-  proof splits_into_work_and_holds(actor, marks)
-  hold_days = marks.count(mark => mark == :hold)
+  work_days = count_days(columns, marks, :work)
+  hold_days = count_days(columns, marks, :hold)
+  hold_pay = pay.pay_for(actor, :hold) * hold_days
   Row {
     actor,
     cells,
-    work_days: marks.count(mark => mark == :work),
+    work_days,
     hold_days,
-    released_days: marks.count(mark => mark == :released),
-    hold_pay: pay.pay_for(actor, :hold) * hold_days,
-    total: marks.sum(mark => pay.pay_for(actor, mark)),
+    released_days: count_days(columns, marks, :released),
+    hold_pay,
+    total: actor.day_rate * work_days + hold_pay,
   }
 }
 
-proof fn splits_into_work_and_holds(actor: Actor, marks: [Mark]) {
-  claim marks.sum(mark => pay.pay_for(actor, mark))
-    == actor.day_rate * marks.count(mark => mark == :work)
-      + pay.pay_for(actor, :hold) * marks.count(mark => mark == :hold)
+fn count_days(columns: [Column], marks: [Mark], wanted: Mark) -> Int {
+  var days = 0
+  for at, column in columns {
+    if marks[at] == wanted { days += column.days }
+  }
+
+  days
 }
 
 // The letters of a Day Out of Days report. A day of work may also be a Start or a Pickup after a
 // release, and a Finish or a Drop before one.
-fn code_at(marks: [Mark], slot: Int) -> Text {
-  match marks[slot] {
+fn code_at(marks: [Mark], at: Int) -> Text {
+  match marks[at] {
     :off => ""
     :hold => "H"
     :released => "R"
-    :work => "{opening(marks.get(slot - 1))}W{closing(marks.get(slot + 1))}"
+    :work => "{opening(marks.get(at - 1))}W{closing(marks.get(at + 1))}"
   }
 }
 
@@ -161,27 +186,29 @@ pub fn Chart.released_days(self) -> Int {
   @rows.sum(row => row.released_days)
 }
 
-pub fn Chart.working_by_date(self) -> List<Int> {
-  claim result.size == @plan.dates.size
-  claim every slot, count in result {
-    count == @plan.cast.count(actor => @plan.days[slot].cast.has(actor.id))
+pub fn Chart.working_by_column(self) -> List<Int> {
+  claim result.size == @columns.size
+  claim every at, column in @columns {
+    result[at] == @plan.cast.count(
+      actor => not column.is_dark and @plan.days[column.slot].cast.has(actor.id)
+    )
   }
 
-  List.filled_by(@plan.dates.size, slot => @rows.count(row => row.cells[slot].mark == :work))
+  List.filled_by(@columns.size, at => @rows.count(row => row.cells[at].mark == :work))
 }
 
-// What's paid to the people who are on hold, for each date.
-pub fn Chart.hold_pay_by_date(self) -> List<Money> {
-  claim result.size == @plan.dates.size
-  claim every slot, amount in result {
-    amount == @plan.cast.sum(actor => if pay.mark_at(@plan, actor, slot) == :hold {
-      pay.pay_for(actor, :hold)
+// What's paid to the people who are on hold, for each column.
+pub fn Chart.hold_pay_by_column(self) -> List<Money> {
+  claim result.size == @columns.size
+  claim every at, column in @columns {
+    result[at] == @plan.cast.sum(actor => if pay.mark_in(@plan, actor, column) == :hold {
+      pay.pay_for(actor, :hold) * column.days
     } else {
       0
     })
   }
 
-  List.filled_by(@plan.dates.size, slot => {
-    @rows.sum(row => if row.cells[slot].mark == :hold { row.cells[slot].pay } else { 0 })
+  List.filled_by(@columns.size, at => {
+    @rows.sum(row => if row.cells[at].mark == :hold { row.cells[at].pay } else { 0 })
   })
 }

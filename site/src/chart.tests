@@ -18,11 +18,11 @@ test "the totals split the cost into work and waiting" {
   chart = Chart.of(plan)
   expect (chart.work_days(), chart.hold_days(), chart.released_days()) == (7, 3, 3)
   expect (chart.work_pay(), chart.hold_pay(), chart.total()) == (700, 240, 940)
-  expect chart.hold_pay_by_date() == [0, 140, 100, 0, 0]
+  expect chart.hold_pay_by_column() == [0, 140, 100, 0, 0]
 }
 
 test "the waiting adds up to the same by date as by actor" {
   chart = Chart.of(example.schedule().plan)
   expect chart.hold_pay() > 0
-  expect chart.hold_pay_by_date().sum(amount => amount) == chart.hold_pay()
+  expect chart.hold_pay_by_column().sum(amount => amount) == chart.hold_pay()
 }

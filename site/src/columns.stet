@@ -22,6 +22,11 @@ pub fn columns_of(plan: Plan) -> List<Column> {
   columns
 }
 
+// What's written over the column's date.
+pub fn Column.title(self, plan: Plan) -> Text {
+  if @is_dark { @days.with_noun("dark day", "dark days") } else { plan.days[@slot].name }
+}
+
 // How many dark days there are between this slot's date and the shooting date before it.
 pub fn dark_days_before(plan: Plan, slot: Int) -> Int {
   require 0 <= slot < plan.dates.size

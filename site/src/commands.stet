@@ -54,8 +54,9 @@ pub view Help() {
     <div class="stack">
       <h2 tabindex="-1" autofocus>"How it works"</h2>
       <p>
-        "An actor is paid for every shooting date from their first call to their last. The idle ones are "
-        <b>"holds"</b>". Weekends and other days off aren't paid."
+        "An actor is paid for every shooting date from their first call to their last, and for every "
+        <b>"dark day"</b>", which is one in the working week with nothing shot. The idle ones are "
+        <b>"holds"</b>". Other days off aren't paid, and the page knows no holidays."
       </p>
       <p>
         "A gap that meets an actor's terms is an unpaid " <b>"release"</b>

@@ -1,6 +1,6 @@
 import test_tabs { css, open_tab, wait }
 import ./helpers { plan_of }
-import ./reading { day_order, open_film, row }
+import ./reading { day_order, headings, open_film, row }
 
 with test_tabs
 
@@ -56,7 +56,8 @@ test "removing a day leaves the others on their dates" {
   tab = open_film(plan_of(["W.W"]))
   tab.click("Edit 1")
   tab.click("Remove this day")
-  expect row(tab, 0) == "SW WF" and tab.texts(css(".date")) == ["Mon Mar 1", "Wed Mar 3"]
+  expect row(tab, 0) == "SW H WF"
+  expect headings(tab) == ["0, Mon Mar 1", "1 dark day, Tue Mar 2", "2, Wed Mar 3"]
 }
 
 test "a day's dialog closes when another tab removes that day" {

@@ -1,6 +1,6 @@
 import test_tabs { css, open_tab }
 import ./helpers { plan_of, plan_on }
-import ./reading { cell, choose, day_order, figures, open_film, ticked_week }
+import ./reading { cell, choose, day_order, figures, headings, open_film, ticked_week }
 
 with test_tabs
 
@@ -51,7 +51,8 @@ test "renaming a film leaves its dates alone" {
   choose(tab, "Title and dates…")
   tab.type("Title", "Orchard")
   tab.click("Save")
-  expect tab.texts(css("h1, .date")) == ["Orchard", "Mon Mar 1", "Wed Mar 3"]
+  expect tab.texts(css("h1")) == ["Orchard"]
+  expect headings(tab) == ["0, Mon Mar 1", "1 dark day, Tue Mar 2", "2, Wed Mar 3"]
 }
 
 test "moving the shoot respects pins and unavailable dates" {
@@ -103,7 +104,7 @@ test "a new week lays the days out again, unless the dates are left where they a
   tab.click("Leave every date where it is")
   expect not tab.has_text(css("dialog"), "laid out again")
   tab.click("Save")
-  expect tab.texts(css(".date")) == ["Thu Mar 4", "Tue Mar 9"]
+  expect headings(tab) == ["0, Thu Mar 4", "3 dark days, Fri Mar 5", "1, Tue Mar 9"]
   expect ticked_week(tab) == "Mon Tue Wed Thu Fri Sat"
 
   choose(tab, "Title and dates…")

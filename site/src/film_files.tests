@@ -1,6 +1,6 @@
 import test_tabs { css, open_tab, wait }
 import ./helpers { plan_of }
-import ./reading { choose, day_order, figures, open_film, open_text, row }
+import ./reading { choose, csv_lines, day_order, figures, open_film, open_text, row }
 
 with test_tabs
 
@@ -40,7 +40,7 @@ test "a file that calls someone who's unavailable has its days moved first" {
 test "the CSV has the order that's shown" {
   tab = open_film(plan_of(["W.W", "WW."], pinned: [0]))
   choose(tab, "Export the chart as CSV")
-  expect tab.downloads()[0].text().replace("\u{feff}", "").replace(`"`, "").lines() == [
+  expect csv_lines(tab) == [
     "Cast,2027-03-01,2027-03-02,2027-03-03,Work,Hold,Hold pay,Total USD",
     ",0,1,2,,,,",
     "Actor 0,SW,H,WF,2,1,100.00,300.00",

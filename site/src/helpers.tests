@@ -62,12 +62,7 @@ pub fn Sketch.plan(self) -> Plan {
 }
 
 // The same film, with any working week, and its days shot on any dates.
-pub data SpreadSketch {
-  sketch: Sketch,
-  weekdays: [Bool; 7],
-  start: u8,
-  breaks: [OneInFive; 6],
-}
+pub data SpreadSketch { sketch: Sketch, weekdays: [Bool; 7], start: u8, breaks: [OneInFive; 6] }
 
 pub fn SpreadSketch.plan(self) -> Plan {
   plan = @sketch.plan()

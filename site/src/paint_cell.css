@@ -13,6 +13,8 @@ button {
   outline-offset: -2px;
 }
 
+.dark-cell { display: grid; align-items: center; height: 41px; background: var(--dark-days) }
+
 button:focus-visible { position: relative; z-index: 1 }
 button.unavailable { background: var(--hatching) }
 

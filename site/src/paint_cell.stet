@@ -54,3 +54,12 @@ pub view PaintCell(cell: Cell, actor: Actor, date: Date, line: Size, slot: Size)
     <span class="mark" data-mark={cell.mark}>{cell.code}</span>
   </button>
 }
+
+// A cell for dark days, which can't be painted.
+pub view DarkCell(cell: Cell) {
+  <div class="dark-cell">
+    if cell.mark != :off {
+      <span class="mark" data-mark={cell.mark}>{cell.code}</span>
+    }
+  </div>
+}

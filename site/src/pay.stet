@@ -1,8 +1,10 @@
 // Which dates an actor is paid for, and what that comes to.
 import time { Date }
+import ./columns { Column, columns_of, dark_days_before }
 import ./plan { Actor, Money, Plan, Release }
 
-// What an actor is doing on a shooting date. They're `off` before they start and after they finish.
+// What an actor is doing on a shooting date or a dark day. They're `off` before they start and
+// after they finish.
 pub type Mark = off | work | hold | released
 
 // How many days the gap between two calls lacks for an unpaid release: 0 if it's long enough, and
@@ -64,8 +66,16 @@ pub fn mark_at(plan: Plan, actor: Actor, slot: Int) -> Mark {
   claim if actor.release == :not_allowed { result != :released }
 
   if plan.days[slot].calls(actor) { return :work }
+  mark_before(plan, actor, slot)
+}
+
+// What the actor is doing on any dark days between this slot's date and the shooting date before
+// it.
+pub fn mark_before(plan: Plan, actor: Actor, slot: Int) -> Mark {
+  require 0 <= slot < plan.days.size
+
   last_call = call_before(plan, actor, slot) else return :off
-  next_call = call_after(plan, actor, slot) else return :off
+  next_call = call_from(plan, actor, slot) else return :off
   if days_short(actor.release, plan.dates, last_call, next_call) == 0 { :released } else { :hold }
 }
 
@@ -79,21 +89,24 @@ fn call_before(plan: Plan, actor: Actor, slot: Int) -> Int? {
   none
 }
 
-fn call_after(plan: Plan, actor: Actor, slot: Int) -> Int? {
+fn call_from(plan: Plan, actor: Actor, slot: Int) -> Int? {
   require 0 <= slot < plan.days.size
 
-  for later in slot + 1..plan.days.size {
+  for later in slot..plan.days.size {
     if plan.days[later].calls(actor) { return later }
   }
 
   none
 }
 
-pub fn marks(plan: Plan, actor: Actor) -> List<Mark> {
-  claim result.size == plan.days.size
-  claim every slot, mark in result { mark == mark_at(plan, actor, slot) }
+pub fn mark_in(plan: Plan, actor: Actor, column: Column) -> Mark {
+  require 0 <= column.slot < plan.days.size
 
-  List.filled_by(plan.days.size, slot => mark_at(plan, actor, slot))
+  if column.is_dark {
+    mark_before(plan, actor, column.slot)
+  } else {
+    mark_at(plan, actor, column.slot)
+  }
 }
 
 // What the actor is paid for one date.
@@ -110,9 +123,12 @@ pub fn pay_for(actor: Actor, mark: Mark) -> Money {
   }
 }
 
-// An actor is owed the sum of their pay for each date.
+// An actor is owed the sum of their pay for each shooting date and each dark day.
 pub spec fn owed_to(plan: Plan, actor: Actor) -> Money {
-  range_list(0, plan.days.size).sum(slot => pay_for(actor, mark_at(plan, actor, slot)))
+  range_list(0, plan.days.size).sum(slot => {
+    pay_for(actor, mark_at(plan, actor, slot))
+      + pay_for(actor, mark_before(plan, actor, slot)) * dark_days_before(plan, slot)
+  })
 }
 
 pub spec fn owed_to_cast(plan: Plan) -> Money { plan.cast.sum(actor => owed_to(plan, actor)) }
@@ -120,7 +136,7 @@ pub spec fn owed_to_cast(plan: Plan) -> Money { plan.cast.sum(actor => owed_to(p
 pub fn actor_cost(plan: Plan, actor: Actor) -> Money {
   claim result == owed_to(plan, actor) and result >= 0
 
-  marks(plan, actor).sum(mark => pay_for(actor, mark))
+  columns_of(plan).sum(column => pay_for(actor, mark_in(plan, actor, column)) * column.days)
 }
 
 pub fn total_cost(plan: Plan) -> Money {

@@ -3,7 +3,8 @@ import ./helpers { plan_of }
 // The first actor's marks as letters, under the given terms.
 fn letters(row: Str, release: Release) -> Text {
   plan = plan_of([row])
-  marks(plan, Actor { ..plan.cast[0], release }).map(letter).join("")
+  actor = Actor { ..plan.cast[0], release }
+  columns_of(plan).map(column => letter(mark_in(plan, actor, column))).join("")
 }
 
 table letter(mark: Mark) -> Text {

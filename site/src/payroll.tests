@@ -58,7 +58,7 @@ test "so are the totals, the waits, the CSV and the search's score" (film: Sprea
   chart = Chart.of(plan)
   waiting = plan.cast.sum(actor => hold_pay(plan, actor))
   expect chart.total() == payroll(plan) and pay.total_cost(plan) == payroll(plan)
-  expect chart.hold_pay_by_date().sum(amount => amount) == waiting
+  expect chart.hold_pay_by_column().sum(amount => amount) == waiting
   expect waits.costliest_first(chart).sum(wait => wait.cost) == waiting
   expect spreadsheet.to_csv(chart).replace(`"`, "").trim().ends_with(",{waiting},{payroll(plan)}")
   expect Scorer(plan).score(List.filled_by(plan.days.size, slot => slot)).hold_cents

@@ -25,6 +25,7 @@ thead th { vertical-align: bottom }
 .when { font-size: 6.5pt }
 
 .day span { display: block; margin: 1mm auto; line-height: 1; overflow-wrap: anywhere; white-space: normal; text-align: left; writing-mode: vertical-rl; rotate: 180deg }
+.dark-days { background: #e6e6e6; font-style: italic; font-weight: 400 }
 .day[data-setting=exterior_day] { background: var(--exterior-day) }
 .day[data-setting=interior_night] { background: var(--interior-night) }
 .day[data-setting=exterior_night] { background: var(--exterior-night) }

@@ -11,7 +11,7 @@ import ./words
 
 pub view Printout(report: Report) {
   <article class="printout">
-    for number, (start, end) in sheets(report.chart.plan.dates.size) key number {
+    for number, (start, end) in sheets(report.chart.columns.size) key number {
       <section class="sheet">
         <Heading chart={report.chart} revision={report.revision}/>
         <Sheet chart={report.chart} start={start} end={end}/>
@@ -60,19 +60,25 @@ view Sheet(chart: Chart, start: Int, end: Int) {
     <thead>
       <tr>
         <th rowspan="2" class="who">"Cast"</th>
-        for slot in start..end {
-          day = chart.plan.days[slot]
-          <th class="day" data-setting={day.setting}>
-            if day.is_pinned { <Icon name={icons.pin}/> }
-            <span style.max-height="{name_height(day.name)}mm">{day.name}</span>
-          </th>
+        for column in chart.columns[start..end] key column.first {
+          if column.is_dark {
+            <th class="day dark-days"><span>{column.title(chart.plan)}</span></th>
+          } else {
+            day = chart.plan.days[column.slot]
+            <th class="day" data-setting={day.setting}>
+              if day.is_pinned { <Icon name={icons.pin}/> }
+              <span style.max-height="{name_height(day.name)}mm">{day.name}</span>
+            </th>
+          }
         }
         <th colspan="3" class="figure">"Whole shoot"</th>
       </tr>
       <tr>
-        for date in chart.plan.dates[start..end] {
+        for column in chart.columns[start..end] key column.first {
           <th class="when">
-            {locale.date(date, :short_weekday)}<br/>{locale.date(date, :month_and_day)}
+            {locale.date(column.first, :short_weekday)}
+            <br/>
+            {locale.date(column.first, :month_and_day)}
           </th>
         }
         <th class="figure">"Work"</th>
@@ -84,8 +90,8 @@ view Sheet(chart: Chart, start: Int, end: Int) {
       for row in chart.rows key row.actor.id {
         <tr>
           <th class="who">{row.actor.name}<small>{words.terms(row.actor)}</small></th>
-          for slot in start..end {
-            cell = row.cells[slot]
+          for at in start..end {
+            cell = row.cells[at]
             <td class="code" class.unavailable={cell.is_unavailable} data-mark={cell.mark}>
               {cell.code}
             </td>

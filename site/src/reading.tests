@@ -18,6 +18,18 @@ pub fn row(tab: BrowserTab, line: Int) -> Text {
   codes.map(code => if code.is_empty() { "." } else { code }).join(" ")
 }
 
+// What's over each column of the chart.
+pub fn headings(tab: BrowserTab) -> List<Text> {
+  (titles, dates) = (tab.texts(css(".strips th")), tab.texts(css(".date")))
+  List.filled_by(dates.size, at => "{titles[at]}, {dates[at]}")
+}
+
+// The last CSV that was exported, without its quotes.
+pub fn csv_lines(tab: BrowserTab) -> List<Text> {
+  file = tab.downloads().last() else panic("nothing has been downloaded")
+  file.text().replace("\u{feff}", "").replace(`"`, "").lines().map(line => "{line}")
+}
+
 pub fn day_order(tab: BrowserTab) -> Text { tab.texts(css(".strip .name")).join(" ") }
 
 // The cast's cost, the pay for work and the pay for waiting.

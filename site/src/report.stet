@@ -6,7 +6,7 @@ import ./plan { Plan }
 import ./revision { Revision }
 
 // A longer shoot is split evenly over several sheets, so that no column is cut off.
-const most_dates_per_sheet = 20
+const most_columns_per_sheet = 20
 
 pub type Report { pub readonly chart: Chart, pub readonly revision: Revision? }
   // The saving and the moves are printed with the very chart that they lead to.
@@ -26,13 +26,13 @@ pub fn Report.of(plan: Plan, revision: Revision?) -> Report {
   Report { chart: Chart.of(plan), revision: none }
 }
 
-// The first slot of each sheet, with the slot after its last.
+// The first column of each sheet, with the column after its last.
 pub fn sheets(size: Size) -> List<(Int, Int)> {
-  // Every date is on just one sheet, in order, and no sheet is too wide.
+  // Every column is on just one sheet, in order, and no sheet is too wide.
   claim result.size > 0 and result[0].0 == 0 and result[result.size - 1].1 == size
   claim every next in 1..result.size { result[next - 1].1 == result[next].0 }
-  claim every sheet in result { sheet.0 <= sheet.1 <= sheet.0 + most_dates_per_sheet }
+  claim every sheet in result { sheet.0 <= sheet.1 <= sheet.0 + most_columns_per_sheet }
 
-  count = max(1, size.ceil_div(most_dates_per_sheet))
+  count = max(1, size.ceil_div(most_columns_per_sheet))
   List.filled_by(count, sheet => (size * sheet / count, size * (sheet + 1) / count))
 }

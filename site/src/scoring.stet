@@ -1,5 +1,6 @@
 // Prices an order quickly, for the search, from tables that are made once. A slip here could only
 // make the search worse, since what it finds is priced again by pay.stet before it's shown.
+import ./columns { dark_days_before }
 import ./pay
 import ./plan { Actor, Plan }
 
@@ -9,6 +10,8 @@ pub data Score { hold_cents: Int, clashes: Int }
 pub type Scorer {
   casts: List<List<Int>>,
   hold_cents: List<Int>,
+  // By slot, how many shooting dates and dark days come before its date.
+  days_before: List<Int>,
   // By actor and by the slot of a call, the first slot whose call would follow a release.
   first_pickups: List<List<Int>>,
   // By day and by slot.
@@ -25,12 +28,23 @@ pub fn Scorer.new(plan: Plan) -> Scorer {
   Scorer {
     casts: plan.days.map(day => places.filter(place => day.calls(plan.cast[place]))),
     hold_cents: plan.cast.map(actor => pay.pay_for(actor, :hold).units),
+    days_before: count_days_before(plan),
     first_pickups: plan.cast.map(
       actor => List.filled_by(plan.days.size, slot => first_pickup(plan, actor, slot))
     ),
     can_shoot,
     open_slots: can_shoot.map(suits => unpinned.filter(slot => suits[slot])),
   }
+}
+
+fn count_days_before(plan: Plan) -> List<Int> {
+  var counts = List<Int>(), dark_days = 0
+  for slot in 0..plan.dates.size {
+    dark_days += dark_days_before(plan, slot)
+    counts.push(slot + dark_days)
+  }
+
+  counts
 }
 
 fn first_pickup(plan: Plan, actor: Actor, last_call: Int) -> Int {
@@ -47,8 +61,8 @@ pub fn Scorer.score(self, order: [Int]) -> Score {
     if not @can_shoot[day][slot] { clashes += 1 }
     for actor in @casts[day] {
       last_call = last_calls[actor]
-      if 0 <= last_call < slot - 1 and slot < @first_pickups[actor][last_call] {
-        hold_cents += (slot - last_call - 1) * @hold_cents[actor]
+      if last_call >= 0 and slot < @first_pickups[actor][last_call] {
+        hold_cents += (@days_before[slot] - @days_before[last_call] - 1) * @hold_cents[actor]
       }
 
       last_calls[actor] = slot

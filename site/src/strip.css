@@ -33,6 +33,9 @@ button { display: flex; justify-content: center; min-height: 0; padding: 0; back
 .label { align-items: end; padding-bottom: 8px; cursor: grab }
 .lifted .label { cursor: grabbing }
 
+.dark-strip { display: flex; align-items: end; justify-content: center; height: 126px; padding-bottom: 8px; border: 1px dashed var(--input); border-radius: 6px; background: var(--dark-days) }
+.dark-strip span { color: var(--muted-foreground); font-style: italic; writing-mode: vertical-rl; rotate: 180deg }
+
 .name {
   max-height: 88px;
   overflow: hidden;

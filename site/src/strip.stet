@@ -43,3 +43,8 @@ pub view Strip(day: Day, slot: Int) {
     </button>
   </div>
 }
+
+// Stands in a strip's place over a column of dark days.
+pub view DarkStrip(title: Str) {
+  <div class="dark-strip"><span>{title}</span></div>
+}

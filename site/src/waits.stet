@@ -9,28 +9,29 @@ pub data Wait { actor: Actor, first: Date, last: Date, days: Int, cost: Money, d
 
 pub fn costliest_first(chart: Chart) -> List<Wait> {
   chart.rows
-    .flat_map(row => waits_in(row, chart.plan.dates))
+    .flat_map(row => waits_in(row, chart))
     .filter(wait => wait.cost > 0)
     .sorted_by(wait => -wait.cost.units)
 }
 
-fn waits_in(row: Row, dates: [Date]) -> List<Wait> {
+fn waits_in(row: Row, chart: Chart) -> List<Wait> {
   var waits = List<Wait>(), last_call = 0
-  for slot, cell in row.cells {
+  for at, cell in row.cells {
     if cell.mark != :work { continue }
-    if slot > 0 and row.cells[slot - 1].mark == :hold {
-      held = row.cells[last_call + 1..slot]
+    if at > 0 and row.cells[at - 1].mark == :hold {
+      held = chart.columns[last_call + 1..at]
+      (from, to) = (chart.columns[last_call].slot, chart.columns[at].slot)
       waits.push(Wait {
         actor: row.actor,
-        first: dates[last_call + 1],
-        last: dates[slot - 1],
-        days: held.size,
-        cost: held.sum(day => day.pay),
-        days_short: pay.days_short(row.actor.release, dates, last_call, slot),
+        first: held[0].first,
+        last: held[held.size - 1].last,
+        days: held.sum(column => column.days),
+        cost: row.cells[last_call + 1..at].sum(it => it.pay),
+        days_short: pay.days_short(row.actor.release, chart.plan.dates, from, to),
       })
     }
 
-    last_call = slot
+    last_call = at
   }
 
   waits
