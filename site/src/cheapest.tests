@@ -1,7 +1,7 @@
 // Finds the cheapest order exactly, to judge the search by. It's written from the rules in
 // README.md, and shares no code with pay.stet or scoring.stet.
 import time
-import ./helpers { Sketch, every_order }
+import ./helpers { Sketch, SpreadSketch, every_order }
 import ./plan { Actor, Plan }
 import ./revision { Revision }
 import ./chart
@@ -24,11 +24,12 @@ pub fn cheapest_order(plan: Plan) -> Best? {
 
   for slot in 0..plan.days.size {
     choices = List.filled_by(plan.days.size, day => day).filter(day => fits(plan, day, slot))
+    idle_since = List.filled_by(slot, earlier => idle_days(plan, earlier, slot))
     var longer = Map<Progress, Best>()
     for progress, way in ways {
       for day in choices {
         if progress.shot & (1 << day) != 0 { continue }
-        (next, cents) = shoot(plan, calls, progress, day, slot)
+        (next, cents) = shoot(plan, calls, progress, day, slot, idle_since)
         hold_cents = way.hold_cents + cents
         if longer.get(next) is some(known) and known.hold_cents <= hold_cents { continue }
         longer[next] = Best { order: way.order + [day], hold_cents }
@@ -58,18 +59,27 @@ fn fits(plan: Plan, day: Int, slot: Int) -> Bool {
 }
 
 // Someone with no release terms is paid date by date, and anyone else when their gap ends.
-fn shoot(plan: Plan, calls: [Int], before: Progress, day: Int, slot: Int) -> (Progress, Int) {
+fn shoot(
+  plan: Plan,
+  calls: [Int],
+  before: Progress,
+  day: Int,
+  slot: Int,
+  idle_since: [Int],
+) -> (Progress, Int) {
   var after = Progress { ..before, shot: before.shot | (1 << day) }, cents = 0
   for place, actor in plan.cast {
     rate = (actor.hold_rate else actor.day_rate).units
     is_called = calls[place] & (1 << day) != 0
     has_more = calls[place] & ~after.shot != 0
     if actor.release == :not_allowed {
-      if not is_called and has_more and calls[place] & before.shot != 0 { cents += rate }
+      has_started = calls[place] & before.shot != 0
+      if has_started and (is_called or has_more) { cents += rate * idle_since[slot - 1] }
+      if has_started and has_more and not is_called { cents += rate }
     } else if is_called {
       last_call = before.last_calls[place]
       if last_call >= 0 and not is_released(plan, actor, last_call, slot) {
-        cents += rate * (slot - last_call - 1)
+        cents += rate * idle_since[last_call]
       }
 
       after.last_calls[place] = if has_more { slot } else { -1 }
@@ -77,6 +87,12 @@ fn shoot(plan: Plan, calls: [Int], before: Progress, day: Int, slot: Int) -> (Pr
   }
 
   (after, cents)
+}
+
+// How many dates between those of two slots are shot, or are in the working week.
+fn idle_days(plan: Plan, last_call: Int, next_call: Int) -> Int {
+  dates = plan.dates[last_call].through(plan.dates[next_call])
+  dates.count(date => plan.week.has(date.weekday()) or plan.dates.has(date)) - 2
 }
 
 fn is_released(plan: Plan, actor: Actor, last_call: Int, next_call: Int) -> Bool {
@@ -87,10 +103,13 @@ fn is_released(plan: Plan, actor: Actor, last_call: Int, next_call: Int) -> Bool
   }
 }
 
-test "it agrees with trying every order" (sketch: Sketch) {
-  plan = sketch.plan()
-  costs = every_order(sketch.size)
+fn expect_cheapest(plan: Plan) {
+  costs = every_order(plan.days.size)
     .filter_map(order => Revision.of(plan, order))
     .map(revision => chart.Chart.of(revision.after.plan).hold_pay().units)
   expect cheapest_order(plan)?.hold_cents == costs.min()
 }
+
+test "it agrees with trying every order" (sketch: Sketch) { expect_cheapest(sketch.plan()) }
+
+test "it does with dark days too" (film: SpreadSketch) { expect_cheapest(film.plan()) }

@@ -3,7 +3,7 @@ import random
 import time { Date }
 import ./casting
 import ./cheapest { cheapest_order }
-import ./helpers { march }
+import ./helpers { march, on_dates }
 import ./make_room
 import ./plan { Actor, Day, Money, Plan, Rate, Release, usual_week }
 import ./schedule
@@ -96,6 +96,19 @@ pub fn with_absences(plan: Plan, percent: Int, seed: Int) -> Plan {
   }
 
   Plan { ..plan, cast }
+}
+
+// Puts up to `longest` dark days before about this many in a hundred of the shooting dates.
+pub fn with_dark_days(plan: Plan, percent: Int, longest: Int, seed: Int) -> Plan {
+  working = weekdays(plan.days.size * (longest + 1))
+  var dates = List<Date>(), next = 0, rng = random.new(seed)
+  for _ in plan.days {
+    if rng.below(100) < percent { next += 1 + rng.below(longest) }
+    dates.push(working[next])
+    next += 1
+  }
+
+  on_dates(plan, dates)
 }
 
 // Pins two days, and makes each actor unavailable on about a tenth of the dates that they have

@@ -72,13 +72,18 @@ pub fn SpreadSketch.plan(self) -> Plan {
     offset += 1 + days_off(@breaks[slot])
   }
 
-  moved = plan.cast.map(actor => Actor {
+  weekdays = List.filled_by(7, index => index + 1).filter(weekday => @weekdays[weekday - 1])
+  Plan { ..on_dates(plan, dates), week: Week.of(weekdays) else usual_week }
+}
+
+// Moves the shoot to other dates, and everyone's absences with it.
+pub fn on_dates(plan: Plan, dates: [Date]) -> Plan {
+  cast = plan.cast.map(actor => Actor {
     ..actor,
     unavailable: actor.unavailable.map(date => dates[plan.dates.find(date) else never]),
   })
 
-  weekdays = List.filled_by(7, index => index + 1).filter(weekday => @weekdays[weekday - 1])
-  Plan { ..plan, week: Week.of(weekdays) else usual_week, cast: moved, dates }
+  Plan { ..plan, cast, dates }
 }
 
 table days_off(choice: OneInFive) -> Int {

@@ -1,8 +1,8 @@
 import ./chart { Chart }
 import ./cheapest { cheapest_order }
 import ./example
-import ./films { long_film, short_film, tangled_film, with_absences, with_player }
-import ./helpers { Sketch, day_names, every_order, plan_of }
+import ./films { long_film, short_film, tangled_film, with_absences, with_dark_days, with_player }
+import ./helpers { Sketch, SpreadSketch, day_names, every_order, plan_of }
 import ./plan { Money }
 
 fn search_fully(plan: Plan, seed: Int = 1) -> Revision? {
@@ -38,12 +38,21 @@ test "it reaches an order that no single swap leads to" {
   expect revised_names(plan) == "3012"
 }
 
+fn expect_best_of_every_order(drawn: Plan) {
+  start = make_room.find_order(drawn) catch _ { return }
+  plan = (schedule.arrange(drawn, start) else panic("that order is allowed")).plan
+  savings = every_order(plan.days.size).filter_map(order => Revision.of(plan, order)?.saving)
+  expect (search_fully(plan)?.saving else 0) == savings.max()
+}
+
 test "on a small film it finds the cheapest order there is" (sketch: Sketch) {
   set_time_limit(2m)
-  start = make_room.find_order(sketch.plan()) catch _ { return }
-  plan = (schedule.arrange(sketch.plan(), start) else panic("that order is allowed")).plan
-  savings = every_order(sketch.size).filter_map(order => Revision.of(plan, order)?.saving)
-  expect (search_fully(plan)?.saving else 0) == savings.max()
+  expect_best_of_every_order(sketch.plan())
+}
+
+test "it does whatever the week and the dates" (film: SpreadSketch) {
+  set_time_limit(2m)
+  expect_best_of_every_order(film.plan())
 }
 
 fn hold_cents(plan: Plan) -> Int { Chart.of(plan).hold_pay().units }
@@ -169,5 +178,26 @@ test "whatever one actor is paid, from a cent to the most allowed, it finds the 
   for power in 0..=8 {
     plan = with_player(tangled_film(16, 8, power), Money.units(10.pow(power)), [1, 5, 9, 13])
     expect (power, some(hold_cents_left(plan, 1))) == (power, cheapest_order(plan)?.hold_cents)
+  }
+}
+
+// With up to 20 dark days before every date, it missed the cheapest order on 2 of 20 such films.
+test "on films of 16 days with short breaks or a long one it finds the cheapest order there is" {
+  set_time_limit(5m)
+  for (percent, longest) in [(20, 2), (100, 4), (15, 20), (10, 260)] {
+    for seed in 0..4 {
+      plan = with_dark_days(tangled_film(16, 8, seed), percent, longest, seed)
+      expect (longest, seed, some(hold_cents_left(plan, seed)))
+        == (longest, seed, cheapest_order(plan)?.hold_cents)
+    }
+  }
+}
+
+test "with dark days and a busy cast, no trade of two days beats the order that it ends with" {
+  set_time_limit(5m)
+  for seed, longest in [1, 4, 20, 260] {
+    plan = with_dark_days(with_absences(tangled_film(36, 14, seed), 30, 1), 20, longest, seed)
+    revised = search_fully(plan)?.after.plan else plan
+    expect (longest, best_trade_cents(revised)) == (longest, 0)
   }
 }
