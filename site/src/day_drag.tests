@@ -1,5 +1,6 @@
 import test_tabs { BrowserTab, css, open_tab, wait }
 import ./helpers { plan_of }
+import ./plan { Plan }
 import ./reading { cell, day_order, figures, open_film, row }
 
 with test_tabs
@@ -60,4 +61,46 @@ test "a day that's held at the edge scrolls the chart, and reaches the last date
   wait(3s)
   tab.pointer_up()
   expect day_order(tab).ends_with("18 19 0")
+}
+
+// Opens twenty days in a window that's too narrow for them, and scrolls this far along.
+fn open_scrolled(film: Plan, pixels: F64) -> BrowserTab {
+  tab = open_film(film)
+  tab.resize(800, 900)
+  tab.scroll_by(css("#scroller"), pixels, 0)
+  tab
+}
+
+// Whether the day's strip is wholly between the names and the chart's far edge.
+fn is_in_view(tab: BrowserTab, name: Str) -> Bool {
+  strip = tab.bounding_box("Edit {name}")
+  (names, chart) = (tab.bounding_box(css(".strips .who")), tab.bounding_box(css("#scroller")))
+  names.x + names.width <= strip.x and strip.x + strip.width <= chart.x + chart.width
+}
+
+// Lifts a day, and takes it to a point that's `x` pixels from the chart's left edge.
+fn carry_to(tab: BrowserTab, name: Str, x: F64) {
+  tab.hover("Edit {name}")
+  tab.pointer_down()
+  tab.point_at(css("#scroller"), x + 1.0, 220)
+  tab.point_at(css("#scroller"), x, 220)
+}
+
+test "a day that's dropped on the names lands on the first date that's in view" {
+  tab = open_scrolled(plan_of(["W..................."]), 2000)
+  carry_to(tab, "19", 120)
+  tab.pointer_up()
+  names = tab.texts(css(".strip .name"))
+  expect names.first_where(name => is_in_view(tab, name)) == "19" and names[0] == "0"
+}
+
+test "a day that's held over the names scrolls the chart, and reaches the first date" {
+  for x in [20.0, 120.0, 205.0] {
+    tab = open_scrolled(plan_of(["W..................."]), 2000)
+    carry_to(tab, "19", x)
+    wait(3s)
+    tab.pointer_up()
+    expect day_order(tab).starts_with("19 0 1") and is_in_view(tab, "19")
+    tab.close()
+  }
 }
