@@ -1,4 +1,6 @@
+import random
 import test_tabs { BrowserTab, css, open_tab, wait }
+import ./films { with_dark_days }
 import ./helpers { plan_of }
 import ./plan { Plan }
 import ./reading { cell, day_order, figures, open_film, row }
@@ -63,7 +65,7 @@ test "a day that's held at the edge scrolls the chart, and reaches the last date
   expect day_order(tab).ends_with("18 19 0")
 }
 
-// Opens twenty days in a window that's too narrow for them, and scrolls this far along.
+// Opens the film in a window that's too narrow for it, and scrolls this far along.
 fn open_scrolled(film: Plan, pixels: F64) -> BrowserTab {
   tab = open_film(film)
   tab.resize(800, 900)
@@ -101,6 +103,35 @@ test "a day that's held over the names scrolls the chart, and reaches the first 
     wait(3s)
     tab.pointer_up()
     expect day_order(tab).starts_with("19 0 1") and is_in_view(tab, "19")
+    tab.close()
+  }
+}
+
+// Whether the day's column is in view, or the point is on the part of it that is.
+fn is_seen(tab: BrowserTab, name: Str, x: F64) -> Bool {
+  slot = tab.texts(css(".strip .name")).find(name) else panic("the day has gone")
+  column = tab.bounding_box(css("#slot-{slot}"))
+  (names, chart) = (tab.bounding_box(css(".strips .who")), tab.bounding_box(css("#scroller")))
+  from = max(column.x, names.x + names.width)
+  to = min(column.x + column.width, chart.x + chart.width)
+  is_in_view(tab, name) or from <= chart.x + x < to
+}
+
+test "wherever a day is let go, among pins and dark days, it lands where it can be seen" {
+  set_time_limit(5m)
+  var rng = random.new(1)
+  for seed in 0..30 {
+    pinned = List.filled_by(6, _ => 1 + rng.below(23))
+    film = with_dark_days(plan_of([".".repeat(24)], pinned: pinned), 30, 3, seed)
+    tab = open_scrolled(film, 0)
+
+    // The wheel takes the chart away from the day's own date, which may end up hidden.
+    carry_to(tab, "0", 400)
+    tab.scroll_by(css("#scroller"), F64(rng.below(700)), 0)
+    x = F64(-20 + seed * 27)
+    tab.point_at(css("#scroller"), x, 220)
+    tab.pointer_up()
+    expect (seed, is_seen(tab, "0", x)) == (seed, true)
     tab.close()
   }
 }
