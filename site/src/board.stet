@@ -14,7 +14,7 @@ pub view Board(chart: Chart) {
     <table id="board" aria-label="Who works on each day">
       <thead>
         <tr class="strips">
-          <td class="who"><div class="wide-only"><Key/></div></td>
+          <td id="corner" class="who"><div class="wide-only"><Key/></div></td>
           for at, column in chart.columns key at {
             <th
               id={if column.is_dark { "dark-{column.slot}" } else { "slot-{column.slot}" }}

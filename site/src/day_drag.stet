@@ -9,6 +9,12 @@ import ./plan { Plan }
 import ./proposal
 import ./words
 
+// How fast the chart scrolls while a day is held over the names.
+const pixels_per_ms = 0.6
+
+// In a zoomed window, edges that touch can be a fraction of a pixel apart.
+const rounding = 0.5
+
 data Held { plan: Plan, from: Int, to: Int }
 
 var held: Held? = none
@@ -46,17 +52,29 @@ fn lift(slot: Int) {
 }
 
 fn aim() {
-  @held = @held.map(it => Held { ..it, to: slot_at(@drag.pointer.x, it.plan.days.size) })
+  @held = @held.map(it => Held { ..it, to: slot_at(@drag.pointer.x, it.plan) else it.to })
 }
 
-// The slot whose column is at `x` in the window, or else the nearest one.
-fn slot_at(x: F64, size: Int) -> Int {
-  for slot in 0..size {
-    if page.rect("#slot-{slot}") is some(column) and x < column.x + column.width { return slot }
+// The slot whose column is at `x` in the window, or else the next one. It's kept within the
+// unpinned ones that are in view, and is none if there aren't any.
+fn slot_at(x: F64, plan: Plan) -> Int? {
+  (left, right) = (try right_edge("#corner"), try right_edge("#scroller"))
+  var pointed_at = plan.days.size - 1, in_view = List<Int>()
+  for slot, day in plan.days {
+    column = try page.rect("#slot-{slot}")
+    (from, to) = (column.x, column.x + column.width)
+    if x < to { pointed_at = min(pointed_at, slot) }
+
+    // A column that's partly hidden only counts if the pointer is on the rest of it.
+    is_whole = left - rounding <= from and to <= right + rounding
+    is_pointed_at = max(left, from) <= x < min(right, to)
+    if (is_whole or is_pointed_at) and not day.is_pinned { in_view.push(slot) }
   }
 
-  size - 1
+  pointed_at.clamp(try in_view.first(), try in_view.last())
 }
+
+fn right_edge(selector: Str) -> F64? { page.rect(selector).map(box => box.x + box.width) }
 
 fn drop() {
   it = replace(edit @held, none) else return
@@ -74,6 +92,12 @@ task scroll_at_edges {
   loop {
     now = await Window.next_frame()
     @drag.scroll_near_edges(scroller, now - last_frame)
+
+    // The names cover the chart's own edge, so for earlier dates the edge is where they end.
+    if right_edge("#corner") is some(edge) and @drag.pointer.x < edge {
+      scroller.scroll_by(-pixels_per_ms * (now - last_frame), 0)
+    }
+
     last_frame = now
     aim()
   }

@@ -97,7 +97,8 @@ test "a day that's dropped on the names lands on the first date that's in view" 
 }
 
 test "a day that's held over the names scrolls the chart, and reaches the first date" {
-  for x in [20.0, 120.0, 205.0] {
+  // The names are 171 pixels wide.
+  for x in [20.0, 120.0, 165.0] {
     tab = open_scrolled(plan_of(["W..................."]), 2000)
     carry_to(tab, "19", x)
     wait(3s)
