@@ -1,5 +1,5 @@
 import test_tabs { css, open_tab, wait }
-import ./helpers { plan_of }
+import ./helpers { plan_of, plan_on }
 import ./reading { choose, csv_lines, day_order, figures, open_film, open_text, row }
 
 with test_tabs
@@ -53,4 +53,14 @@ test "the CSV has the order that's shown" {
   wait(5s)
   choose(tab, "Export the chart as CSV")
   expect tab.downloads()[1].text().contains(",1,0,2,")
+}
+
+test "the CSV's name says when it has a revised order that isn't kept" {
+  tab = open_film(plan_on([1, 2, 5], ["W..", ".WW"]))
+  tab.click("Find a cheaper order")
+  wait(5s)
+  choose(tab, "Export the chart as CSV")
+  tab.click("Keep this order")
+  choose(tab, "Export the chart as CSV")
+  expect tab.downloads().map(file => file.name) == ["Test (revised, not kept).csv", "Test.csv"]
 }
