@@ -1,6 +1,7 @@
-import test_tabs { css, open_tab, wait }
+import test_tabs { BrowserTab, css, open_tab, wait }
 import ./helpers { plan_of, plan_on }
 import ./reading { choose, csv_lines, day_order, figures, open_film, open_text, row }
+import ./schedule { Schedule }
 
 with test_tabs
 
@@ -63,4 +64,42 @@ test "the CSV's name says when it has a revised order that isn't kept" {
   tab.click("Keep this order")
   choose(tab, "Export the chart as CSV")
   expect tab.downloads().map(file => file.name) == ["Test (revised, not kept).csv", "Test.csv"]
+}
+
+// Whatever leaves the page has the kept order, or else says that it hasn't.
+fn expect_no_passing_off(tab: BrowserTab, step: Str) {
+  choose(tab, "Save to a file")
+  choose(tab, "Export the chart as CSV")
+  [.., file, sheet] = tab.downloads() else panic("there should be two downloads")
+  kept = json.decode<Schedule>(tab.stored(:unsent, "film") else never).plan
+  expect json.decode<Plan>(file.text()) == kept
+
+  names = kept.days.map(day => day.name)
+  is_kept = csv_lines(tab)[1] == ",{names.join(",")},,,,"
+  expect (step, sheet.name)
+    == (step, if is_kept { "Test.csv" } else { "Test (revised, not kept).csv" })
+
+  tab.set_printing(true)
+  expect (tab.texts(css(".printout .day")) == names) == is_kept
+  expect tab.has_text(css(".printout"), "not yet kept") != is_kept
+  tab.set_printing(false)
+}
+
+test "at no step of a revision does a file or the printout pass it off as the schedule" {
+  set_time_limit(2m)
+  tab = open_film(plan_of(["W..W"], pinned: [0]))
+  search = "Find a cheaper order"
+  for step in [
+    search,
+    "Current order",
+    "Revised order",
+    "Discard",
+    search,
+    "Keep this order",
+    "Undo",
+  ] {
+    tab.click(step)
+    wait(5s)
+    expect_no_passing_off(tab, step)
+  }
 }
