@@ -3,11 +3,11 @@ import browser
 import json
 import widgets/dialog
 import widgets/toasts
-import ./chart { Chart }
 import ./example
 import ./film
 import ./plan { Plan }
 import ./proposal
+import ./report { Report }
 import ./spreadsheet
 
 pub fn save() {
@@ -15,7 +15,9 @@ pub fn save() {
 }
 
 pub fn export_csv() {
-  Files.download(File([spreadsheet.to_csv(Chart.of(proposal.plan_shown))], "{film.plan.title}.csv"))
+  report = Report.of(film.plan, proposal.shown)
+  caveat = if report.revision is none { "" } else { " (revised, not kept)" }
+  Files.download(File([spreadsheet.to_csv(report.chart)], "{film.plan.title}{caveat}.csv"))
 }
 
 pub action open(file: File) {

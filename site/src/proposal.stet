@@ -15,7 +15,7 @@ pub var is_comparing = false
 pub live is_open = look_for_cheaper.running or @found is not none
 pub live shown = if @is_comparing { none } else { @found }
 
-// The plan that is drawn or exported.
+// The plan that is drawn.
 pub live plan_shown = @shown?.after.plan else film.plan
 
 pub action look_for_cheaper() {

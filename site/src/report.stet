@@ -1,5 +1,5 @@
-// What gets printed: a chart, split into sheets, and the revision that it comes from if that hasn't
-// been kept yet.
+// What gets printed or exported: a chart, split into sheets for paper, and the revision that it
+// comes from if that hasn't been kept yet.
 import ./chart { Chart }
 import ./pay
 import ./plan { Plan }
