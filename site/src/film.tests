@@ -1,5 +1,5 @@
 import json
-import test_tabs { BrowserTab, css, open_blank_tab, wait }
+import test_tabs { BrowserTab, css, open_blank_tab, open_tab, wait }
 import ./helpers { plan_of }
 import ./reading { cell, choose, open_film, row }
 
@@ -185,4 +185,13 @@ test "the page says when an earlier version's film can't be read, until there's 
   expect tab.is_visible(css("#unreadable"))
   tab.click(cell(0, 2))
   expect not tab.is_visible(css("#unreadable"))
+}
+
+test "a stored film that can't be read can be downloaded" {
+  tab = open_tab("/")
+  tab.store(:unsent, "film", "nonsense")
+  tab.reload()
+  expect tab.is_visible(css("#unreadable"))
+  tab.click("Download it")
+  expect tab.downloads().map(file => file.text()) == ["nonsense"]
 }
