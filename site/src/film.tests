@@ -1,7 +1,7 @@
 import json
 import test_tabs { BrowserTab, css, open_blank_tab, open_tab, wait }
 import ./helpers { plan_of }
-import ./reading { cell, choose, open_film, row }
+import ./reading { cell, choose, open_film, open_text, row }
 
 with test_tabs
 
@@ -194,4 +194,33 @@ test "a stored film that can't be read can be downloaded" {
   expect tab.is_visible(css("#unreadable"))
   tab.click("Download it")
   expect tab.downloads().map(file => file.text()) == ["nonsense"]
+}
+
+// Where the text that can't be read is, and what the other place has.
+type Damage = alone | over_earlier_film | over_earlier_damage | earlier_alone
+
+test "whichever stored film the page warns of, and whatever is wrong with it, it's given back" {
+  set_time_limit(3m)
+  sound = json.encode(Schedule.of(plan_of(["WU"])) else never)
+  with_clash = sound.replace(`"cast":[]`, `"cast":[0]`)
+  for damage in Damage.all {
+    tab = open_tab("/", browser: damage.name)
+    if damage == :over_earlier_film { tab.store(:local, "film", sound) }
+    if damage == :over_earlier_damage { tab.store(:local, "film", "older nonsense") }
+    for text in ["", sound[..40], with_clash, "\u{feff} Zoë 🎬\r\n\t\n"] {
+      tab.store(if damage == :earlier_alone { :local } else { :unsent }, "film", text)
+      tab.reload()
+      tab.click("Download it")
+      expect (damage, tab.downloads().last()?.body) == (damage, some(concat([text])))
+    }
+  }
+}
+
+test "a download that's been repaired can be opened" {
+  tab = open_tab("/")
+  tab.store(:unsent, "film", json.encode(Schedule.of(plan_of(["W.W"])) else never) + "junk")
+  tab.reload()
+  tab.click("Download it")
+  open_text(tab, tab.downloads()[0].text().replace("junk", ""))
+  expect row(tab, 0) == "SW H WF" and not tab.is_visible("Download it")
 }
