@@ -110,6 +110,11 @@ task catch_up {
   @is_behind = false
 }
 
+// The text that `is_unreadable` is about, just as it's stored.
+pub fn unreadable_text() -> Text? {
+  Storage.get(if @store.is_unreadable { :unsent } else { :local }, "film")
+}
+
 pub fn drop_clashing() { @clashing = none }
 
 pub fn step_back() {

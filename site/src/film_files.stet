@@ -8,10 +8,16 @@ import ./film
 import ./plan { Plan }
 import ./proposal
 import ./report { Report }
+import ./schedule { Schedule }
 import ./spreadsheet
 
 pub fn save() {
   Files.download(File([json.encode(film.plan)], "{film.plan.title}.cast-days.json"))
+}
+
+pub fn save_unreadable() {
+  text = film.unreadable_text() else return toasts.show("It's no longer stored here.", kind: :error)
+  Files.download(File([text], "Unreadable film.cast-days.json"))
 }
 
 pub fn export_csv() {
@@ -24,7 +30,10 @@ pub action open(file: File) {
   skip if running
 
   text = await Files.read_text(file) else ""
-  plan = json.try_decode<Plan>(text) else return toasts.show(
+
+  // A stored film that's been downloaded and repaired is a Schedule.
+  found = json.try_decode<Plan>(text) else json.try_decode<Schedule>(text)?.plan
+  plan = found else return toasts.show(
     "“{Files.name(file)}” isn't a film that was saved from this page.",
     kind: :error,
   )

@@ -1,7 +1,6 @@
 import test_tabs { BrowserTab, css, open_tab, wait }
 import ./helpers { plan_of, plan_on }
 import ./reading { choose, csv_lines, day_order, figures, open_film, open_text, row }
-import ./schedule { Schedule }
 
 with test_tabs
 
