@@ -44,7 +44,9 @@ view Page() {
     <main class="contents">
       if film.is_unreadable {
         <p id="unreadable" class="alert warning" role="alert">
-          <span>"The film that was saved here can't be read, so this is {if film.is_example { "the example" } else { "an older copy" }}."</span>
+          <span>
+            "The film that was saved here can't be read, so this is {if film.is_example { "the example" } else { "an older copy" }}."
+          </span>
           <button class="link" on.click={film_files.save_unreadable()}>"Download it"</button>
         </p>
       }

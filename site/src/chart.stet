@@ -1,7 +1,11 @@
 // Everything that the cast chart shows, worked out here so that the views only have to draw it.
-import ./columns { Column, columns_of, dark_days_before }
+import ./columns {
+  Column, are_columns_of, columns_of, dark_days_before, ends_dark, slot_after, working_days,
+}
 import ./pay { Mark }
 import ./plan { Actor, Money, Plan }
+
+part proofs/chart
 
 // `pay` is for all the days in the cell's column.
 pub data Cell { mark: Mark, code: Text, is_unavailable: Bool, pay: Money }
@@ -21,6 +25,7 @@ pub type Chart {
   pub readonly columns: List<Column>,
   pub readonly rows: List<Row>,
 }
+  claim are_columns_of(@plan, @columns)
   claim @rows.size == @plan.cast.size
   claim every line, row in @rows { is_row_of(@plan, @columns, @plan.cast[line], row) }
 
@@ -50,7 +55,14 @@ spec fn is_cell_of(plan: Plan, actor: Actor, column: Column, cell: Cell) -> Bool
 spec fn calls_of(plan: Plan, actor: Actor) -> Int { plan.days.count(day => day.cast.has(actor.id)) }
 
 spec fn days_marked(plan: Plan, actor: Actor, mark: Mark) -> Int {
-  range_list(0, plan.days.size).sum(slot => {
+  days_marked_before(plan, actor, mark, plan.days.size)
+}
+
+// This counts the dates in the slots before `end`, and the dark days between them.
+spec fn days_marked_before(plan: Plan, actor: Actor, mark: Mark, end: Int) -> Int {
+  require 0 <= end <= plan.days.size
+
+  range_list(0, end).sum(slot => {
     (if pay.mark_at(plan, actor, slot) == mark { 1 } else { 0 })
       + (if pay.mark_before(plan, actor, slot) == mark { dark_days_before(plan, slot) } else { 0 })
   })
@@ -92,10 +104,33 @@ pub fn Chart.of(plan: Plan) -> Chart {
   Chart { plan, columns, rows: plan.cast.map(actor => row_of(plan, columns, actor)) }
 }
 
+// However few days are shot, someone who agreed to no release is paid for at least as many days as
+// the working week has from one of their calls to another.
+pub proof fn is_never_short(chart: Chart, line: Int, first: Int, last: Int) {
+  require 0 <= line < chart.rows.size and 0 <= first <= last < chart.plan.days.size
+  require chart.plan.cast[line].release == :not_allowed
+  require every slot in [first, last] { chart.plan.days[slot].cast.has(chart.plan.cast[line].id) }
+  claim chart.rows[line].work_days + chart.rows[line].hold_days >= working_days(
+    chart.plan.week,
+    chart.plan.dates[first].day_number(),
+    chart.plan.dates[last].day_number() + 1,
+  )
+
+  (plan, actor) = (chart.plan, chart.plan.cast[line])
+  pays_through(plan, actor, first, last, last)
+  splits_into_work_and_holds(plan, actor, plan.days.size)
+  range_list_join(0, last + 1, plan.days.size)
+}
+
 fn row_of(plan: Plan, columns: [Column], actor: Actor) -> Row {
+  proved require are_columns_of(plan, columns)
   claim is_row_of(plan, columns, actor, result)
 
   marks = columns.map(column => pay.mark_in(plan, actor, column))
+  prove every at in 0..columns.size { code_at(marks, at) == letters(plan, actor, columns[at]) } by {
+    has_its_letters(plan, columns, actor, marks, at)
+  }
+
   cells = List.filled_by(columns.size, at => Cell {
     mark: marks[at],
     code: code_at(marks, at),
@@ -103,6 +138,10 @@ fn row_of(plan: Plan, columns: [Column], actor: Actor) -> Row {
     pay: pay.pay_for(actor, marks[at]) * columns[at].days,
   })
 
+  proof counts_by_column(plan, columns, columns.size, actor, :work)
+  proof counts_by_column(plan, columns, columns.size, actor, :hold)
+  proof counts_by_column(plan, columns, columns.size, actor, :released)
+  proof splits_into_work_and_holds(plan, actor, plan.days.size)
   work_days = count_days(columns, marks, :work)
   hold_days = count_days(columns, marks, :hold)
   hold_pay = pay.pay_for(actor, :hold) * hold_days
@@ -118,6 +157,10 @@ fn row_of(plan: Plan, columns: [Column], actor: Actor) -> Row {
 }
 
 fn count_days(columns: [Column], marks: [Mark], wanted: Mark) -> Int {
+  require marks.size == columns.size
+  claim result
+    == range_list(0, columns.size).sum(at => if marks[at] == wanted { columns[at].days } else { 0 })
+
   var days = 0
   for at, column in columns {
     if marks[at] == wanted { days += column.days }

@@ -1,6 +1,6 @@
 // Which dates an actor is paid for, and what that comes to.
 import time { Date }
-import ./columns { Column, columns_of, dark_days_before }
+import ./columns { Column, dark_days_before }
 import ./plan { Actor, Money, Plan, Release }
 
 // What an actor is doing on a shooting date or a dark day. They're `off` before they start and
@@ -74,6 +74,27 @@ pub fn mark_at(plan: Plan, actor: Actor, slot: Int) -> Mark {
 pub fn mark_before(plan: Plan, actor: Actor, slot: Int) -> Mark {
   require 0 <= slot < plan.days.size
 
+  // They're released if their gap meets the actor's terms, and are held if it doesn't.
+  claim every last_call in 0..slot {
+    every next_call in slot..plan.days.size {
+      if is_gap(plan, actor, last_call, next_call) {
+        result
+          == if meets_terms(actor.release, plan.dates, last_call, next_call) {
+            :released
+          } else {
+            :hold
+          }
+      }
+    }
+  }
+
+  // None between two calls is left out, and the film never pays for one outside them.
+  spec has_started = any earlier in 0..slot { plan.days[earlier].cast.has(actor.id) }
+  spec has_more = any later in slot..plan.days.size { plan.days[later].cast.has(actor.id) }
+  claim (result != :off) == (has_started and has_more)
+  claim result != :work
+  claim if actor.release == :not_allowed { result != :released }
+
   last_call = call_before(plan, actor, slot) else return :off
   next_call = call_from(plan, actor, slot) else return :off
   if days_short(actor.release, plan.dates, last_call, next_call) == 0 { :released } else { :hold }
@@ -136,7 +157,17 @@ pub spec fn owed_to_cast(plan: Plan) -> Money { plan.cast.sum(actor => owed_to(p
 pub fn actor_cost(plan: Plan, actor: Actor) -> Money {
   claim result == owed_to(plan, actor) and result >= 0
 
-  columns_of(plan).sum(column => pay_for(actor, mark_in(plan, actor, column)) * column.days)
+  // A film with no dark days pays for its shooting dates alone.
+  claim if every slot in 0..plan.days.size { dark_days_before(plan, slot) == 0 } {
+    result == range_list(0, plan.days.size).sum(slot => pay_for(actor, mark_at(plan, actor, slot)))
+  }
+
+  List.filled_by(plan.days.size, slot => slot).sum(slot => {
+    on_date = pay_for(actor, mark_at(plan, actor, slot))
+    dark_days = dark_days_before(plan, slot)
+    if dark_days == 0 { return on_date }
+    on_date + pay_for(actor, mark_before(plan, actor, slot)) * dark_days
+  })
 }
 
 pub fn total_cost(plan: Plan) -> Money {

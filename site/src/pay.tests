@@ -1,3 +1,4 @@
+import ./columns { columns_of }
 import ./helpers { plan_of }
 
 // The first actor's marks as letters, under the given terms.
