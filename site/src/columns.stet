@@ -91,7 +91,6 @@ pub fn dark_days_before(plan: Plan, slot: Int) -> Int {
   // A mistyped year can put centuries between two dates, so whole weeks aren't walked through.
   weeks = (to - from) / 7
   proof weeks_are_alike(plan.week, from, weeks)
-  proof range_list_join(from, from + 7 * weeks, to)
   in_whole_weeks = if weeks == 0 { 0 } else { weeks * count_working(plan.week, from, from + 7) }
   in_whole_weeks + count_working(plan.week, from + 7 * weeks, to)
 }
