@@ -6,6 +6,15 @@ import ./schedule { Schedule, has_no_clash, is_shot_on }
 // Why a day can't be moved.
 pub type Refusal = pinned(Day) | unavailable(actor: Actor, day: Day, date: Date)
 
+pub fn unused_id(plan: Plan) -> Int {
+  claim every day in plan.days { day.id != result }
+
+  used = plan.days.map(day => day.id)
+  var id = 1
+  while used.has(id) { id += 1 }
+  id
+}
+
 pub fn with_day(plan: Plan, slot: Int, day: Day) -> Plan {
   require 0 <= slot < plan.days.size
   claim identical(result, Plan { ..plan, days: result.days })
@@ -32,7 +41,7 @@ pub fn without_day(plan: Plan, slot: Int) -> Plan {
 
 // Adds a day on a date that has none.
 pub fn with_new_day(plan: Plan, day: Day, date: Date) -> Plan {
-  require not plan.dates.has(date)
+  require not plan.dates.has(date) and not plan.days.any(other => other.id == day.id)
   claim never panics
   claim is_permutation(result.days, plan.days + [day])
   claim is_shot_on(result, day, date)

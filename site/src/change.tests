@@ -14,7 +14,7 @@ test "a pinned day can be renamed, but not moved" {
   plan = plan_of(["W.W"], pinned: [0])
   renamed = Change.edit_day(0, "Pier", :exterior_night, march(1)).applied_to(plan)
   expect renamed.days[0]
-    == Day { name: "Pier", setting: :exterior_night, cast: [0], is_pinned: true }
+    == Day { id: 0, name: "Pier", setting: :exterior_night, cast: [0], is_pinned: true }
   expect Change.edit_day(0, "Pier", :exterior_night, march(6))
     .applied_to(plan) fails Refusal.pinned(_)
 }

@@ -2,6 +2,7 @@
 import locale
 import time { Date }
 import unicode
+import ./calendar
 import ./film
 import ./form_dialog { FormDialog }
 import ./plan { Day, Plan, Setting }
@@ -31,7 +32,8 @@ pub view DayDialog(plan: Plan, slot: Int?, on.close) {
     } else if plan.dates.has(chosen) {
       return refuse("Another day is already shot on {words.date(chosen)}.")
     } else {
-      film.change(:add_day(Day { name: trimmed, setting: @setting }, chosen))
+      added = Day { id: calendar.unused_id(plan), name: trimmed, setting: @setting }
+      film.change(:add_day(added, chosen))
     }
 
     on.close()

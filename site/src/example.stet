@@ -48,23 +48,23 @@ fn cast() -> List<Actor> {
 
 fn shooting_days() -> List<Day> {
   [
-    Day { name: "Harbor", setting: :exterior_day, cast: [1, 2, 8] },
-    Day { name: "Kitchen", cast: [1, 3] },
-    Day { name: "Boat shed", cast: [2, 4, 6] },
-    Day { name: "Schoolhouse", cast: [1, 5, 7] },
-    Day { name: "The Anchor", setting: :interior_night, cast: [4, 6, 8] },
-    Day { name: "Cliff path", setting: :exterior_day, cast: [1, 2] },
-    Day { name: "Ferry", setting: :exterior_day, cast: [1, 3, 5], is_pinned: true },
-    Day { name: "Cannery", cast: [2, 4] },
-    Day { name: "Bonfire", setting: :exterior_night, cast: [1, 5, 7] },
-    Day { name: "Net loft", cast: [2, 8] },
-    Day { name: "Clinic", cast: [1, 3, 7] },
-    Day { name: "Storm", setting: :exterior_night, cast: [2, 4] },
-    Day { name: "Attic", setting: :interior_night, cast: [1, 5] },
-    Day { name: "Lighthouse", setting: :exterior_day, cast: [2, 6, 8], is_pinned: true },
-    Day { name: "Chapel", cast: [1, 3, 4] },
-    Day { name: "Inquest", cast: [2, 4, 6] },
-    Day { name: "Bus stop", setting: :exterior_day, cast: [5, 7] },
-    Day { name: "Low tide", setting: :exterior_day, cast: [1, 2] },
+    Day { id: 1, name: "Harbor", setting: :exterior_day, cast: [1, 2, 8] },
+    Day { id: 2, name: "Kitchen", cast: [1, 3] },
+    Day { id: 3, name: "Boat shed", cast: [2, 4, 6] },
+    Day { id: 4, name: "Schoolhouse", cast: [1, 5, 7] },
+    Day { id: 5, name: "The Anchor", setting: :interior_night, cast: [4, 6, 8] },
+    Day { id: 6, name: "Cliff path", setting: :exterior_day, cast: [1, 2] },
+    Day { id: 7, name: "Ferry", setting: :exterior_day, cast: [1, 3, 5], is_pinned: true },
+    Day { id: 8, name: "Cannery", cast: [2, 4] },
+    Day { id: 9, name: "Bonfire", setting: :exterior_night, cast: [1, 5, 7] },
+    Day { id: 10, name: "Net loft", cast: [2, 8] },
+    Day { id: 11, name: "Clinic", cast: [1, 3, 7] },
+    Day { id: 12, name: "Storm", setting: :exterior_night, cast: [2, 4] },
+    Day { id: 13, name: "Attic", setting: :interior_night, cast: [1, 5] },
+    Day { id: 14, name: "Lighthouse", setting: :exterior_day, cast: [2, 6, 8], is_pinned: true },
+    Day { id: 15, name: "Chapel", cast: [1, 3, 4] },
+    Day { id: 16, name: "Inquest", cast: [2, 4, 6] },
+    Day { id: 17, name: "Bus stop", setting: :exterior_day, cast: [5, 7] },
+    Day { id: 18, name: "Low tide", setting: :exterior_day, cast: [1, 2] },
   ]
 }

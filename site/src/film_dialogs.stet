@@ -43,7 +43,7 @@ fn new_plan(basics: Basics, count: DayCount?, names: Str, rate: Rate?) -> Plan {
     cast.push(Actor { id: cast.size + 1, name, day_rate })
   }
 
-  days = List.filled_by(dates.size, slot => Day { name: "Set {slot + 1}" })
+  days = List.filled_by(dates.size, slot => Day { id: slot + 1, name: "Set {slot + 1}" })
   Plan { title, currency: basics.currency, week: basics.checked_week(), cast, dates, days }
 }
 

@@ -50,7 +50,8 @@ fn weekdays(count: Size) -> List<Date> { week.lay_out(march(1), usual_week, coun
 // The cast runs from a lead who's in most days to one who's in a few.
 fn story(size: Size, actors: Size, first_id: Int, edit rng: random.Rng) -> Plan {
   var cast = List<Actor>()
-  var days = List.filled_by(size, slot => Day { name: "{first_id}.{slot}" })
+  var days =
+    List.filled_by(size, slot => Day { id: first_id * size + slot, name: "{first_id}.{slot}" })
   for rank in 0..actors {
     cast.push(actor_with(first_id + rank, edit rng))
     for edit day in days {

@@ -11,7 +11,12 @@ pub fn march(day: Int) -> Date { Date.of(2027, 3, day) else panic("March has no 
 pub fn plan_of(rows: [Str], pinned: [Int] = []) -> Plan {
   var plan = Plan { title: "Test", week: usual_week, cast: [], dates: [], days: [] }
   dates = List.filled_by(rows[0].size, slot => march(1).plus_days(slot + slot / 5 * 2) else never)
-  var days = List.filled_by(dates.size, slot => Day { name: "{slot}", is_pinned: pinned.has(slot) })
+  var days = List.filled_by(dates.size, slot => Day {
+    id: slot,
+    name: "{slot}",
+    is_pinned: pinned.has(slot),
+  })
+
   for id, row in rows {
     var actor = Actor { id, name: "Actor {id}", day_rate: 100 }
     for slot, letter in row.bytes {

@@ -44,7 +44,7 @@ test "a chain of moves can run the length of a film" {
     free = if slot == 39 { [0, 0] } else { [slot, slot + 1] }
     unavailable = plan.dates.filter(date => not free.any(it => plan.dates[it] == date))
     plan.cast.push(Actor { id: slot, name: "Actor {slot}", day_rate: 100, unavailable })
-    plan.days[slot] = Day { name: "{slot}", cast: [slot] }
+    plan.days[slot] = Day { id: slot, name: "{slot}", cast: [slot] }
   }
 
   expect find_order(plan) == [39] + schedule.same_order(39)

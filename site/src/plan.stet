@@ -28,12 +28,19 @@ pub table Setting | label: Str {
   exterior_night  | "Ext. night"
 }
 
+// Dates on which a day can't be shot, with both ends included.
+pub data Closure { first: Date, last: Date } where first <= last
+
 // One day's scenes, which move from date to date as a whole. `cast` has the actors' ids.
 pub data Day {
+  id: Int,
   name: Text,
   setting: Setting = :interior_day,
   cast: List<Int> = [],
   is_pinned: Bool = false,
+  closed: List<Closure> = [],
+  // The ids of the days that have to be shot before this one.
+  after: List<Int> = [],
 }
 
 // A currency only labels the amounts. Nothing is converted.
@@ -54,15 +61,59 @@ pub data Plan {
   cast: List<Actor>,
   dates: List<Date>,
   days: List<Day>,
-} where dates.size == days.size and is_rising(dates) and has_distinct_ids(cast)
+  rests_after_nights: Bool = false,
+}
+  where dates.size == days.size
+    and is_rising(dates)
+    and has_distinct_ids(cast)
+    and has_distinct_days(days)
+    and has_every_linked_day(days)
 
 pub Plan is Json {
   is_saved = true
-  version = 2
-  fn upgrade(take old: PlanV1) -> Plan {
-    PlanV1 { title, currency, cast, dates, days } = take old
-    Plan { title, currency, week: week_shown_by(dates), cast, dates, days }
+  version = 3
+  fn upgrade(take old: PlanV2) -> Plan {
+    PlanV2 { title, currency, week, cast, dates, days } = take old
+    Plan { title, currency, week, cast, dates, days: numbered(days) }
   }
+}
+
+// A film as it was saved before its days had ids, or it had rules of order.
+data PlanV2 {
+  title: Text,
+  currency: Currency = :usd,
+  week: Week,
+  cast: List<Actor>,
+  dates: List<Date>,
+  days: List<DayV1>,
+} where dates.size == days.size and is_rising(dates) and has_distinct_ids(cast)
+
+data DayV1 {
+  name: Text,
+  setting: Setting = :interior_day,
+  cast: List<Int> = [],
+  is_pinned: Bool = false,
+}
+
+pub PlanV2 is Json {
+  version = 2
+  fn upgrade(take old: PlanV1) -> PlanV2 {
+    PlanV1 { title, currency, cast, dates, days } = take old
+    PlanV2 { title, currency, week: week_shown_by(dates), cast, dates, days }
+  }
+}
+
+fn numbered(days: [DayV1]) -> List<Day> {
+  List.filled_by(days.size, slot => {
+    day = days[slot]
+    Day {
+      id: slot + 1,
+      name: day.name,
+      setting: day.setting,
+      cast: day.cast,
+      is_pinned: day.is_pinned,
+    }
+  })
 }
 
 // A film as it was saved before it kept its working week.
@@ -71,7 +122,7 @@ data PlanV1 {
   currency: Currency = :usd,
   cast: List<Actor>,
   dates: List<Date>,
-  days: List<Day>,
+  days: List<DayV1>,
 } where dates.size == days.size and is_rising(dates) and has_distinct_ids(cast)
 
 pub PlanV1 is Json
@@ -91,6 +142,16 @@ pub fn is_rising(dates: [Date]) -> Bool {
 
 fn has_distinct_ids(cast: [Actor]) -> Bool {
   cast.all(actor => cast.count(other => other.id == actor.id) == 1)
+}
+
+pub fn has_distinct_days(days: [Day]) -> Bool {
+  every later in 0..days.size {
+    every earlier in 0..later { days[earlier].id != days[later].id }
+  }
+}
+
+pub fn has_every_linked_day(days: [Day]) -> Bool {
+  days.all(day => day.after.all(id => days.any(other => other.id == id)))
 }
 
 pub fn Day.calls(self, actor: Actor) -> Bool { @cast.has(actor.id) }

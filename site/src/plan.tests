@@ -1,6 +1,7 @@
 import test_tabs { css, open_tab }
-import ./helpers { plan_on }
+import ./helpers { march, plan_on }
 import ./reading { figures, headings, open_text, ticked_week }
+import ./schedule { Schedule }
 
 // A file as the page wrote it before films kept their week. Ann works on each of these dates.
 fn older_file(dates: [Int]) -> Text {
@@ -49,4 +50,42 @@ test "an older stored film keeps its week, even once a day has moved off it" wit
     tab.reload()
     expect tab.texts(css(".date"))[0] == "Mon Mar 1" and ticked_week(tab) == "Tue Thu"
   }
+}
+
+// A film as the page stored it before its days had ids.
+const stored_without_ids =
+  `{"plan":{"stet_version":2,"title":"Old","currency":"eur","week":[1,3],"cast":[],`
+    + `"dates":["2027-03-01","2027-03-03"],"days":[`
+    + `{"name":"Kitchen","setting":"exterior_night","cast":[7],"is_pinned":true},`
+    + `{"name":"Kitchen","setting":"interior_day","cast":[],"is_pinned":false}]}}`
+
+test "an older film's days each get an id and keep all that they had, and it has no rules of order" {
+  expect json.decode<Schedule>(stored_without_ids).plan == Plan {
+    title: "Old",
+    currency: :eur,
+    week: [1, 3],
+    cast: [],
+    dates: [march(1), march(3)],
+    days: [
+      Day { id: 1, name: "Kitchen", setting: :exterior_night, cast: [7], is_pinned: true },
+      Day { id: 2, name: "Kitchen" },
+    ],
+  }
+}
+
+test "a film is refused if two of its days have one id" {
+  text = json.encode(plan_on([1, 2], [".."]))
+  expect json.try_decode<Plan>(text.replace(`"id":1`, `"id":5`)) is not none
+  expect json.try_decode<Plan>(text.replace(`"id":1`, `"id":0`)) is none
+}
+
+test "a film's rules are read back, unless a range runs backward or a link leads nowhere" {
+  var film = Plan { ..plan_on([1, 2], [".."]), rests_after_nights: true }
+  film.days[1].closed = [Closure { first: march(8), last: march(9) }]
+  film.days[1].after = [0]
+  text = json.encode(film)
+  expect json.decode<Plan>(text) == film
+  expect json.try_decode<Plan>(text.replace("03-09", "03-08")) is not none
+  expect json.try_decode<Plan>(text.replace("03-09", "03-07")) is none
+  expect json.try_decode<Plan>(text.replace(`"after":[0]`, `"after":[2]`)) is none
 }

@@ -11,7 +11,8 @@ test "dates are laid out on the chosen weekdays, from the first on or after the 
 test "the next date follows the film's own working week" {
   expect next_date(plan_of([".."])) == march(3)
   expect next_date(plan_of(["....."])) == march(8)
-  expect next_date(with_new_day(plan_of([".........."]), Day { name: "x" }, march(6))) == march(15)
+  expect next_date(with_new_day(plan_of([".........."]), Day { id: 10, name: "x" }, march(6)))
+    == march(15)
   expect next_date(Plan { ..plan_of([".........."]), week: [1, 2, 3, 4, 5, 6] }) == march(13)
   expect next_date(Plan { ..plan_on([6, 7, 14], ["..."]), week: [6, 7] }) == march(20)
   expect next_date(plan_of([""])) is none
