@@ -1,10 +1,15 @@
 // Adding and removing shooting days, and moving them by hand.
 import time { Date }
 import ./plan { Actor, Day, Plan }
+import ./rules { Breach }
 import ./schedule { Schedule, has_no_clash, is_shot_on }
 
 // Why a day can't be moved.
-pub type Refusal = pinned(Day) | unavailable(actor: Actor, day: Day, date: Date)
+pub type Refusal =
+  | pinned(Day)
+  | unavailable(actor: Actor, day: Day, date: Date)
+  // `plan` is the film as the move would have left it.
+  | breach(plan: Plan, breach: Breach)
 
 pub fn unused_id(plan: Plan) -> Int {
   claim every day in plan.days { day.id != result }
@@ -61,16 +66,26 @@ pub fn move_to_date(plan: Plan, slot: Int, date: Date) -> Plan {
   claim if succeeds { schedule.keeps_days(plan, result) }
   claim if succeeds { is_move(plan, slot, date, result) }
 
-  // In a plan with no clash, it's refused only for a pin or an absence, on either of the two days.
-  claim if has_no_clash(plan) {
-    succeeds
-      == (may_go(plan, slot, date) and every other in 0..plan.days.size {
-        if plan.dates[other] == date { may_go(plan, other, plan.dates[slot]) }
-      })
+  // A new date is refused only for a pin on either of the two days, or a clash after the move.
+  spec moves_no_pin = every at, day in plan.days {
+    if at == slot or plan.dates[at] == date { not day.is_pinned }
   }
 
-  if plan.dates.find(date) is some(other_slot) { return trade_dates(plan, slot, other_slot) }
-  move_to_empty_date(plan, slot, date)
+  claim if date == plan.dates[slot] {
+    succeeds and identical(result, plan)
+  } else {
+    succeeds == (moves_no_pin and has_no_clash(with_day_on(plan, slot, date)))
+      and (fails or has_no_clash(result))
+  }
+
+  if date == plan.dates[slot] { return plan }
+  for at, day in plan.days {
+    if day.is_pinned and (at == slot or plan.dates[at] == date) { fail Refusal.pinned(day) }
+  }
+
+  moved = with_day_on(plan, slot, date)
+  check_clashes(moved)
+  moved
 }
 
 // The day is on its new date, any day that had that date has the old one, and no other has moved.
@@ -83,46 +98,25 @@ pub spec fn is_move(before: Plan, slot: Int, date: Date, after: Plan) -> Bool {
   }
 }
 
-spec fn may_go(plan: Plan, slot: Int, date: Date) -> Bool {
+// The plan after that move, whether or not it's allowed.
+fn with_day_on(plan: Plan, slot: Int, date: Date) -> Plan {
   require 0 <= slot < plan.days.size
+  claim never panics
+  claim identical(result, Plan { ..plan, dates: result.dates, days: result.days })
+  claim is_permutation(result.days, plan.days) and is_move(plan, slot, date, result)
 
-  (date == plan.dates[slot] or not plan.days[slot].is_pinned)
-    and plan.can_shoot(plan.days[slot], date)
-}
-
-fn trade_dates(plan: Plan, slot: Int, other_slot: Int) -> Plan {
-  require 0 <= slot < plan.days.size and 0 <= other_slot < plan.days.size
-  claim if succeeds { schedule.keeps_days(plan, result) }
-  claim if succeeds { is_move(plan, slot, plan.dates[other_slot], result) }
-  claim if has_no_clash(plan) {
-    succeeds
-      == (may_go(plan, slot, plan.dates[other_slot]) and may_go(plan, other_slot, plan.dates[slot]))
+  var dates = plan.dates, days = plan.days
+  if dates.find(date) is some(other_slot) {
+    days.swap(slot, other_slot)
+  } else {
+    _ = dates.remove(slot)
+    new_slot = dates.partition_point(other => other < date)
+    dates.insert(new_slot, date)
+    day = days.remove(slot)
+    days.insert(new_slot, day)
   }
 
-  var order = schedule.same_order(plan.days.size)
-  order.swap(slot, other_slot)
-  traded = reorder(plan, order).plan
-  prove every at in 0..plan.days.size {
-    (plan.dates[at] == plan.dates[other_slot]) == (at == other_slot)
-  }
-
-  prove every at in 0..plan.days.size { is_shot_on(traded, plan.days[order[at]], plan.dates[at]) }
-  traded
-}
-
-fn move_to_empty_date(plan: Plan, slot: Int, date: Date) -> Plan {
-  require 0 <= slot < plan.days.size and not plan.dates.has(date)
-  claim succeeds == may_go(plan, slot, date)
-  claim if succeeds { schedule.keeps_days(plan, result) }
-  claim if succeeds { is_move(plan, slot, date, result) }
-
-  day = plan.days[slot]
-  if day.is_pinned { fail Refusal.pinned(day) }
-  check_cast(plan, day, date)
-  others = without_day(plan, slot)
-  moved = with_new_day(others, day, date)
-  prove is_permutation(moved.days, plan.days)
-  moved
+  Plan { ..plan, dates, days }
 }
 
 // This is `schedule.arrange`, with a reason for each refusal.
@@ -139,14 +133,22 @@ pub fn reorder(plan: Plan, order: [Int]) -> Schedule {
     if day.is_pinned and order[slot] != slot { fail Refusal.pinned(day) }
   }
 
-  for slot, source in order { check_cast(plan, plan.days[source], plan.dates[slot]) }
+  check_clashes(schedule.reordered(plan, order))
   schedule.arrange(plan, order) else never
 }
 
-fn check_cast(plan: Plan, day: Day, date: Date) {
-  claim succeeds == plan.can_shoot(day, date)
+fn check_clashes(plan: Plan) {
+  claim never panics
+  claim succeeds == has_no_clash(plan)
 
-  if plan.absentees(day, date).first() is some(actor) { fail Refusal.unavailable(actor, day, date) }
+  for slot, day in plan.days {
+    date = plan.dates[slot]
+    if plan.absentees(day, date).first() is some(actor) {
+      fail Refusal.unavailable(actor, day, date)
+    }
+  }
+
+  if rules.breaches(plan).first() is some(breach) { fail Refusal.breach(plan, breach) }
 }
 
 // The order in which a day has been slid to another slot. The unpinned days in between each move

@@ -1,4 +1,4 @@
-import ./helpers { day_names, march, plan_of }
+import ./helpers { day_names, march, plan_of, with_closure, with_links, with_nights }
 
 test "a day moves to a free date, or trades places with the day that's there" {
   plan = plan_of(["W.....W"])
@@ -45,4 +45,21 @@ test "a clash that an order leaves in place is refused like any other" {
     Day { name: "0", .. },
     _,
   )
+}
+
+test "a move is refused for a rule of order, on either of the two days" {
+  film = plan_of(["...."])
+  expect move_to_date(with_closure(film, 0, 6, 7), 0, march(6)) fails Refusal.breach(_, :closed(3))
+  expect move_to_date(with_closure(film, 2, 1, 1), 0, march(3)) fails Refusal.breach(_, :closed(0))
+  expect move_to_date(with_nights(film, [3]), 0, march(5)) fails Refusal.breach(_, :no_rest(3))
+  expect move_to_date(with_nights(film, [3]), 0, march(4)) fails Refusal.breach(_, :no_rest(1))
+  linked = with_links(film, [(0, 2)])
+  expect move_to_date(linked, 0, march(8)) fails Refusal.breach(_, :too_early(1, 3))
+  expect reorder(linked, slid_order(linked, 2, 0)) fails Refusal.breach(_, :too_early(0, 1))
+}
+
+test "a day that moves to an empty date keeps its links, both ways" {
+  linked = with_links(plan_of(["..."]), [(0, 1), (1, 2)])
+  moved = move_to_date(move_to_date(linked, 2, march(9)), 1, march(6))
+  expect moved.days == linked.days and moved.dates == [march(1), march(6), march(9)]
 }

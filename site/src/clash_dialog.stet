@@ -1,19 +1,26 @@
-// A change that would call someone on a date that they can't make is held back here, until the
-// days have been moved to suit it.
+// A change that would call someone on a date that they can't make, or break a rule of order, is
+// held back here until the days have been moved to suit it.
 import locale
 import widgets/dialog
 import ./film
 import ./make_room { Obstacle, remedy_for }
 import ./move_list { MoveList }
 import ./plan { Money, Plan }
+import ./rules
 import ./words
 
 const most_clashes_shown = 4
+const ways_out = "Drop a rule, free up a date, unpin a day or add one, and try again."
 
 pub view ClashDialog(plan: Plan) {
   live remedy = remedy_for(plan)
+  live label = if rules.breaches(plan).is_empty() {
+    "Someone is unavailable"
+  } else {
+    "A rule would be broken"
+  }
 
-  <dialog.AlertDialog aria-label="Someone is unavailable" on.close={film.drop_clashing()}>
+  <dialog.AlertDialog aria-label={@label} on.close={film.drop_clashing()}>
     <div class="stack">
       match @remedy {
         :reorder(revision) => {
@@ -28,17 +35,28 @@ pub view ClashDialog(plan: Plan) {
             </button>
           </footer>
         }
-        :impossible(obstacle) => {
-          <h2>"No order of the days allows that"</h2>
-          <Clashes plan={plan}/>
-          <p id="obstacle">{explain(plan, obstacle)}</p>
-          <footer>
-            <button class="primary" on.click={film.drop_clashing()}>"Cancel my change"</button>
-          </footer>
-        }
+        :impossible(obstacle) => <NoOffer
+          plan={plan}
+          heading="No order of the days allows that"
+          reason={explain(plan, obstacle)}
+        />
+        :not_found => <NoOffer
+          plan={plan}
+          heading="No order was found that allows that"
+          reason="There may be one, but there are too many to try them all. {ways_out}"
+        />
       }
     </div>
   </dialog.AlertDialog>
+}
+
+view NoOffer(plan: Plan, heading: Str, reason: Str) {
+  <h2>{heading}</h2>
+  <Clashes plan={plan}/>
+  <p id="obstacle">{reason}</p>
+  <footer>
+    <button class="primary" on.click={film.drop_clashing()}>"Cancel my change"</button>
+  </footer>
 }
 
 view Clashes(plan: Plan) {
@@ -65,7 +83,7 @@ fn describe_clashes(plan: Plan) -> List<Text> {
     }
   }
 
-  sentences
+  sentences + rules.breaches(plan).map(breach => words.breach(plan, breach))
 }
 
 fn effect_on_cost(saving: Money) -> Text {
@@ -80,6 +98,14 @@ fn explain(plan: Plan, obstacle: Obstacle) -> Text {
     :crowded(slots, open_slots) => {
       names = locale.list(slots.map(slot => "“{plan.days[slot].name}”"))
       dates = locale.list(open_slots.map(slot => words.date(plan.dates[slot])))
+      if slots.any(slot => not plan.days[slot].closed.is_empty()) {
+        return if open_slots.is_empty() {
+          "Every unpinned date is closed to {names}, or doesn't suit its cast. {ways_out}"
+        } else {
+          "{names} need {slots.size} dates, and of the unpinned ones their closed dates and casts leave only {dates}. {ways_out}"
+        }
+      }
+
       problem = if open_slots.is_empty() {
         "No unpinned date suits everyone in {names}."
       } else {

@@ -1,6 +1,7 @@
+import json
 import test_tabs { css, open_tab }
-import ./helpers { plan_of }
-import ./reading { cell, day_order, figures, open_film, row }
+import ./helpers { plan_of, with_closure }
+import ./reading { cell, day_order, figures, open_film, open_text, row }
 
 with test_tabs
 
@@ -54,4 +55,21 @@ test "Undo doesn't change the film behind the offer" {
   tab.click(cell(0, 2))
   tab.press("ctrl+z")
   expect row(tab, 1) == "SWF . ." and tab.is_visible("Move the days")
+}
+
+test "a file that breaks a rule of order waits for room, or is told why there's none" {
+  tab = open_tab("/")
+  film = with_closure(plan_of(["..."]), 0, 1, 2)
+  open_text(tab, json.encode(with_closure(film, 1, 1, 2)))
+  expect tab.has_text(
+    css("#obstacle"),
+    "“0” and “1” need 2 dates, and of the unpinned ones their closed dates and casts leave only Wed Mar 3.",
+  )
+  tab.click("Cancel my change")
+  open_text(tab, json.encode(film))
+  expect tab.texts(css(".clash"))
+    == ["That would put “0” on Mon Mar 1, which is one of its closed dates."]
+  expect tab.texts(css("h1")) == ["Low Tide"]
+  tab.click("Move the days")
+  expect day_order(tab) == "2 1 0"
 }

@@ -1,6 +1,7 @@
 // The film that's being planned, which is saved in the browser. It's kept as a Schedule, so no
-// handler can leave someone called on a date when they're unavailable. A handler can't hand over a
-// schedule of its own making either, but only a Change, a Revision or a whole other film.
+// handler can leave someone called on a date when they're unavailable, or a rule of order broken. A
+// handler can't hand over a schedule of its own making either, but only a Change, a Revision or a
+// whole other film.
 import json
 import storage
 import extra/undo

@@ -1,6 +1,6 @@
 // Small plans for the tests of the rules.
 import time { Date }
-import ./plan { Actor, Day, Money, Plan, Release, Week, usual_week }
+import ./plan { Actor, Closure, Day, Money, Plan, Release, Week, usual_week }
 
 // March 1, 2027 is a Monday.
 pub fn march(day: Int) -> Date { Date.of(2027, 3, day) else panic("March has no such day") }
@@ -33,6 +33,30 @@ pub fn plan_of(rows: [Str], pinned: [Int] = []) -> Plan {
 // The same, with the days on these dates in March.
 pub fn plan_on(dates: [Int], rows: [Str]) -> Plan {
   Plan { ..plan_of(rows), dates: dates.map(march) }
+}
+
+// The same film with rest after nights, and with night shoots in these slots.
+pub fn with_nights(plan: Plan, slots: [Int]) -> Plan {
+  var days = plan.days
+  for slot in slots {
+    days[slot].setting = if slot % 2 == 0 { :interior_night } else { :exterior_night }
+  }
+
+  Plan { ..plan, days, rests_after_nights: true }
+}
+
+// Closes the day in a slot from one date in March to another.
+pub fn with_closure(plan: Plan, slot: Int, first: Int, last: Int) -> Plan {
+  var days = plan.days
+  days[slot].closed.push(Closure { first: march(first), last: march(last) })
+  Plan { ..plan, days }
+}
+
+// In each pair of slots, the second day has to be shot after the first.
+pub fn with_links(plan: Plan, links: [(Int, Int)]) -> Plan {
+  var days = plan.days
+  for (leader, follower) in links { days[follower].after.push(plan.days[leader].id) }
+  Plan { ..plan, days }
 }
 
 pub fn day_names(plan: Plan) -> Text { plan.days.map(day => day.name).join("") }

@@ -7,12 +7,12 @@ import ./schedule
 part proofs/make_room
 
 pub type Obstacle =
-  // The day in this slot is pinned to a date that its cast can't make.
+  // The day in this slot is pinned to a date on which it can't be shot.
   | pinned(slot: Int)
   // The days in these slots can only be shot in `open_slots`, of which there's one too few.
   | crowded(slots: List<Int>, open_slots: List<Int>)
 
-pub type Remedy = reorder(Revision) | impossible(Obstacle)
+pub type Remedy = reorder(Revision) | impossible(Obstacle) | not_found
 
 pub fn remedy_for(plan: Plan) -> Remedy {
   // Only a cost that's too large for Money could stop it.
@@ -21,13 +21,14 @@ pub fn remedy_for(plan: Plan) -> Remedy {
   claim if result is :impossible(_) { has_no_order(plan) }
 
   order = find_order(plan) catch obstacle { return :impossible(obstacle) }
-  :reorder(Revision.of(plan, order) else never)
+  :reorder(Revision.of(plan, order) else return :not_found)
 }
 
-// Returns an order for `schedule.arrange`, or fails with an Obstacle.
+// Returns an order in which each day suits its date, or fails with an Obstacle. It pays no heed to
+// rest or links.
 pub fn find_order(plan: Plan) -> List<Int> {
   claim never panics
-  claim if succeeds { schedule.obeys_rules(plan, result) }
+  claim if succeeds { schedule.suits_dates(plan, result) }
   claim if fails { has_no_order(plan) }
 
   var seats = List<Int?>(), displaced = List<Int>()
@@ -109,7 +110,7 @@ fn seat(plan: Plan, edit seats: List<Int?>, day: Int) {
   fail Obstacle.crowded(movers.sorted(), wanted_by.keys().sorted())
 }
 
-// The unpinned slots on whose dates the day's whole cast is free, nearest first.
+// The unpinned slots on whose dates the day can be shot, nearest first.
 fn open_slots(plan: Plan, day: Int) -> List<Int> {
   require 0 <= day < plan.days.size
   claim never panics

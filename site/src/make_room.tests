@@ -60,6 +60,7 @@ test "a crowded film of 40 days gets an order, or an obstacle that's real" (seed
   for edit day in plan.days { day.is_pinned = day.is_pinned and rng.below(4) == 0 }
   match remedy_for(plan) {
     :reorder(revision) => expect schedule.is_allowed(plan, revision.order)
+    :not_found => panic("with no rules of order, it never gives up")
     :impossible(:pinned(slot)) =>
       expect plan.days[slot].is_pinned and not plan.can_shoot(plan.days[slot], plan.dates[slot])
     :impossible(:crowded(slots, open)) => {

@@ -1,5 +1,6 @@
 // What the production manager enters: the cast, the shooting days and the dates to shoot them on.
-// A plan may call someone on a date that they can't make. A Schedule is a plan that doesn't.
+// A plan may have a clash: a call on a date that someone can't make, or a broken rule of order. A
+// Schedule is a plan that has none.
 import json { Json }
 import time { Date }
 
@@ -156,8 +157,21 @@ pub fn has_every_linked_day(days: [Day]) -> Bool {
 
 pub fn Day.calls(self, actor: Actor) -> Bool { @cast.has(actor.id) }
 
-// Whether everyone that the day calls is free on the date.
+pub fn Day.is_night(self) -> Bool { @setting is :interior_night | :exterior_night }
+
+pub fn Day.is_closed_on(self, date: Date) -> Bool {
+  @closed.any(closure => closure.first <= date and date <= closure.last)
+}
+
+// Whether this day has a link that says to shoot it after the other.
+pub fn Day.follows(self, other: Day) -> Bool { @after.has(other.id) }
+
 pub fn Plan.can_shoot(self, day: Day, date: Date) -> Bool {
+  @is_cast_free(day, date) and not day.is_closed_on(date)
+}
+
+// Whether everyone that the day calls is free on the date.
+pub fn Plan.is_cast_free(self, day: Day, date: Date) -> Bool {
   claim result == every actor in @cast {
     if day.cast.has(actor.id) { not actor.unavailable.has(date) }
   }
@@ -167,7 +181,7 @@ pub fn Plan.can_shoot(self, day: Day, date: Date) -> Bool {
 
 // The people that the day calls who aren't free on the date.
 pub fn Plan.absentees(self, day: Day, date: Date) -> List<Actor> {
-  claim result.is_empty() == @can_shoot(day, date)
+  claim result.is_empty() == @is_cast_free(day, date)
 
   @cast.filter(actor => day.calls(actor) and actor.unavailable.has(date))
 }

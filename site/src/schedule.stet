@@ -3,6 +3,7 @@
 import json { Json }
 import time { Date }
 import ./plan { Day, Plan }
+import ./rules { is_in_sequence }
 
 pub type Schedule { pub readonly plan: Plan }
   // Nobody is scheduled on a date when they're unavailable.
@@ -12,23 +13,44 @@ pub type Schedule { pub readonly plan: Plan }
       if day.cast.has(actor.id) { not actor.unavailable.has(@plan.dates[slot]) }
     }
   }
+  // No day is shot on one of its closed dates.
+  claim every slot, day in @plan.days {
+    every closure in day.closed {
+      @plan.dates[slot] < closure.first or closure.last < @plan.dates[slot]
+    }
+  }
+  // With rest after nights, whatever is shot on the date after a night is a night too.
+  claim every slot in 1..@plan.days.size {
+    if @plan.rests_after_nights
+        and @plan.days[slot - 1].setting is :interior_night | :exterior_night
+        and @plan.dates[slot - 1].day_number() + 1 == @plan.dates[slot].day_number() {
+      @plan.days[slot].setting is :interior_night | :exterior_night
+    }
+  }
+  // No day that another has to follow is still to come.
+  // allow(slow-guard): As above.
+  claim every slot, day in @plan.days {
+    every later in slot..@plan.days.size { not day.after.has(@plan.days[later].id) }
+  }
 
 pub Schedule is Json { is_saved = true }
 
-// Returns none if the plan calls someone on a date when they're unavailable.
+// Returns none if the plan has a clash.
 pub fn Schedule.of(take plan: Plan) -> Schedule? {
   claim (result is not none) == has_no_clash(plan)
   claim if result is some(schedule) { identical(schedule.plan, plan) }
 
   for slot, day in plan.days {
-    if not plan.can_shoot(day, plan.dates[slot]) { return none }
+    if not plan.is_cast_free(day, plan.dates[slot]) { return none }
   }
 
+  if not rules.breaches(plan).is_empty() { return none }
   Schedule { plan }
 }
 
 pub spec fn has_no_clash(plan: Plan) -> Bool {
-  every slot, day in plan.days { plan.can_shoot(day, plan.dates[slot]) }
+  is_in_sequence(plan, plan.days)
+    and every slot, day in plan.days { plan.can_shoot(day, plan.dates[slot]) }
 }
 
 // An order says, for each slot, which slot its day comes from. This one moves nothing.
@@ -39,6 +61,11 @@ pub fn same_order(size: Size) -> List<Int> {
 }
 
 pub spec fn obeys_rules(plan: Plan, order: [Int]) -> Bool {
+  suits_dates(plan, order) and is_in_sequence(plan, order.map(source => plan.days[source]))
+}
+
+// The part of that which is about one day at a time: its pin, its cast and its closed dates.
+pub spec fn suits_dates(plan: Plan, order: [Int]) -> Bool {
   uses_each_once(order, plan.days.size)
     and every slot, source in order { may_take(plan, source, slot) }
 }
@@ -55,18 +82,12 @@ pub spec fn may_take(plan: Plan, source: Int, slot: Int) -> Bool {
     and plan.can_shoot(plan.days[source], plan.dates[slot])
 }
 
-// Whether the order uses each day once, leaves the pinned ones alone and suits the whole cast.
+// Whether the order uses each day once, leaves the pinned ones alone and has no clash.
 pub fn is_allowed(plan: Plan, order: [Int]) -> Bool {
   claim never panics
   claim result == obeys_rules(plan, order)
 
-  if order.sorted() != same_order(plan.days.size) { return false }
-  for slot, source in order {
-    if plan.days[slot].is_pinned and source != slot { return false }
-    if not plan.can_shoot(plan.days[source], plan.dates[slot]) { return false }
-  }
-
-  true
+  arrange(plan, order) is not none
 }
 
 // Puts the plan's days in a new order, or returns none if that would break a rule.
@@ -78,9 +99,24 @@ pub fn arrange(plan: Plan, order: [Int]) -> Schedule? {
     every slot, source in order { identical(revised.plan.days[slot], plan.days[source]) }
   }
 
-  if not is_allowed(plan, order) { return none }
+  if order.sorted() != same_order(plan.days.size) { return none }
+  for slot, source in order {
+    if plan.days[slot].is_pinned and source != slot { return none }
+  }
+
+  Schedule.of(reordered(plan, order))
+}
+
+// The plan with its days in a new order, whether or not that's allowed.
+pub fn reordered(plan: Plan, order: [Int]) -> Plan {
+  proved require uses_each_once(order, plan.days.size)
+  claim never panics
+  claim identical(result, Plan { ..plan, days: result.days })
+  claim identical(result.days, order.map(source => plan.days[source]))
+  claim is_permutation(result.days, plan.days)
+
   proof keeps_every_day(plan.days, order)
-  Schedule.of(Plan { ..plan, days: order.map(source => plan.days[source]) })
+  Plan { ..plan, days: order.map(source => plan.days[source]) }
 }
 
 // Every day is there exactly once with its cast intact, the pinned days are where they were, and
@@ -96,6 +132,7 @@ pub spec fn is_reordering(before: Plan, after: Plan) -> Bool {
     and after.title == before.title
     and after.currency == before.currency
     and after.week == before.week
+    and after.rests_after_nights == before.rests_after_nights
 }
 
 // The same, where the dates may change too: each pinned day is still on the date that it had.
@@ -108,6 +145,7 @@ pub spec fn keeps_days(before: Plan, after: Plan) -> Bool {
     and after.title == before.title
     and after.currency == before.currency
     and after.week == before.week
+    and after.rests_after_nights == before.rests_after_nights
 }
 
 pub spec fn is_shot_on(plan: Plan, day: Day, date: Date) -> Bool {

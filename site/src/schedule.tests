@@ -1,5 +1,5 @@
 import json
-import ./helpers { day_names, plan_of }
+import ./helpers { day_names, plan_of, with_closure, with_links, with_nights }
 
 fn arranged(plan: Plan, order: [Int]) -> Text? {
   arrange(plan, order).map(schedule => day_names(schedule.plan))
@@ -45,4 +45,27 @@ test "saved text that shoots two days on one date isn't read as a schedule" {
   saved = json.encode(Schedule.of(plan_of(["W."])) else panic("it has no clash"))
   expect json.try_decode<Schedule>(saved.replace("2027-03-02", "2027-03-03")) is not none
   expect json.try_decode<Schedule>(saved.replace("2027-03-02", "2027-03-01")) is none
+}
+
+test "an order has to keep each rule of order" {
+  film = plan_of(["..."])
+  expect arranged(with_nights(film, [2]), [1, 0, 2]) == "102"
+  expect arranged(with_nights(film, [2]), [0, 2, 1]) is none
+  expect arranged(with_closure(film, 0, 2, 2), [1, 2, 0]) == "120"
+  expect arranged(with_closure(film, 0, 2, 2), [1, 0, 2]) is none
+  expect arranged(with_links(film, [(0, 1)]), [0, 2, 1]) == "021"
+  expect arranged(with_links(film, [(0, 1)]), [1, 2, 0]) is none
+}
+
+test "saved text that breaks a rule of order isn't read as a schedule" {
+  film = plan_of([".."])
+  saved = json.encode(Schedule.of(with_closure(with_nights(film, [1]), 0, 2, 9)) else never)
+  expect json.try_decode<Schedule>(saved) is not none
+  for text in [
+    saved.replace("interior_day", "interior_night").replace("exterior_night", "exterior_day"),
+    saved.replace(`"first":"2027-03-02"`, `"first":"2027-03-01"`),
+    saved.replace(`"after":[]`, `"after":[1]`),
+  ] {
+    expect json.try_decode<Schedule>(text) is none
+  }
 }

@@ -4,7 +4,8 @@ import time { Date }
 import ./calendar { Refusal }
 import ./film
 import ./pay { Mark }
-import ./plan { Actor, Money, Release }
+import ./plan { Actor, Money, Plan, Release }
+import ./rules { Breach }
 
 // Cents are left out when there are none.
 pub fn money(amount: Money) -> Text {
@@ -51,5 +52,19 @@ pub fn refusal(reason: Refusal) -> Text {
     :pinned(day) => "“{day.name}” is pinned to its date."
     :unavailable(actor, day, when) =>
       "That would put “{day.name}” on {date(when)}, when {actor.name} is unavailable."
+    :breach(plan, broken) => breach(plan, broken)
   }
+}
+
+// Each day is given with its date, since two may share a name.
+pub fn breach(plan: Plan, broken: Breach) -> Text {
+  match broken {
+    :closed(slot) => "That would put {day_on_date(plan, slot)}, which is one of its closed dates."
+    :no_rest(slot) => "That would put the day shoot {day_on_date(plan, slot)}, with no rest after the night shoot {day_on_date(plan, slot - 1)}."
+    :too_early(slot, leader) => "That would put {day_on_date(plan, slot)}, but it has to be shot after {day_on_date(plan, leader)}."
+  }
+}
+
+fn day_on_date(plan: Plan, slot: Int) -> Text {
+  "“{plan.days[slot].name}” on {date(plan.dates[slot])}"
 }

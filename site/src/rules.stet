@@ -1,0 +1,72 @@
+// The rules of order: closed dates, rest after nights, and days that are shot after others.
+import ./plan { Day, Plan }
+
+// A place where a plan breaks one of them.
+pub type Breach =
+  // The day in this slot is on one of its closed dates.
+  | closed(slot: Int)
+  // This slot has a day shoot, and the one before has a night shoot on the date before.
+  | no_rest(slot: Int)
+  // The day in `slot` has to be shot after the one in `leader`, and isn't.
+  | too_early(slot: Int, leader: Int)
+
+// The slots of the days that are at fault.
+pub fn Breach.slots(self) -> List<Int> {
+  match self {
+    :closed(slot) => [slot]
+    :no_rest(slot) => [slot - 1, slot]
+    :too_early(slot, leader) => [slot, leader]
+  }
+}
+
+pub spec fn Breach.is_in(self, plan: Plan) -> Bool {
+  match self {
+    :closed(slot) => 0 <= slot < plan.days.size and plan.days[slot].is_closed_on(plan.dates[slot])
+    :no_rest(slot) =>
+      0 < slot < plan.days.size and lacks_rest(plan, plan.days[slot - 1], plan.days[slot], slot)
+    :too_early(slot, leader) =>
+      0 <= slot <= leader < plan.days.size and plan.days[slot].follows(plan.days[leader])
+  }
+}
+
+// Every breach, by date.
+pub fn breaches(plan: Plan) -> List<Breach> {
+  claim never panics
+  claim every breach: Breach { result.has(breach) == breach.is_in(plan) }
+
+  var found = List<Breach>()
+  for slot, day in plan.days {
+    if day.is_closed_on(plan.dates[slot]) { found.push(:closed(slot)) }
+    if slot > 0 and lacks_rest(plan, plan.days[slot - 1], day, slot) { found.push(:no_rest(slot)) }
+    for leader in slot..plan.days.size {
+      if day.follows(plan.days[leader]) { found.push(:too_early(slot, leader)) }
+    }
+  }
+
+  found
+}
+
+// Whether only a night may be shot in this slot, if the one before it has a night.
+pub fn needs_rest(plan: Plan, slot: Int) -> Bool {
+  require 0 <= slot < plan.dates.size
+
+  plan.rests_after_nights
+    and slot > 0
+    and plan.dates[slot - 1].day_number() + 1 == plan.dates[slot].day_number()
+}
+
+// Whether `day` would be too soon in this slot, with `previous` in the one before.
+pub fn lacks_rest(plan: Plan, previous: Day, day: Day, slot: Int) -> Bool {
+  require 0 <= slot < plan.dates.size
+
+  previous.is_night() and not day.is_night() and needs_rest(plan, slot)
+}
+
+// Whether these days, on the plan's first dates, keep the two rules that tie one day to another.
+pub spec fn is_in_sequence(plan: Plan, days: [Day]) -> Bool {
+  days.size <= plan.dates.size
+    and (every slot in 1..days.size { not lacks_rest(plan, days[slot - 1], days[slot], slot) })
+    and every slot, day in days {
+      every leader in slot..days.size { not day.follows(days[leader]) }
+    }
+}
