@@ -95,8 +95,12 @@ fn effect_on_cost(saving: Money) -> Text {
 fn explain(plan: Plan, obstacle: Obstacle) -> Text {
   match obstacle {
     :pinned(slot) => "“{plan.days[slot].name}” is pinned to that date. Unpin it, and try again."
+    :pinned_together(slots) =>
+      "{words.day_names(plan, slots)} are pinned to those dates. Unpin one, and try again."
+    :sequence =>
+      "No order keeps all the rules, with the pins and everyone's availability. {ways_out}"
     :crowded(slots, open_slots) => {
-      names = locale.list(slots.map(slot => "“{plan.days[slot].name}”"))
+      names = words.day_names(plan, slots)
       dates = locale.list(open_slots.map(slot => words.date(plan.dates[slot])))
       if slots.any(slot => not plan.days[slot].closed.is_empty()) {
         return if open_slots.is_empty() {

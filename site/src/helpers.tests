@@ -105,6 +105,62 @@ pub fn SpreadSketch.plan(self) -> Plan {
   Plan { ..on_dates(plan, dates), week: Week.of(weekdays) else usual_week }
 }
 
+// The same with rules of order, which it may well break. Its links may even make a loop.
+pub data RuledSketch {
+  sketch: Sketch,
+  has_day_off: [OneInFive; 6],
+  rests: Bool,
+  nights: [Bool; 6],
+  closures: [(SketchSlot, SketchSlot, SketchSlot)?; 2],
+  links: [(SketchSlot, SketchSlot)?; 3],
+}
+
+pub type SketchSlot = Int where 0 <= it < 6
+
+pub fn RuledSketch.plan(self) -> Plan {
+  size = @sketch.size
+  slots = List.filled_by(size, slot => slot)
+  dates = slots.map(slot => march(1 + slot + @has_day_off[..slot].count(it => it == :fifth)))
+  var plan = with_nights(on_dates(@sketch.plan(), dates), slots.filter(slot => @nights[slot]))
+  plan.rests_after_nights = @rests
+  for closure in @closures {
+    (slot, one, other) = closure else continue
+    plan = with_closure(plan, slot % size, 1 + min(one, other), 1 + max(one, other))
+  }
+
+  links = @links.filter_map(link => link.map(((one, other)) => (one % size, other % size)))
+  with_links(plan, links.filter(((one, other)) => one != other))
+}
+
+// Whether the order can be shot. It's written from README.md, and shares no code with the page.
+pub fn is_shootable(plan: Plan, order: [Int]) -> Bool {
+  for slot, source in order {
+    (day, date) = (plan.days[source], plan.dates[slot])
+    if day.is_pinned and source != slot { return false }
+    for actor in plan.cast {
+      if day.cast.has(actor.id) and actor.unavailable.has(date) { return false }
+    }
+
+    if day.closed.any(closure => closure.first.through(closure.last).has(date)) { return false }
+    for id in day.after {
+      if not order[..slot].any(earlier => plan.days[earlier].id == id) { return false }
+    }
+
+    eve = plan.dates.find(date.plus_days(-1) else never) else continue
+    if plan.rests_after_nights
+        and plan.days[order[eve]].setting.label.ends_with("night")
+        and day.setting.label.ends_with("day") {
+      return false
+    }
+  }
+
+  true
+}
+
+pub fn count_moves(order: [Int]) -> Int {
+  List.filled_by(order.size, slot => slot).count(slot => order[slot] != slot)
+}
+
 // Moves the shoot to other dates, and everyone's absences with it.
 pub fn on_dates(plan: Plan, dates: [Date]) -> Plan {
   cast = plan.cast.map(actor => Actor {

@@ -1,16 +1,30 @@
-// Finds an order for a plan that calls someone on a date when they're unavailable, or the reason
-// that there's none. This is bipartite matching of days to dates, starting from where they are.
+// Finds an order for a plan that has a clash, or the reason that there's none. It begins with
+// bipartite matching of days to dates, starting from where they are, which settles everything but
+// rest and links.
+import ./exact_room
 import ./plan { Plan }
 import ./revision { Revision }
-import ./schedule
+import ./rules
+import ./schedule { has_no_order }
 
 part proofs/make_room
+
+// With no more unpinned days than this, every order is tried, however long that takes.
+const most_days_tried_in_full = 12
+
+// With more, this keeps that to about a second. A try's effort grows with the size of the film.
+const most_exact_effort = 100_000_000
+const least_effort_per_try = 50
 
 pub type Obstacle =
   // The day in this slot is pinned to a date on which it can't be shot.
   | pinned(slot: Int)
   // The days in these slots can only be shot in `open_slots`, of which there's one too few.
   | crowded(slots: List<Int>, open_slots: List<Int>)
+  // The days in these slots break a rule between them, and are all pinned.
+  | pinned_together(slots: List<Int>)
+  // Each day has a date that suits it, but no such order keeps the rest after nights and the links.
+  | sequence
 
 pub type Remedy = reorder(Revision) | impossible(Obstacle) | not_found
 
@@ -20,8 +34,26 @@ pub fn remedy_for(plan: Plan) -> Remedy {
   claim if result is :reorder(revision) { identical(revision.before, plan) }
   claim if result is :impossible(_) { has_no_order(plan) }
 
-  order = find_order(plan) catch obstacle { return :impossible(obstacle) }
-  :reorder(Revision.of(plan, order) else return :not_found)
+  // It only gives up on a film of more than 12 unpinned days that has rest after nights or a link.
+  claim if result is :not_found {
+    plan.days.count(day => not day.is_pinned) > 12
+      and (plan.rests_after_nights or any day in plan.days { not day.after.is_empty() })
+  }
+
+  matched = find_order(plan) catch obstacle { return :impossible(obstacle) }
+  if Revision.of(plan, matched) is some(revision) { return :reorder(revision) }
+  for breach in rules.breaches(plan) {
+    slots = breach.slots()
+    if slots.all(slot => plan.days[slot].is_pinned) { return :impossible(:pinned_together(slots)) }
+  }
+
+  is_small = plan.days.count(day => not day.is_pinned) <= most_days_tried_in_full
+  most_tries = most_exact_effort / (least_effort_per_try + plan.days.size)
+  match exact_room.fewest_moves(plan, if is_small { none } else { most_tries }) {
+    :found(order) => :reorder(Revision.of(plan, order) else never)
+    :none_exists => :impossible(:sequence)
+    :gave_up => :not_found
+  }
 }
 
 // Returns an order in which each day suits its date, or fails with an Obstacle. It pays no heed to
@@ -153,8 +185,4 @@ fn shift_along(
     slot = vacated else return
     seats[slot] = none
   }
-}
-
-pub spec fn has_no_order(plan: Plan) -> Bool {
-  every order: List<Int> { not schedule.obeys_rules(plan, order) }
 }

@@ -1,6 +1,8 @@
 import random
 import ./films { tangled_film }
-import ./helpers { Sketch, every_order, plan_of }
+import ./helpers {
+  RuledSketch, Sketch, every_order, is_shootable, plan_of, with_links, with_nights,
+}
 import ./plan { Actor, Day }
 
 test "a plan with no clash is left as it is" {
@@ -60,7 +62,7 @@ test "a crowded film of 40 days gets an order, or an obstacle that's real" (seed
   for edit day in plan.days { day.is_pinned = day.is_pinned and rng.below(4) == 0 }
   match remedy_for(plan) {
     :reorder(revision) => expect schedule.is_allowed(plan, revision.order)
-    :not_found => panic("with no rules of order, it never gives up")
+    :not_found | :impossible(:pinned_together(_) | :sequence) => panic("it has no rules of order")
     :impossible(:pinned(slot)) =>
       expect plan.days[slot].is_pinned and not plan.can_shoot(plan.days[slot], plan.dates[slot])
     :impossible(:crowded(slots, open)) => {
@@ -71,4 +73,30 @@ test "a crowded film of 40 days gets an order, or an obstacle that's real" (seed
       })
     }
   }
+}
+
+test "with rules of order too, room is offered just when there is some" (film: RuledSketch) {
+  plan = film.plan()
+  match remedy_for(plan) {
+    :reorder(revision) => expect is_shootable(plan, revision.order)
+    :impossible(_) => expect not every_order(plan.days.size).any(it => is_shootable(plan, it))
+    :not_found => panic("it doesn't give up on a small film")
+  }
+}
+
+test "two pinned days that break a rule are named, however long the film" {
+  film = plan_of([".".repeat(60)], pinned: [50, 51])
+  expect remedy_for(with_nights(film, [50])) == :impossible(:pinned_together([50, 51]))
+  expect remedy_for(with_links(film, [(51, 50)])) == :impossible(:pinned_together([50, 51]))
+}
+
+// The last day is pinned, and the first has to follow it.
+fn hopeless(size: Size, pinned: [Int]) -> Plan {
+  with_links(plan_of([".".repeat(size)], pinned: pinned + [size - 1]), [(size - 1, 0)])
+}
+
+test "with 12 unpinned days it's sure that there's no order, and with many more it gives up" {
+  set_time_limit(2m)
+  expect remedy_for(hopeless(200, List.filled_by(187, at => 6 + at))) == :impossible(:sequence)
+  expect remedy_for(hopeless(40, [])) == :not_found
 }

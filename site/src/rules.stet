@@ -46,6 +46,15 @@ pub fn breaches(plan: Plan) -> List<Breach> {
   found
 }
 
+// The slots of the days that the one in this slot has to follow.
+pub fn leaders_of(plan: Plan, slot: Int) -> List<Int> {
+  require 0 <= slot < plan.days.size
+
+  List
+    .filled_by(plan.days.size, other => other)
+    .filter(other => plan.days[slot].follows(plan.days[other]))
+}
+
 // Whether only a night may be shot in this slot, if the one before it has a night.
 pub fn needs_rest(plan: Plan, slot: Int) -> Bool {
   require 0 <= slot < plan.dates.size

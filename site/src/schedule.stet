@@ -64,7 +64,11 @@ pub spec fn obeys_rules(plan: Plan, order: [Int]) -> Bool {
   suits_dates(plan, order) and is_in_sequence(plan, order.map(source => plan.days[source]))
 }
 
-// The part of that which is about one day at a time: its pin, its cast and its closed dates.
+pub spec fn has_no_order(plan: Plan) -> Bool {
+  every order: List<Int> { not obeys_rules(plan, order) }
+}
+
+// The part of `obeys_rules` that's about one day at a time: its pin, its cast and its closed dates.
 pub spec fn suits_dates(plan: Plan, order: [Int]) -> Bool {
   uses_each_once(order, plan.days.size)
     and every slot, source in order { may_take(plan, source, slot) }

@@ -27,6 +27,10 @@ pub fn date_span(first: Date, last: Date) -> Text {
 
 pub fn days(count: Int) -> Text { count.with_noun("day", "days") }
 
+pub fn day_names(plan: Plan, slots: [Int]) -> Text {
+  locale.list(slots.map(slot => "“{plan.days[slot].name}”"))
+}
+
 pub fn terms(actor: Actor) -> Text {
   holds = actor.hold_rate.map(rate => " ({money(rate)} held)") else ""
   "{money(actor.day_rate)}{holds} · {release(actor.release)}"
