@@ -5,7 +5,7 @@ import ./casting
 import ./cheapest { cheapest_order }
 import ./helpers { march, on_dates }
 import ./make_room
-import ./plan { Actor, Day, Money, Plan, Rate, Release, usual_week }
+import ./plan { Actor, Closure, Day, Money, Plan, Rate, Release, usual_week }
 import ./schedule
 import ./week
 
@@ -112,6 +112,59 @@ pub fn with_dark_days(plan: Plan, percent: Int, longest: Int, seed: Int) -> Plan
   on_dates(plan, dates)
 }
 
+// How many in a hundred of a film's days are nights, have closed dates, or follow another day.
+pub data Strictness { nights: Int, closed: Int, linked: Int }
+
+pub const strictnesses = [
+  Strictness { nights: 25, closed: 15, linked: 20 },
+  Strictness { nights: 50, closed: 40, linked: 50 },
+  Strictness { nights: 40, closed: 0, linked: 100 },
+  Strictness { nights: 40, closed: 100, linked: 0 },
+  Strictness { nights: 40, closed: 80, linked: 90 },
+]
+
+// Gives the film rules of order that its own order keeps.
+pub fn with_rules(plan: Plan, strictness: Strictness, seed: Int) -> Plan {
+  var days = plan.days, rng = random.new(seed)
+  size = days.size
+  for _ in 0..100 * size {
+    if 100 * days.count(day => day.is_night()) >= strictness.nights * size { break }
+    slot = rng.below(size)
+    is_last = not plan.dates.has(plan.dates[slot].plus_days(1) else never)
+    if is_last or days[slot + 1].is_night() { days[slot].setting = :exterior_night }
+  }
+
+  for slot in 0..size {
+    if rng.below(100) < strictness.closed {
+      if slot > 0 {
+        days[slot].closed.push(Closure { first: march(1), last: plan.dates[rng.below(slot)] })
+      }
+
+      if slot < size - 1 {
+        first = plan.dates[slot + 1 + rng.below(size - 1 - slot)]
+        days[slot].closed.push(Closure { first, last: plan.dates[size - 1] })
+      }
+    }
+
+    // Half of the links are to a day close by, which makes long chains.
+    if slot > 0 and rng.below(100) < strictness.linked {
+      reach = if rng.below(2) == 0 { min(slot, 3) } else { slot }
+      days[slot].after.push(plan.days[slot - 1 - rng.below(reach)].id)
+    }
+  }
+
+  Plan { ..plan, days, rests_after_nights: true }
+}
+
+// The same days in any order that keeps the pins, whatever else it breaks.
+pub fn scrambled(plan: Plan, edit rng: random.Rng) -> Plan {
+  free_slots = schedule.same_order(plan.days.size).filter(slot => not plan.days[slot].is_pinned)
+  var sources = copy free_slots, days = plan.days
+  rng.shuffle(edit sources)
+  for at, slot in free_slots { days[slot] = plan.days[sources[at]] }
+  Plan { ..plan, days }
+}
+
 // Pins two days, and makes each actor unavailable on about a tenth of the dates that they have
 // free.
 fn with_restrictions(plan: Plan, edit rng: random.Rng) -> Plan {
@@ -126,11 +179,7 @@ fn with_restrictions(plan: Plan, edit rng: random.Rng) -> Plan {
   Plan { ..plan, cast, days }
 }
 
-fn shuffled(plan: Plan, edit rng: random.Rng) -> Plan {
-  free_slots = schedule.same_order(plan.days.size).filter(slot => not plan.days[slot].is_pinned)
-  var sources = copy free_slots, days = plan.days
-  rng.shuffle(edit sources)
-  for at, slot in free_slots { days[slot] = plan.days[sources[at]] }
-  :reorder(revision) = make_room.remedy_for(Plan { ..plan, days }) else never
+pub fn shuffled(plan: Plan, edit rng: random.Rng) -> Plan {
+  :reorder(revision) = make_room.remedy_for(scrambled(plan, edit rng)) else never
   revision.after.plan
 }

@@ -3,7 +3,9 @@
 // rest and links.
 import ./exact_room
 import ./plan { Plan }
+import ./repair
 import ./revision { Revision }
+import ./rulebook { Rulebook }
 import ./rules
 import ./schedule { has_no_order }
 
@@ -12,7 +14,8 @@ part proofs/make_room
 // With no more unpinned days than this, every order is tried, however long that takes.
 const most_days_tried_in_full = 12
 
-// With more, this keeps that to about a second. A try's effort grows with the size of the film.
+// With more, these keep a repair, and then that, to about a second each.
+const most_repair_effort = 30_000_000
 const most_exact_effort = 100_000_000
 const least_effort_per_try = 50
 
@@ -48,12 +51,19 @@ pub fn remedy_for(plan: Plan) -> Remedy {
   }
 
   is_small = plan.days.count(day => not day.is_pinned) <= most_days_tried_in_full
+  if not is_small and repaired(plan, matched) is some(revision) { return :reorder(revision) }
   most_tries = most_exact_effort / (least_effort_per_try + plan.days.size)
   match exact_room.fewest_moves(plan, if is_small { none } else { most_tries }) {
     :found(order) => :reorder(Revision.of(plan, order) else never)
     :none_exists => :impossible(:sequence)
     :gave_up => :not_found
   }
+}
+
+fn repaired(plan: Plan, start: [Int]) -> Revision? {
+  book = Rulebook(plan)
+  most_steps = most_repair_effort / book.effort()
+  Revision.of(plan, try repair.with_few_moves(book, start, most_steps))
 }
 
 // Returns an order in which each day suits its date, or fails with an Obstacle. It pays no heed to
