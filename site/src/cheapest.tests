@@ -1,21 +1,22 @@
 // Finds the cheapest order exactly, to judge the search by. It's written from the rules in
 // README.md, and shares no code with pay.stet or scoring.stet.
 import time
-import ./helpers { Sketch, SpreadSketch, every_order }
+import ./helpers { RuledSketch, Sketch, SpreadSketch, every_order }
 import ./plan { Actor, Plan }
 import ./revision { Revision }
 import ./chart
 
 pub data Best { order: List<Int>, hold_cents: Int }
 
-// All that the cost of the later dates depends on: a bit for each day that's been shot, and the
-// last call of each actor who may yet be released.
-data Progress { shot: Int, last_calls: List<Int> }
+// All that the cost of the later dates depends on: a bit for each day that's been shot, the
+// last call of each actor who may yet be released, and whether the unit has a night to rest from.
+data Progress { shot: Int, last_calls: List<Int>, is_tired: Bool = false }
 
 // Fills one date at a time, and keeps the cheapest way to each Progress. That's quick enough for
 // some 16 days. It returns none if no order is allowed.
 pub fn cheapest_order(plan: Plan) -> Best? {
   calls = plan.cast.map(actor => days_calling(plan, actor))
+  leaders = plan.days.map(day => days_named(plan, day.after))
   var ways = Map<Progress, Best>()
   ways[Progress { shot: 0, last_calls: List.filled(plan.cast.size, -1) }] = Best {
     order: [],
@@ -25,10 +26,13 @@ pub fn cheapest_order(plan: Plan) -> Best? {
   for slot in 0..plan.days.size {
     choices = List.filled_by(plan.days.size, day => day).filter(day => fits(plan, day, slot))
     idle_since = List.filled_by(slot, earlier => idle_days(plan, earlier, slot))
+    is_next_date = slot > 0 and plan.dates[slot - 1].plus_days(1) == plan.dates[slot]
     var longer = Map<Progress, Best>()
     for progress, way in ways {
       for day in choices {
         if progress.shot & (1 << day) != 0 { continue }
+        if leaders[day] & ~progress.shot != 0 { continue }
+        if progress.is_tired and is_next_date and not is_night(plan, day) { continue }
         (next, cents) = shoot(plan, calls, progress, day, slot, idle_since)
         hold_cents = way.hold_cents + cents
         if longer.get(next) is some(known) and known.hold_cents <= hold_cents { continue }
@@ -51,8 +55,22 @@ fn days_calling(plan: Plan, actor: Actor) -> Int {
   days
 }
 
+fn days_named(plan: Plan, ids: [Int]) -> Int {
+  var days = 0
+  for index, day in plan.days {
+    if ids.has(day.id) { days |= 1 << index }
+  }
+
+  days
+}
+
+fn is_night(plan: Plan, day: Int) -> Bool {
+  plan.days[day].setting == :interior_night or plan.days[day].setting == :exterior_night
+}
+
 fn fits(plan: Plan, day: Int, slot: Int) -> Bool {
   (day == slot or not (plan.days[day].is_pinned or plan.days[slot].is_pinned))
+    and plan.days[day].closed.all(it => plan.dates[slot] < it.first or plan.dates[slot] > it.last)
     and not plan.cast.any(
       actor => plan.days[day].cast.has(actor.id) and actor.unavailable.has(plan.dates[slot])
     )
@@ -68,6 +86,7 @@ fn shoot(
   idle_since: [Int],
 ) -> (Progress, Int) {
   var after = Progress { ..before, shot: before.shot | (1 << day) }, cents = 0
+  after.is_tired = plan.rests_after_nights and is_night(plan, day)
   for place, actor in plan.cast {
     rate = (actor.hold_rate else actor.day_rate).units
     is_called = calls[place] & (1 << day) != 0
@@ -113,3 +132,5 @@ fn expect_cheapest(plan: Plan) {
 test "it agrees with trying every order" (sketch: Sketch) { expect_cheapest(sketch.plan()) }
 
 test "it does with dark days too" (film: SpreadSketch) { expect_cheapest(film.plan()) }
+
+test "it does with rules of order too" (film: RuledSketch) { expect_cheapest(film.plan()) }

@@ -2,8 +2,7 @@
 // whichever other helps most. When none helps, the rules that it breaks come to weigh more, until
 // it pays to break others in their place. It may miss an order that exists.
 import random
-import ./rulebook { Rulebook, are_below }
-import ./schedule
+import ./rulebook { Rulebook, are_below, slots_in }
 
 // What a rule weighs at first, and what it weighs that a day is off its own date.
 const first_weight = 2.0
@@ -69,8 +68,7 @@ pub fn repaired(
 }
 
 fn Repair.new(order: [Int]) -> Repair {
-  var slots = schedule.same_order(order.size)
-  for slot, day in order { slots[day] = slot }
+  slots = slots_in(order)
   Repair {
     order,
     slots,

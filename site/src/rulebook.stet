@@ -8,6 +8,8 @@ import ./schedule
 pub type Rulebook {
   pub readonly size: Size,
   pub readonly free_slots: List<Int>,
+  // By day, whether it's unpinned.
+  pub readonly is_free: List<Bool>,
   // By day and by slot.
   pub readonly can_shoot: List<List<Bool>>,
   // By day, the unpinned slots that it can be shot in, in order.
@@ -17,6 +19,8 @@ pub type Rulebook {
   pub readonly followers: List<List<Int>>,
   // Each pair of a leader and its follower.
   pub readonly links: List<(Int, Int)>,
+  // Whether there's a night that needs a rest.
+  has_nights: Bool,
   is_night: List<Bool>,
   // By slot.
   needs_rest: List<Bool>,
@@ -42,11 +46,13 @@ pub fn Rulebook.new(plan: Plan) -> Rulebook {
   Rulebook {
     size: plan.days.size,
     free_slots,
+    is_free: plan.days.map(day => not day.is_pinned),
     can_shoot,
     open_slots: can_shoot.map(suits => free_slots.filter(slot => suits[slot])),
     leaders,
     followers: plan.days.map(day => slots.filter(slot => plan.days[slot].follows(day))),
     links: slots.flat_map(slot => leaders[slot].map(leader => (leader, slot))),
+    has_nights: plan.rests_after_nights and plan.days.any(day => day.is_night()),
     is_night: plan.days.map(day => day.is_night()),
     needs_rest: slots.map(slot => rules.needs_rest(plan, slot)),
   }
@@ -58,6 +64,30 @@ pub fn Rulebook.lacks_rest(self, order: [Int], slot: Int) -> Bool {
     and @needs_rest[slot]
     and @is_night[order[slot - 1]]
     and not @is_night[order[slot]]
+}
+
+// Whether rest or a link ties any day to another.
+pub fn Rulebook.ties_days(self) -> Bool { @has_nights or not @links.is_empty() }
+
+// How often the order breaks those two rules.
+pub fn Rulebook.count_breaches(self, order: [Int]) -> Int {
+  var count = 0
+  if @has_nights {
+    for slot in 1..@size {
+      if @lacks_rest(order, slot) { count += 1 }
+    }
+  }
+
+  if @links.is_empty() { return count }
+  slots = slots_in(order)
+  count + @links.count(((leader, follower)) => slots[leader] >= slots[follower])
+}
+
+// By day, the slot that the order gives it.
+pub fn slots_in(order: [Int]) -> List<Int> {
+  var slots = List.filled(order.size, 0)
+  for slot, day in order { slots[day] = slot }
+  slots
 }
 
 // Roughly how many operations it takes to look at every rule.

@@ -3,6 +3,7 @@
 import ./columns { dark_days_before }
 import ./pay
 import ./plan { Actor, Plan }
+import ./rulebook { Rulebook }
 
 pub data Score { hold_cents: Int, clashes: Int }
 
@@ -14,17 +15,11 @@ pub type Scorer {
   days_before: List<Int>,
   // By actor and by the slot of a call, the first slot whose call would follow a release.
   first_pickups: List<List<Int>>,
-  // By day and by slot.
-  pub readonly can_shoot: List<List<Bool>>,
-  // By day, the unpinned slots that it can be shot in, in order.
-  pub readonly open_slots: List<List<Int>>,
+  pub readonly book: Rulebook,
 }
 
 pub fn Scorer.new(plan: Plan) -> Scorer {
   places = List.filled_by(plan.cast.size, place => place)
-  unpinned =
-    List.filled_by(plan.days.size, slot => slot).filter(slot => not plan.days[slot].is_pinned)
-  can_shoot = plan.days.map(day => plan.dates.map(date => plan.can_shoot(day, date)))
   Scorer {
     casts: plan.days.map(day => places.filter(place => day.calls(plan.cast[place]))),
     hold_cents: plan.cast.map(actor => pay.pay_for(actor, :hold).units),
@@ -32,8 +27,7 @@ pub fn Scorer.new(plan: Plan) -> Scorer {
     first_pickups: plan.cast.map(
       actor => List.filled_by(plan.days.size, slot => first_pickup(plan, actor, slot))
     ),
-    can_shoot,
-    open_slots: can_shoot.map(suits => unpinned.filter(slot => suits[slot])),
+    book: Rulebook(plan),
   }
 }
 
@@ -58,7 +52,7 @@ fn first_pickup(plan: Plan, actor: Actor, last_call: Int) -> Int {
 pub fn Scorer.score(self, order: [Int]) -> Score {
   var last_calls = List.filled(@hold_cents.size, -1), hold_cents = 0, clashes = 0
   for slot, day in order {
-    if not @can_shoot[day][slot] { clashes += 1 }
+    if not @book.can_shoot[day][slot] { clashes += 1 }
     for actor in @casts[day] {
       last_call = last_calls[actor]
       if last_call >= 0 and slot < @first_pickups[actor][last_call] {
@@ -69,11 +63,16 @@ pub fn Scorer.score(self, order: [Int]) -> Score {
     }
   }
 
-  Score { hold_cents, clashes }
+  Score { hold_cents, clashes: clashes + @book.count_breaches(order) }
 }
 
 // Roughly how many operations a score takes.
-pub fn Scorer.effort(self) -> Int { 1 + @hold_cents.size + @casts.sum(cast => 1 + cast.size) }
+pub fn Scorer.effort(self) -> Int {
+  1
+    + @hold_cents.size
+    + @casts.sum(cast => 1 + cast.size)
+    + if @book.ties_days() { @book.effort() } else { 0 }
+}
 
 pub fn Scorer.highest_hold_cents(self) -> Int { @hold_cents.max() else 0 }
 

@@ -1,7 +1,8 @@
 import random
 import ./chart { Chart }
 import ./films { tangled_film }
-import ./helpers { Sketch, every_order }
+import ./helpers { RuledSketch, Sketch, every_order }
+import ./rules
 
 test "a score agrees with the chart of the same order" (sketch: Sketch, choice: u16) {
   plan = sketch.plan()
@@ -23,4 +24,13 @@ test "it agrees on a film of 40 days too" (seed: u16) {
   expect score.hold_cents == Chart.of(shuffled).hold_pay().units
   expect score.clashes
     == order.count(slot => not plan.can_shoot(shuffled.days[slot], plan.dates[slot]))
+}
+
+test "a score counts each broken rule of order as a clash" (film: RuledSketch, choice: u16) {
+  ruled = film.plan()
+  plan = Plan { ..ruled, cast: [] }
+  orders = every_order(plan.days.size)
+  order = orders[Int(choice) % orders.size]
+  expect Scorer(plan).score(order).clashes
+    == rules.breaches(Plan { ..plan, days: order.map(source => plan.days[source]) }).size
 }

@@ -4,7 +4,9 @@ import random
 import ./make_room
 import ./pay
 import ./plan { Plan }
+import ./repair
 import ./revision { Revision }
+import ./rulebook { Rulebook }
 import ./schedule
 import ./scoring { Score, Scorer }
 
@@ -13,6 +15,9 @@ const most_effort = 600_000_000
 const most_effort_per_slice = 3_000_000
 const fewest_slices = 60
 const most_runs = 24
+
+// Rest and links wall a run in sooner, so with them each run is cut into this many short ones.
+const splits_with_rules = 4
 
 // A run cools from the highest hold rate to this fraction of the usual one, which may be far lower.
 const coldest_fraction = 0.03
@@ -25,6 +30,10 @@ const lenient_part = 0.25
 // A clash is mended by a trade with one of this many open slots on either side of it.
 const mending_reach = 2
 const most_mending_trades = 8
+const most_link_passes = 3
+
+// A run whose lenient part can't be repaired in this many steps goes on from the best order so far.
+const most_repair_steps = 4000
 
 type Candidate { order: List<Int>, score: Score }
 
@@ -51,8 +60,9 @@ pub fn Search.new(plan: Plan, seed: Int) -> Search {
   start = Candidate { order, score: scorer.score(order) }
   free_slots = order.filter(slot => not plan.days[slot].is_pinned)
   most_steps = most_effort.ceil_div(scorer.effort())
-  steps_per_run = min(100 * free_slots.size * free_slots.size, most_steps)
-  runs = if free_slots.size < 2 { 0 } else { min(most_steps / steps_per_run, most_runs) }
+  splits = if scorer.book.ties_days() { splits_with_rules } else { 1 }
+  steps_per_run = min(100 * free_slots.size * free_slots.size / splits, most_steps)
+  runs = if free_slots.size < 2 { 0 } else { min(most_steps / steps_per_run, most_runs * splits) }
   Search {
     plan,
     scorer,
@@ -96,40 +106,45 @@ pub fn Search.advance(edit self) {
     is_strict = elapsed >= lenient_part
     if is_strict and @current.score.clashes > 0 { @clear_clashes() }
     var order = neighbor(@current.order, @free_slots, edit @rng)
-    if not is_strict or mend(edit order, @scorer, edit @rng) {
-      @consider(order, hottest * cooling.pow(elapsed), hottest)
+    if is_strict { restore_links(edit order, @scorer.book) }
+    if not is_strict or mend(edit order, @scorer.book, edit @rng) {
+      @consider(order, hottest * cooling.pow(elapsed), if is_strict { none } else { hottest })
     }
 
     @steps_taken += 1
   }
 }
 
-fn Search.consider(edit self, take order: List<Int>, temperature: F64, clash_penalty: F64) {
+// With no `clash_penalty`, an order that has a clash is passed over.
+fn Search.consider(edit self, take order: List<Int>, temperature: F64, clash_penalty: F64?) {
   next = Candidate { score: @scorer.score(order), order }
   if next.beats(@best) { @best = next }
+  if next.score.clashes > 0 and clash_penalty is none { return }
 
   rise = F64(next.score.hold_cents - @current.score.hold_cents)
-    + clash_penalty * F64(next.score.clashes - @current.score.clashes)
+    + (clash_penalty else 0.0) * F64(next.score.clashes - @current.score.clashes)
   if rise <= 0.0 or @rng.float() < (-rise / temperature).exp() { @current = next }
 }
 
 // Goes from the current order to an allowed one that's near it.
 fn Search.clear_clashes(edit self) {
+  // allow(slow-guard): This happens once in a run.
   reached = Plan { ..@plan, days: @current.order.map(source => @plan.days[source]) }
   sources = make_room.find_order(reached) catch _ { panic("the plan's own order has no clash") }
-  order = sources.map(source => @current.order[source])
+  matched = sources.map(source => @current.order[source])
+  order = repair.repaired(@scorer.book, matched, most_repair_steps, edit @rng) else @best.order
   @current = Candidate { score: @scorer.score(order), order }
 }
 
 // Trades each day that has a clash with one nearby, which may then need a trade of its own. Returns
 // whether that soon left no clash.
-fn mend(edit order: List<Int>, scorer: Scorer, edit rng: random.Rng) -> Bool {
+fn mend(edit order: List<Int>, book: Rulebook, edit rng: random.Rng) -> Bool {
   var trades = 0
   for slot in 0..order.size {
-    while not scorer.can_shoot[order[slot]][slot] {
+    while not book.can_shoot[order[slot]][slot] {
       if trades == most_mending_trades { return false }
       trades += 1
-      open = scorer.open_slots[order[slot]]
+      open = book.open_slots[order[slot]]
       later = open.partition_point(other => other < slot)
       nearby = open[max(0, later - mending_reach)..min(open.size, later + mending_reach)]
       order.swap(slot, nearby[rng.below(nearby.size)])
@@ -137,6 +152,24 @@ fn mend(edit order: List<Int>, scorer: Scorer, edit rng: random.Rng) -> Bool {
   }
 
   true
+}
+
+// Trades linked days that are the wrong way round, so that a chain can move without being broken.
+fn restore_links(edit order: List<Int>, book: Rulebook) {
+  if book.links.is_empty() { return }
+  var slots = rulebook.slots_in(order)
+  for _ in 0..most_link_passes {
+    var has_traded = false
+    for (leader, follower) in book.links {
+      if slots[leader] > slots[follower] and book.is_free[leader] and book.is_free[follower] {
+        order.swap(slots[leader], slots[follower])
+        slots.swap(leader, follower)
+        has_traded = true
+      }
+    }
+
+    if not has_traded { return }
+  }
 }
 
 // Of two orders that cost the same, the one that moves fewer days is less trouble.

@@ -1,8 +1,14 @@
 import ./chart { Chart }
 import ./cheapest { cheapest_order }
 import ./example
-import ./films { long_film, short_film, tangled_film, with_absences, with_dark_days, with_player }
-import ./helpers { Sketch, SpreadSketch, day_names, every_order, plan_of }
+import ./films {
+  long_film, strictnesses, with_rules, short_film, tangled_film, with_absences, with_dark_days,
+  with_player,
+}
+import ./helpers {
+  RuledSketch, Sketch, SpreadSketch, day_names, every_order, is_shootable, plan_of, with_closure,
+  with_links,
+}
 import ./plan { Money }
 
 fn search_fully(plan: Plan, seed: Int = 1) -> Revision? {
@@ -39,8 +45,8 @@ test "it reaches an order that no single swap leads to" {
 }
 
 fn expect_best_of_every_order(drawn: Plan) {
-  start = make_room.find_order(drawn) catch _ { return }
-  plan = (schedule.arrange(drawn, start) else panic("that order is allowed")).plan
+  :reorder(start) = make_room.remedy_for(drawn) else return
+  plan = start.after.plan
   savings = every_order(plan.days.size).filter_map(order => Revision.of(plan, order)?.saving)
   expect (search_fully(plan)?.saving else 0) == savings.max()
 }
@@ -51,6 +57,11 @@ test "on a small film it finds the cheapest order there is" (sketch: Sketch) {
 }
 
 test "it does whatever the week and the dates" (film: SpreadSketch) {
+  set_time_limit(2m)
+  expect_best_of_every_order(film.plan())
+}
+
+test "it does whatever the rules of order" (film: RuledSketch) {
   set_time_limit(2m)
   expect_best_of_every_order(film.plan())
 }
@@ -199,5 +210,47 @@ test "with dark days and a busy cast, no trade of two days beats the order that 
     plan = with_dark_days(with_absences(tangled_film(36, 14, seed), 30, 1), 20, longest, seed)
     revised = search_fully(plan)?.after.plan else plan
     expect (longest, best_trade_cents(revised)) == (longest, 0)
+  }
+}
+
+fn with_room(plan: Plan) -> Plan {
+  :reorder(revision) = make_room.remedy_for(plan) else panic("there's room")
+  revision.after.plan
+}
+
+// The example's work costs $31,550, so these are the ticket's $38,850 and $42,800.
+test "on the example with rules of order it finds the cheapest order there is" {
+  set_time_limit(5m)
+  rested = Plan { ..example.schedule().plan, rests_after_nights: true }
+  linked = with_links(with_closure(rested, 3, 8, 24), [(2, 11), (11, 17)])
+  for (plan, least) in [(with_room(rested), 730_000), (with_room(linked), 1_125_000)] {
+    expect cheapest_order(plan)?.hold_cents == least
+    for seed in 0..5 { expect hold_cents_left(plan, seed) == least }
+  }
+}
+
+test "on films of 16 days with rules of order, loose or strict, it finds the cheapest order there is" {
+  set_time_limit(5m)
+  for strictness in strictnesses {
+    for seed in 0..3 {
+      plan = with_rules(tangled_film(16, 8, seed), strictness, seed)
+      expect (strictness, seed, some(hold_cents_left(plan, seed)))
+        == (strictness, seed, cheapest_order(plan)?.hold_cents)
+    }
+  }
+}
+
+test "on films of 36 days with rules, each order that it shows can be shot, and no trade beats the last" {
+  set_time_limit(5m)
+  for seed, strictness in strictnesses {
+    plan = with_rules(tangled_film(36, 14, seed), strictness, seed)
+    var search = Search(plan, seed)
+    while not search.is_done() {
+      search.advance()
+      expect is_shootable(plan, search.best.order)
+    }
+
+    expect (strictness, best_trade_cents(search.improvement()?.after.plan else plan))
+      == (strictness, 0)
   }
 }
