@@ -17,7 +17,13 @@ pub type Change =
   | toggle_pin(slot: Int)
   | edit_day(slot: Int, name: Text, setting: Setting, date: Date)
   | slide(from: Int, to: Int)
-  | set_basics(title: Text, currency: Currency, week: Week, dates: List<Date>)
+  | set_basics(
+    title: Text,
+    currency: Currency,
+    week: Week,
+    dates: List<Date>,
+    rests_after_nights: Bool,
+  )
 
 // Fails with a calendar.Refusal. The plan that it returns may have a clash.
 pub fn Change.applied_to(self, plan: Plan) -> Plan {
@@ -62,16 +68,17 @@ pub fn Change.applied_to(self, plan: Plan) -> Plan {
     schedule.keeps_days(renamed, result) and calendar.is_move(renamed, slot, date, result)
   }
 
-  claim if succeeds and self is :set_basics(title, currency, weekdays, dates) {
+  claim if succeeds and self is :set_basics(title, currency, weekdays, dates, rests_after_nights) {
     identical(result.days, plan.days)
       and result.dates == dates
       and result.title == title
       and result.currency == currency
       and result.week == weekdays
+      and result.rests_after_nights == rests_after_nights
   }
 
   // No other can be refused.
-  claim succeeds or self is :slide(_, _) | :edit_day(_, _, _, _) | :set_basics(_, _, _, _)
+  claim succeeds or self is :slide(_, _) | :edit_day(_, _, _, _) | :set_basics(_, _, _, _, _)
 
   match self {
     :paint(stroke) => stroke.applied_to(plan)
@@ -88,13 +95,13 @@ pub fn Change.applied_to(self, plan: Plan) -> Plan {
       calendar.move_to_date(renamed, slot, date)
     }
     :slide(from, to) => calendar.reorder(plan, calendar.slid_order(plan, from, to)).plan
-    :set_basics(title, currency, weekdays, dates) =>
-      week.with_dates(Plan { ..plan, title, currency, week: weekdays }, dates)
+    :set_basics(title, currency, weekdays, dates, rests_after_nights) =>
+      week.with_dates(Plan { ..plan, title, currency, week: weekdays, rests_after_nights }, dates)
   }
 }
 
-// Whatever it's for, a change loses no day, alters no cast or working week and moves no pinned day
-// unless it says so.
+// Whatever it's for, a change loses no day, alters no cast, working week or rule of order, and
+// moves no pinned day unless it says so.
 pub spec fn Change.is_harmless(self, before: Plan, after: Plan) -> Bool {
   gained = match self {
     :add_day(_, _) => 1
@@ -103,7 +110,8 @@ pub spec fn Change.is_harmless(self, before: Plan, after: Plan) -> Bool {
   }
 
   after.days.size == before.days.size + gained
-    and (after.week == before.week or self is :set_basics(_, _, _, _))
+    and ((after.week == before.week and after.rests_after_nights == before.rests_after_nights)
+      or self is :set_basics(_, _, _, _, _))
     and (identical(after.cast, before.cast)
       or self is :paint(_) | :save_actor(_) | :remove_actor(_))
     and (gained != 0

@@ -22,8 +22,8 @@ test "a pinned day can be renamed, but not moved" {
 test "the working week can change around a pin, so long as its date stays" {
   plan = plan_of(["W.W"], pinned: [0])
   dates = [march(1), march(3), march(5)]
-  expect Change.set_basics("Orchard", :eur, [1, 3, 5], dates).applied_to(plan)
+  expect Change.set_basics("Orchard", :eur, [1, 3, 5], dates, false).applied_to(plan)
     == Plan { ..plan, title: "Orchard", currency: :eur, week: [1, 3, 5], dates }
-  expect Change.set_basics("Orchard", :eur, [1, 3, 5], dates)
+  expect Change.set_basics("Orchard", :eur, [1, 3, 5], dates, false)
     .applied_to(plan_of(["W.W"], pinned: [1])) fails Refusal.pinned(_)
 }

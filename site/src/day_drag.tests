@@ -3,16 +3,9 @@ import test_tabs { BrowserTab, css, open_tab, wait }
 import ./films { with_dark_days }
 import ./helpers { plan_of }
 import ./plan { Plan }
-import ./reading { cell, day_order, figures, open_film, row }
+import ./reading { carry, cell, day_order, figures, open_film, row }
 
 with test_tabs
-
-fn carry(tab: BrowserTab, name: Str, slot: Int) {
-  tab.hover("Edit {name}")
-  tab.pointer_down()
-  tab.point_at(css("#slot-{slot}"), 10, 60)
-  tab.point_at(css("#slot-{slot}"), 20, 60)
-}
 
 test "a dragged day shows its cost as it goes, and lands around the pins" {
   tab = open_film(plan_of(["W...W"], pinned: [2]))

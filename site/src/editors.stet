@@ -34,6 +34,7 @@ fn Editor.shows_same(self, before: Plan, after: Plan) -> Bool {
       and before.currency == after.currency
       and before.week == after.week
       and before.dates == after.dates
+      and before.rests_after_nights == after.rests_after_nights
   }
 }
 

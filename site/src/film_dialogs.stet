@@ -1,4 +1,4 @@
-// Starting a new film, and changing the title, currency and dates of this one.
+// Starting a new film, and changing the title, currency, dates and rest of this one.
 import locale
 import time { Date }
 import unicode
@@ -11,7 +11,13 @@ import ./words
 type DayCount = Int where 1 <= it <= 200, "Enter from 1 to 200 days. You can add more later."
 
 // The fields that both dialogs have, as they stand while someone is filling them in.
-data Basics { title: Text, currency: Currency, start: Date?, weekdays: List<Int> }
+data Basics {
+  title: Text,
+  currency: Currency,
+  start: Date?,
+  weekdays: List<Int>,
+  rests_after_nights: Bool,
+}
 
 // What to tell someone whose form can't be saved.
 data Problem { sentence: Text }
@@ -44,7 +50,15 @@ fn new_plan(basics: Basics, count: DayCount?, names: Str, rate: Rate?) -> Plan {
   }
 
   days = List.filled_by(dates.size, slot => Day { id: slot + 1, name: "Set {slot + 1}" })
-  Plan { title, currency: basics.currency, week: basics.checked_week(), cast, dates, days }
+  Plan {
+    title,
+    currency: basics.currency,
+    week: basics.checked_week(),
+    cast,
+    dates,
+    days,
+    rests_after_nights: basics.rests_after_nights,
+  }
 }
 
 pub view NewFilmDialog(on.close) {
@@ -53,6 +67,7 @@ pub view NewFilmDialog(on.close) {
     currency: film.plan.currency,
     start: locale.local_date(Clock.now())?.monday().plus_days(7),
     weekdays: usual_week,
+    rests_after_nights: true,
   }
 
   var count: DayCount? = 10
@@ -97,6 +112,7 @@ fn basics_of(plan: Plan) -> Basics {
     currency: plan.currency,
     start: plan.dates.first(),
     weekdays: plan.week,
+    rests_after_nights: plan.rests_after_nights,
   }
 }
 
@@ -104,7 +120,8 @@ fn save_basics(plan: Plan, basics: Basics, lays_out: Bool) {
   title = basics.checked_title()
   dates = if lays_out { basics.dates(plan.days.size) } else { plan.dates }
   weekdays = basics.checked_week()
-  film.change(:set_basics(title, basics.currency, weekdays, dates)) catch refusal {
+  rests = basics.rests_after_nights
+  film.change(:set_basics(title, basics.currency, weekdays, dates, rests)) catch refusal {
     fail Problem { sentence: "{words.refusal(refusal)} Unpin it to move the shoot." }
   }
 }
@@ -182,4 +199,17 @@ view BasicFields(edit basics: Basics) {
       </label>
     }
   </fieldset>
+  <div>
+    <label>
+      <input
+        type="checkbox"
+        aria-describedby="rest-hint"
+        checked={edit @basics.rests_after_nights}
+      />
+      "Rest after nights"
+    </label>
+    <small id="rest-hint" class="muted">
+      "No day shoot on the date straight after a night shoot."
+    </small>
+  </div>
 }

@@ -35,6 +35,14 @@ pub fn plan_on(dates: [Int], rows: [Str]) -> Plan {
   Plan { ..plan_of(rows), dates: dates.map(march) }
 }
 
+// A film with these days on these dates in March, whose actors cost $1,000 a day.
+pub fn named_film(names: [Str], dates: [Int], rows: [Str] = []) -> Plan {
+  var plan = plan_on(dates, if rows.is_empty() { [".".repeat(names.size)[..]] } else { rows })
+  for slot, name in names { plan.days[slot].name = name }
+  for edit actor in plan.cast { actor.day_rate = 1000 }
+  plan
+}
+
 // The same film with rest after nights, and with night shoots in these slots.
 pub fn with_nights(plan: Plan, slots: [Int]) -> Plan {
   var days = plan.days

@@ -49,6 +49,27 @@ pub fn open_text(tab: BrowserTab, text: Str) {
   tab.type(css("input[type=file]"), "film.json")
 }
 
+pub fn toggle_rest(tab: BrowserTab) {
+  choose(tab, "Title and dates…")
+  tab.click("Rest after nights")
+  tab.click("Save")
+}
+
+pub fn has_rest(tab: BrowserTab) -> Bool {
+  choose(tab, "Title and dates…")
+  is_ticked = tab.is_checked("Rest after nights")
+  tab.click("Cancel")
+  is_ticked
+}
+
+// Lifts a day's strip, and holds it over a slot.
+pub fn carry(tab: BrowserTab, name: Str, slot: Int) {
+  tab.hover("Edit {name}")
+  tab.pointer_down()
+  tab.point_at(css("#slot-{slot}"), 10, 60)
+  tab.point_at(css("#slot-{slot}"), 20, 60)
+}
+
 // Picks an item of the Film menu.
 pub fn choose(tab: BrowserTab, item: Str) {
   tab.click("Film")
