@@ -3,10 +3,19 @@
 import time { Date }
 import ./calendar
 import ./casting
-import ./plan { Actor, Currency, Day, Plan, Setting, Week }
+import ./plan { Actor, Closure, Currency, Day, Plan, Setting, Week }
 import ./schedule { is_shot_on }
 import ./stroke { Stroke }
 import ./week
+
+// What a day's form says of it, apart from its date.
+pub data Entries { name: Text, setting: Setting, closed: List<Closure> = [] }
+
+pub fn Entries.applied_to(self, day: Day) -> Day {
+  claim identical(result, Day { ..day, name: @name, setting: @setting, closed: @closed })
+
+  Day { ..day, name: @name, setting: @setting, closed: @closed }
+}
 
 pub type Change =
   | paint(Stroke)
@@ -15,7 +24,7 @@ pub type Change =
   | add_day(day: Day, date: Date)
   | remove_day(slot: Int)
   | toggle_pin(slot: Int)
-  | edit_day(slot: Int, name: Text, setting: Setting, date: Date)
+  | edit_day(slot: Int, entries: Entries, date: Date)
   | slide(from: Int, to: Int)
   | set_basics(
     title: Text,
@@ -63,9 +72,15 @@ pub fn Change.applied_to(self, plan: Plan) -> Plan {
       and (plan.days[to].is_pinned or identical(result.days[to], plan.days[from]))
   }
 
-  claim if succeeds and self is :edit_day(slot, name, setting, date) {
-    renamed = calendar.with_day(plan, slot, Day { ..plan.days[slot], name, setting })
-    schedule.keeps_days(renamed, result) and calendar.is_move(renamed, slot, date, result)
+  claim if succeeds and self is :edit_day(slot, entries, date) {
+    edited = calendar.with_day(plan, slot, entries.applied_to(plan.days[slot]))
+    schedule.keeps_days(edited, result) and calendar.is_move(edited, slot, date, result)
+  }
+
+  // A drag or a new date is never left to wait for room. It's judged by the day's new rules.
+  claim if succeeds and self is :slide(_, _) { schedule.has_no_clash(result) }
+  claim if succeeds and self is :edit_day(slot, _, date) {
+    date == plan.dates[slot] or schedule.has_no_clash(result)
   }
 
   claim if succeeds and self is :set_basics(title, currency, weekdays, dates, rests_after_nights) {
@@ -78,7 +93,7 @@ pub fn Change.applied_to(self, plan: Plan) -> Plan {
   }
 
   // No other can be refused.
-  claim succeeds or self is :slide(_, _) | :edit_day(_, _, _, _) | :set_basics(_, _, _, _, _)
+  claim succeeds or self is :slide(_, _) | :edit_day(_, _, _) | :set_basics(_, _, _, _, _)
 
   match self {
     :paint(stroke) => stroke.applied_to(plan)
@@ -90,9 +105,9 @@ pub fn Change.applied_to(self, plan: Plan) -> Plan {
       day = plan.days[slot]
       calendar.with_day(plan, slot, Day { ..day, is_pinned: not day.is_pinned })
     }
-    :edit_day(slot, name, setting, date) => {
-      renamed = calendar.with_day(plan, slot, Day { ..plan.days[slot], name, setting })
-      calendar.move_to_date(renamed, slot, date)
+    :edit_day(slot, entries, date) => {
+      edited = calendar.with_day(plan, slot, entries.applied_to(plan.days[slot]))
+      calendar.move_to_date(edited, slot, date)
     }
     :slide(from, to) => calendar.reorder(plan, calendar.slid_order(plan, from, to)).plan
     :set_basics(title, currency, weekdays, dates, rests_after_nights) =>
@@ -125,8 +140,9 @@ pub spec fn Change.is_harmless(self, before: Plan, after: Plan) -> Bool {
 }
 
 spec fn Change.may_become(self, slot: Int, day: Day, it: Day) -> Bool {
-  (identical(it.cast, day.cast) or self is :paint(_) | :remove_actor(_))
+  it.id == day.id
+    and (identical(it.cast, day.cast) or self is :paint(_) | :remove_actor(_))
     and (it.is_pinned == day.is_pinned or self == :toggle_pin(slot))
-    and ((it.name == day.name and it.setting == day.setting)
-      or (self is :edit_day(edited, _, _, _) and edited == slot))
+    and ((it.name == day.name and it.setting == day.setting and it.closed == day.closed)
+      or (self is :edit_day(edited, _, _) and edited == slot))
 }

@@ -12,11 +12,11 @@ test "a pin goes in and comes out, and holds its day meanwhile" {
 
 test "a pinned day can be renamed, but not moved" {
   plan = plan_of(["W.W"], pinned: [0])
-  renamed = Change.edit_day(0, "Pier", :exterior_night, march(1)).applied_to(plan)
+  entries = Entries { name: "Pier", setting: :exterior_night }
+  renamed = Change.edit_day(0, entries, march(1)).applied_to(plan)
   expect renamed.days[0]
     == Day { id: 0, name: "Pier", setting: :exterior_night, cast: [0], is_pinned: true }
-  expect Change.edit_day(0, "Pier", :exterior_night, march(6))
-    .applied_to(plan) fails Refusal.pinned(_)
+  expect Change.edit_day(0, entries, march(6)).applied_to(plan) fails Refusal.pinned(_)
 }
 
 test "the working week can change around a pin, so long as its date stays" {

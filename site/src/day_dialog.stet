@@ -1,8 +1,10 @@
-// A shooting day's name, setting and date.
+// A shooting day's name, setting, date and rules of order.
 import locale
 import time { Date }
 import unicode
 import ./calendar
+import ./change { Entries }
+import ./closed_dates { ClosedDates }
 import ./film
 import ./form_dialog { FormDialog }
 import ./plan { Day, Plan, Setting }
@@ -17,6 +19,7 @@ pub view DayDialog(plan: Plan, slot: Int?, on.close) {
   var setting = @existing?.setting else Setting.interior_day
   var date: Date? =
     slot.map(it => plan.dates[it]) else week.next_date(plan) else locale.local_date(Clock.now())
+  var ranges = closed_dates.drafts_of(@existing?.closed else [])
   var problem = ""
 
   fn refuse(reason: Str) { @problem = reason }
@@ -25,14 +28,19 @@ pub view DayDialog(plan: Plan, slot: Int?, on.close) {
     trimmed = unicode.trim(@name)
     if trimmed.is_empty() { return refuse("Enter a name, such as the day's main set.") }
     chosen = @date else return refuse("Enter a date.")
+    closed = @ranges.map(range => range.closure()) catch bad {
+      return refuse(closed_dates.advice(bad))
+    }
+
+    entries = Entries { name: trimmed, setting: @setting, closed }
     if slot is some(it) {
-      film.change(:edit_day(it, trimmed, @setting, chosen)) catch refusal {
+      film.change(:edit_day(it, entries, chosen)) catch refusal {
         return refuse(words.refusal(refusal))
       }
     } else if plan.dates.has(chosen) {
       return refuse("Another day is already shot on {words.date(chosen)}.")
     } else {
-      added = Day { id: calendar.unused_id(plan), name: trimmed, setting: @setting }
+      added = entries.applied_to(Day { id: calendar.unused_id(plan), name: "" })
       film.change(:add_day(added, chosen))
     }
 
@@ -67,6 +75,7 @@ pub view DayDialog(plan: Plan, slot: Int?, on.close) {
           "“{plan.days[other].name}” is shot then, so the two days will trade places."
         </p>
       }
+      <ClosedDates drafts={edit @ranges}/>
       if not @problem.is_empty() { <p class="alert danger" role="alert">{@problem}</p> }
       <footer>
         if slot is some(it) {

@@ -62,6 +62,14 @@ pub fn has_rest(tab: BrowserTab) -> Bool {
   is_ticked
 }
 
+// Adds a range to the day's form that's open. The dates are in March.
+pub fn add_range(tab: BrowserTab, first: Int, last: Int?) {
+  tab.click("Add closed dates")
+  number = tab.count(css(".range"))
+  tab.type("First date of range {number}", "2027-03-{first.zero_pad(2)}")
+  if last is some(day) { tab.type("Last date of range {number}", "2027-03-{day.zero_pad(2)}") }
+}
+
 // Lifts a day's strip, and holds it over a slot.
 pub fn carry(tab: BrowserTab, name: Str, slot: Int) {
   tab.hover("Edit {name}")
