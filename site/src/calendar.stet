@@ -30,23 +30,38 @@ pub fn with_day(plan: Plan, slot: Int, day: Day) -> Plan {
   Plan { ..plan, days }
 }
 
-// The day's date goes with it, so that every other day stays where it is.
+// The day's date goes with it, so that every other day stays where it is. So do the links to it.
 pub fn without_day(plan: Plan, slot: Int) -> Plan {
   require 0 <= slot < plan.days.size
   claim never panics
-  claim identical(result.days, plan.days.without(slot))
-  claim identical(result.dates, plan.dates.without(slot))
-  claim every at, other in plan.days { at == slot or is_shot_on(result, other, plan.dates[at]) }
+  claim is_removal(plan, slot, result)
 
+  id = plan.days[slot].id
   var dates = plan.dates, days = plan.days
   _ = dates.remove(slot)
   _ = days.remove(slot)
+  for edit day in days { day.after.retain(other => other != id) }
   Plan { ..plan, dates, days }
+}
+
+// Every other day is on its date, and has lost nothing but its link to that one.
+pub spec fn is_removal(before: Plan, slot: Int, after: Plan) -> Bool {
+  require 0 <= slot < before.days.size
+
+  identical(after, Plan { ..before, dates: after.dates, days: after.days })
+    and identical(after.dates, before.dates.without(slot))
+    and every at, day in before.days.without(slot) {
+      identical(after.days[at], Day {
+        ..day,
+        after: day.after.filter(id => id != before.days[slot].id),
+      })
+    }
 }
 
 // Adds a day on a date that has none.
 pub fn with_new_day(plan: Plan, day: Day, date: Date) -> Plan {
   require not plan.dates.has(date) and not plan.days.any(other => other.id == day.id)
+  require day.after.all(id => plan.days.any(other => other.id == id))
   claim never panics
   claim is_permutation(result.days, plan.days + [day])
   claim is_shot_on(result, day, date)

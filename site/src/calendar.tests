@@ -63,3 +63,8 @@ test "a day that moves to an empty date keeps its links, both ways" {
   moved = move_to_date(move_to_date(linked, 2, march(9)), 1, march(6))
   expect moved.days == linked.days and moved.dates == [march(1), march(6), march(9)]
 }
+
+test "removing a day removes its links, and makes no new ones" {
+  linked = with_links(plan_of(["...."]), [(0, 1), (1, 2), (0, 3), (1, 3)])
+  expect without_day(linked, 1).days.map(day => day.after) == [[], [], [0]]
+}

@@ -9,12 +9,14 @@ import ./stroke { Stroke }
 import ./week
 
 // What a day's form says of it, apart from its date.
-pub data Entries { name: Text, setting: Setting, closed: List<Closure> = [] }
+pub data Entries { name: Text, setting: Setting, closed: List<Closure> = [], after: List<Int> = [] }
 
 pub fn Entries.applied_to(self, day: Day) -> Day {
-  claim identical(result, Day { ..day, name: @name, setting: @setting, closed: @closed })
+  claim result.name == @name and result.setting == @setting
+  claim result.closed == @closed and result.after == @after
+  claim result.id == day.id and identical(result.cast, day.cast) and result.is_pinned == day.is_pinned
 
-  Day { ..day, name: @name, setting: @setting, closed: @closed }
+  Day { ..day, name: @name, setting: @setting, closed: @closed, after: @after }
 }
 
 pub type Change =
@@ -56,8 +58,7 @@ pub fn Change.applied_to(self, plan: Plan) -> Plan {
   }
 
   claim if succeeds and self is :remove_day(slot) {
-    identical(result.days, plan.days.without(slot))
-      and identical(result.dates, plan.dates.without(slot))
+    calendar.is_removal(plan, slot, result)
   }
 
   claim if succeeds and self is :toggle_pin(slot) {
@@ -144,5 +145,8 @@ spec fn Change.may_become(self, slot: Int, day: Day, it: Day) -> Bool {
     and (identical(it.cast, day.cast) or self is :paint(_) | :remove_actor(_))
     and (it.is_pinned == day.is_pinned or self == :toggle_pin(slot))
     and ((it.name == day.name and it.setting == day.setting and it.closed == day.closed)
+      or (self is :edit_day(edited, _, _) and edited == slot))
+    and (it.after == day.after
+      or self is :remove_day(_)
       or (self is :edit_day(edited, _, _) and edited == slot))
 }

@@ -7,7 +7,9 @@ import ./change { Entries }
 import ./closed_dates { ClosedDates }
 import ./film
 import ./form_dialog { FormDialog }
+import ./loops
 import ./plan { Day, Plan, Setting }
+import ./shoot_after { ShootAfter }
 import ./week
 import ./words
 
@@ -20,7 +22,10 @@ pub view DayDialog(plan: Plan, slot: Int?, on.close) {
   var date: Date? =
     slot.map(it => plan.dates[it]) else week.next_date(plan) else locale.local_date(Clock.now())
   var ranges = closed_dates.drafts_of(@existing?.closed else [])
+  var picks: List<Int> = @existing?.after else []
   var problem = ""
+
+  live closed_loop = slot.map(it => loop_among(plan, it, @picks)) else none
 
   fn refuse(reason: Str) { @problem = reason }
 
@@ -32,7 +37,8 @@ pub view DayDialog(plan: Plan, slot: Int?, on.close) {
       return refuse(closed_dates.advice(bad))
     }
 
-    entries = Entries { name: trimmed, setting: @setting, closed }
+    if @closed_loop is not none { return refuse("") }
+    entries = Entries { name: trimmed, setting: @setting, closed, after: @picks }
     if slot is some(it) {
       film.change(:edit_day(it, entries, chosen)) catch refusal {
         return refuse(words.refusal(refusal))
@@ -76,6 +82,12 @@ pub view DayDialog(plan: Plan, slot: Int?, on.close) {
         </p>
       }
       <ClosedDates drafts={edit @ranges}/>
+      <ShootAfter plan={plan} slot={slot} picks={edit @picks}/>
+      if @closed_loop is some(slots) {
+        <p class="alert danger" role="alert">
+          "That can't be saved, since it makes a loop: {words.loop_of_links(plan, slots)}"
+        </p>
+      }
       if not @problem.is_empty() { <p class="alert danger" role="alert">{@problem}</p> }
       <footer>
         if slot is some(it) {
@@ -88,4 +100,13 @@ pub view DayDialog(plan: Plan, slot: Int?, on.close) {
       </footer>
     </form>
   </FormDialog>
+}
+
+// The first loop that's closed by shooting the day in `slot` after the ones with these ids.
+fn loop_among(plan: Plan, slot: Int, picks: [Int]) -> List<Int>? {
+  for leader, day in plan.days {
+    if picks.has(day.id) and loops.closed_by(plan, slot, leader) is some(found) { return found }
+  }
+
+  none
 }

@@ -5,11 +5,13 @@ import widgets/dialog
 import widgets/toasts
 import ./example
 import ./film
+import ./loops
 import ./plan { Plan }
 import ./proposal
 import ./report { Report }
 import ./schedule { Schedule }
 import ./spreadsheet
+import ./words
 
 pub fn save() {
   Files.download(File([json.encode(film.plan)], "{film.plan.title}.cast-days.json"))
@@ -37,6 +39,13 @@ pub action open(file: File) {
     "“{Files.name(file)}” isn't a film that was saved from this page.",
     kind: :error,
   )
+  if loops.first_in(plan) is some(slots) {
+    return toasts.show(
+      "“{Files.name(file)}” can't be opened, since it has a loop: {words.loop_of_links(plan, slots)}",
+      kind: :error,
+    )
+  }
+
   await replace_film(plan)
 }
 

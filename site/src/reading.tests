@@ -1,6 +1,6 @@
 // Opens the page on a small film and reads it back, for the page tests.
 import json
-import test_tabs { BrowserTab, css, open_tab }
+import test_tabs { BrowserTab, css, open_tab, role }
 import ./plan { Plan }
 import ./schedule { Schedule }
 
@@ -68,6 +68,18 @@ pub fn add_range(tab: BrowserTab, first: Int, last: Int?) {
   number = tab.count(css(".range"))
   tab.type("First date of range {number}", "2027-03-{first.zero_pad(2)}")
   if last is some(day) { tab.type("Last date of range {number}", "2027-03-{day.zero_pad(2)}") }
+}
+
+// Picks a day, by its name and date, in the day's form that's open.
+pub fn pick(tab: BrowserTab, label: Str) {
+  tab.type("Shoot after", label)
+  tab.click(role(:option, label))
+}
+
+pub fn set_after(tab: BrowserTab, name: Str, label: Str) {
+  tab.click("Edit {name}")
+  pick(tab, label)
+  tab.click("Save")
 }
 
 // Lifts a day's strip, and holds it over a slot.

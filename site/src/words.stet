@@ -27,6 +27,19 @@ pub fn date_span(first: Date, last: Date) -> Text {
 
 pub fn days(count: Int) -> Text { count.with_noun("day", "days") }
 
+// A day's name, with its date if another day has that name too.
+pub fn day_name(plan: Plan, slot: Int) -> Text {
+  name = plan.days[slot].name
+  is_shared = plan.days.count(day => day.name == name) > 1
+  if is_shared { "{name} ({date(plan.dates[slot])})" } else { name }
+}
+
+// `slots` is a loop as loops.stet gives it.
+pub fn loop_of_links(plan: Plan, slots: [Int]) -> Text {
+  names = (slots + [slots[0]]).map(slot => "“{day_name(plan, slot)}”")
+  "{names[0]} is shot after {names[1..].join(", which is after ")}."
+}
+
 pub fn day_names(plan: Plan, slots: [Int]) -> Text {
   locale.list(slots.map(slot => "“{plan.days[slot].name}”"))
 }

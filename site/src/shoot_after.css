@@ -1,0 +1,2 @@
+.field { display: grid; gap: 6px }
+label { margin: 0 }
