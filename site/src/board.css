@@ -48,6 +48,7 @@ small { display: block; color: var(--muted-foreground); font-size: 0.7rem; line-
 .by-date .who { color: var(--hold-text); font-weight: 600 }
 .bar { display: block; margin: 0 8px 2px; border-radius: 3px 3px 0 0; background: var(--hold) }
 
+#corner { --key-settings-width: 8.7rem; vertical-align: bottom }
 .key-below { --key-flow: row wrap; padding: 4px 14px 14px }
 
 @media (max-width: 700px) {

@@ -6,10 +6,14 @@ import ./columns { Column }
 import ./editors
 import ./key { Key }
 import ./paint_cell { DarkCell, PaintCell }
+import ./rules
 import ./strip { DarkStrip, Strip }
 import ./words
 
 pub view Board(chart: Chart) {
+  // Only a drag that hasn't ended can break a rule.
+  live at_fault = rules.breaches(chart.plan).flat_map(breach => breach.slots())
+
   <div id="scroller" class="scroller">
     <table id="board" aria-label="Who works on each day">
       <thead>
@@ -24,7 +28,11 @@ pub view Board(chart: Chart) {
               if column.is_dark {
                 <DarkStrip title={column.title(chart.plan)}/>
               } else {
-                <Strip day={chart.plan.days[column.slot]} slot={column.slot}/>
+                <Strip
+                  day={chart.plan.days[column.slot]}
+                  slot={column.slot}
+                  is_at_fault={@at_fault.has(column.slot)}
+                />
               }
             </th>
           }

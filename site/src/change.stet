@@ -14,7 +14,9 @@ pub data Entries { name: Text, setting: Setting, closed: List<Closure> = [], aft
 pub fn Entries.applied_to(self, day: Day) -> Day {
   claim result.name == @name and result.setting == @setting
   claim result.closed == @closed and result.after == @after
-  claim result.id == day.id and identical(result.cast, day.cast) and result.is_pinned == day.is_pinned
+  claim result.id == day.id
+    and identical(result.cast, day.cast)
+    and result.is_pinned == day.is_pinned
 
   Day { ..day, name: @name, setting: @setting, closed: @closed, after: @after }
 }
@@ -57,9 +59,7 @@ pub fn Change.applied_to(self, plan: Plan) -> Plan {
       and every at, day in plan.days { is_shot_on(result, day, plan.dates[at]) }
   }
 
-  claim if succeeds and self is :remove_day(slot) {
-    calendar.is_removal(plan, slot, result)
-  }
+  claim if succeeds and self is :remove_day(slot) { calendar.is_removal(plan, slot, result) }
 
   claim if succeeds and self is :toggle_pin(slot) {
     toggled = Day { ..plan.days[slot], is_pinned: not plan.days[slot].is_pinned }

@@ -66,6 +66,10 @@ pub view Help() {
         "Drag a day's strip to move it, or click it to change its name or date. A " <b>"pin"</b>
         " holds a day to its date. In the chart, the arrow keys move and Enter paints."
       </p>
+      <p>
+        "Every order keeps the " <b>"rules of order"</b>
+        ". Click a day's strip to give it closed dates, or days to be shot after. Rest after nights is in “Title and dates”."
+      </p>
       <shortcuts.Sheet commands={@commands}/>
       <footer><button on.click={@is_help_open = false}>"Close"</button></footer>
     </div>

@@ -9,7 +9,7 @@ small { display: block; color: var(--muted-foreground) }
 
 @media (max-width: 1050px) {
   .details { grid-template-columns: minmax(0, 1fr) }
-  section:first-child { order: 1 }
+  .details section:first-child { order: 1 }
 }
 
 /* The data table paints its cells in the color of the page. */

@@ -1,10 +1,13 @@
-// What's under the chart: each actor's pay, and beside it the worst waits or a proposal's moves.
+// What's under the chart: any rules of order, each actor's pay, and beside it the worst waits or a
+// proposal's moves.
 import fields
 import extra/data_table
 import ./chart { Chart, Row }
 import ./move_list { MoveList }
 import ./plan { Money }
 import ./proposal
+import ./rule_list { RuleList }
+import ./rules
 import ./waits { Wait }
 import ./words
 
@@ -37,6 +40,12 @@ fn pay_line(row: Row) -> PayLine {
 }
 
 pub view Details(chart: Chart) {
+  if rules.has_any(chart.plan) {
+    <section id="rules" class="panel">
+      <h2>"Rules of order"</h2>
+      <RuleList plan={chart.plan}/>
+    </section>
+  }
   <div class="details">
     <section class="panel">
       <h2>"Pay sheet"</h2>

@@ -1,4 +1,4 @@
-ul { display: flex; flex-flow: var(--key-flow, column); gap: 4px 18px; margin: 0; padding: 0; color: var(--muted-foreground); font-size: 0.75rem; list-style: none }
+ul { display: flex; flex-flow: var(--key-flow, column); gap: 2px 18px; margin: 0; padding: 0; color: var(--muted-foreground); font-size: 0.75rem; list-style: none }
 li { display: flex; align-items: center; gap: 8px; margin: 0 }
 .letters { display: block }
 b { color: var(--foreground) }
@@ -8,3 +8,10 @@ b { color: var(--foreground) }
 .hold { background: var(--hold); color: var(--on-hold) }
 .released { border: 1px solid; color: var(--saving) }
 .unavailable { background: var(--hatching) }
+
+.settings { flex-wrap: wrap; gap: 0 6px; max-width: var(--key-settings-width, none) }
+.setting { display: flex; align-items: center; gap: 4px; min-width: 4.1rem }
+.color { width: 13px; height: 13px; border: 1px solid var(--input); border-radius: 2px; background: var(--interior-day) }
+.color[data-setting=exterior_day] { background: var(--exterior-day) }
+.color[data-setting=interior_night] { background: var(--interior-night) }
+.color[data-setting=exterior_night] { background: var(--exterior-night) }

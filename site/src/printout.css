@@ -5,9 +5,9 @@
 }
 
 .sheet + .sheet { break-before: page }
-.changes { padding-top: 6mm; break-inside: avoid }
-.changes :global(ul) { columns: 3; column-gap: 10mm; font-size: 8pt }
-.changes :global(li) { padding-block: 1mm; break-inside: avoid }
+.list-below { padding-top: 6mm; break-inside: avoid }
+.list-below :global(ul) { columns: 3; column-gap: 10mm; font-size: 8pt }
+.list-below :global(li) { padding-block: 1mm; break-inside: avoid }
 
 header { display: flex; align-items: end; justify-content: space-between; gap: 10mm }
 h2 { margin: 0 0 1mm; font: 600 16pt var(--font-heading) }

@@ -7,6 +7,8 @@ import ./key { Key }
 import ./move_list { MoveList }
 import ./report { Report, sheets }
 import ./revision { Revision }
+import ./rule_list { RuleList }
+import ./rules
 import ./words
 
 pub view Printout(report: Report) {
@@ -18,8 +20,14 @@ pub view Printout(report: Report) {
         <Key/>
       </section>
     }
+    if rules.has_any(report.chart.plan) {
+      <section class="list-below">
+        <h2>"Rules of order"</h2>
+        <RuleList plan={report.chart.plan}/>
+      </section>
+    }
     if report.revision is some(proposed) {
-      <section class="changes">
+      <section class="list-below">
         <h2>"What moves"</h2>
         <MoveList moves={proposed.moves()}/>
       </section>

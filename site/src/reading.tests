@@ -67,7 +67,9 @@ pub fn add_range(tab: BrowserTab, first: Int, last: Int?) {
   tab.click("Add closed dates")
   number = tab.count(css(".range"))
   tab.type("First date of range {number}", "2027-03-{first.zero_pad(2)}")
-  if last is some(day) { tab.type("Last date of range {number}", "2027-03-{day.zero_pad(2)}") }
+  if last is some(day) {
+    tab.type("Last date of range {number}", "2027-03-{day.zero_pad(2)}")
+  }
 }
 
 // Picks a day, by its name and date, in the day's form that's open.
@@ -80,6 +82,15 @@ pub fn set_after(tab: BrowserTab, name: Str, label: Str) {
   tab.click("Edit {name}")
   pick(tab, label)
   tab.click("Save")
+}
+
+pub fn listed_rules(tab: BrowserTab) -> List<Text> { tab.texts(css("#rules li")) }
+
+pub fn printed_rules(tab: BrowserTab) -> List<Text> {
+  tab.set_printing(true)
+  found = tab.texts(css(".printout .rules li"))
+  tab.set_printing(false)
+  found
 }
 
 // Lifts a day's strip, and holds it over a slot.

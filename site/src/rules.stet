@@ -46,6 +46,11 @@ pub fn breaches(plan: Plan) -> List<Breach> {
   found
 }
 
+pub fn has_any(plan: Plan) -> Bool {
+  plan.rests_after_nights
+    or plan.days.any(day => not (day.closed.is_empty() and day.after.is_empty()))
+}
+
 // The slots of the days that the one in this slot has to follow.
 pub fn leaders_of(plan: Plan, slot: Int) -> List<Int> {
   require 0 <= slot < plan.days.size

@@ -4,6 +4,7 @@ import ./film
 import ./pay
 import ./proposal
 import ./revision { Revision }
+import ./rules
 import ./words
 
 pub view SearchPanel(has_holds: Bool) {
@@ -55,7 +56,12 @@ view Saving(revision: Revision) {
 fn prospects(has_holds: Bool) -> Text {
   if not has_holds { return "Nobody is paid to wait, so no order is cheaper." }
   if proposal.has_come_up_empty {
-    return "The search found no cheaper order. Fewer pins or shorter release terms may allow one."
+    limits = if rules.has_any(film.plan) { "pins, fewer rules" } else { "pins" }
+    return "The search found no cheaper order. Fewer {limits} or shorter release terms may allow one."
+  }
+
+  if rules.has_any(film.plan) {
+    return "The search keeps the rules of order, the pins and everyone's availability."
   }
 
   "The search leaves pinned days in place, and calls nobody on a date that they can't make."

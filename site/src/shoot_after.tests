@@ -2,8 +2,8 @@ import json
 import test_tabs { BrowserTab, css, open_tab, wait }
 import ./helpers { named_film, with_closure, with_links, with_nights }
 import ./reading {
-  add_range, carry, choose, day_order, figures, headings, open_film, open_text, pick, set_after,
-  toggle_rest,
+  add_range, carry, choose, day_order, figures, headings, listed_rules, printed_rules, open_film,
+  open_text, pick, set_after, toggle_rest,
 }
 
 with test_tabs
@@ -22,6 +22,7 @@ fn search(tab: BrowserTab) {
 }
 
 test "links hold the search back, can't make a loop, and go with a day that's removed" {
+  set_time_limit(2m)
   tab = open_film(named_film(["Long hair", "Barber", "Short hair"], [1, 2, 3], rows: [
     "W.W", ".W.",
   ]))
@@ -43,10 +44,13 @@ test "links hold the search back, can't make a loop, and go with a day that's re
 
   tab.click("Edit Barber")
   tab.click("Remove this day")
-  expect picks(tab, "Short hair") == []
+  expect picks(tab, "Short hair") == [] and not tab.is_visible("Rules of order")
   tab.click("Undo")
   expect picks(tab, "Barber") == ["Long hair, Mon Mar 1"]
   expect picks(tab, "Short hair") == ["Barber, Tue Mar 2"]
+  expect listed_rules(tab) == ["Barber is shot after Long hair", "Short hair is shot after Barber"]
+  tab.click("Redo")
+  expect listed_rules(tab) == []
 }
 
 fn expect_fire_refused(tab: BrowserTab, leader: Str) {
@@ -79,6 +83,8 @@ test "a link follows its own day through trades, renaming, a reload and a file" 
   other = open_tab("/", browser: "another")
   open_text(other, tab.downloads()[0].text())
   expect_fire_refused(other, "Pantry")
+  expect listed_rules(other) == ["Fire is shot after Pantry"]
+  expect printed_rules(other) == ["Fire is shot after Pantry"]
 }
 
 test "a link that no order allows isn't saved, until a day is added that makes room" {

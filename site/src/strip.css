@@ -1,4 +1,5 @@
 .strip {
+  position: relative;
   display: grid;
   grid-template: 28px 96px / 100%;
   border: 1px solid var(--strip-edge);
@@ -13,6 +14,8 @@
 .strip:hover { border-color: var(--input) }
 
 .strip.lifted { border-color: var(--primary); box-shadow: 0 6px 14px #0004; translate: 0 -6px }
+.strip.at-fault { border-color: var(--unavailable); background: var(--unavailable); color: var(--on-work) }
+.at-fault .pin[aria-pressed=true] { color: inherit }
 .moved { box-shadow: inset 0 3px var(--saving) }
 
 @media (prefers-reduced-motion: no-preference) {
@@ -32,6 +35,11 @@ button { display: flex; justify-content: center; min-height: 0; padding: 0; back
 
 .label { align-items: end; padding-bottom: 8px; cursor: grab }
 .lifted .label { cursor: grabbing }
+
+.sign { position: absolute; top: -6px; display: grid; place-items: center; width: 17px; height: 17px; border-radius: 50%; background: var(--work); color: var(--on-work); pointer-events: none }
+.sign :global(svg) { width: 11px; height: 11px }
+.is-closed { left: -2px }
+.follows { right: -2px }
 
 .dark-strip { display: flex; align-items: end; justify-content: center; height: 126px; padding-bottom: 8px; border: 1px dashed var(--input); border-radius: 6px; background: var(--dark-days) }
 .dark-strip span { color: var(--muted-foreground); font-style: italic; writing-mode: vertical-rl; rotate: 180deg }
