@@ -14,8 +14,8 @@ part proofs/make_room
 // With no more unpinned days than this, every order is tried, however long that takes.
 const most_days_tried_in_full = 12
 
-// With more, these keep a repair, and then that, to about a second each.
-const most_repair_effort = 30_000_000
+// With more, these keep a repair, and then that, to a second or two each.
+const most_repair_effort = 15_000_000
 const most_exact_effort = 100_000_000
 const least_effort_per_try = 50
 

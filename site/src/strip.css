@@ -1,5 +1,4 @@
 .strip {
-  position: relative;
   display: grid;
   grid-template: 28px 96px / 100%;
   border: 1px solid var(--strip-edge);
@@ -36,6 +35,7 @@ button { display: flex; justify-content: center; min-height: 0; padding: 0; back
 .label { align-items: end; padding-bottom: 8px; cursor: grab }
 .lifted .label { cursor: grabbing }
 
+.strip:has(.sign) { position: relative }
 .sign { position: absolute; top: -6px; display: grid; place-items: center; width: 17px; height: 17px; border-radius: 50%; background: var(--work); color: var(--on-work); pointer-events: none }
 .sign :global(svg) { width: 11px; height: 11px }
 .is-closed { left: -2px }
