@@ -5,7 +5,7 @@ import widgets/dialog
 import ./film
 import ./make_room { Obstacle, remedy_for }
 import ./move_list { MoveList }
-import ./plan { Money, Plan }
+import ./plan { Currency, Money, Plan }
 import ./rules
 import ./words
 
@@ -27,7 +27,7 @@ pub view ClashDialog(plan: Plan) {
           <h2>"Move some days to make room?"</h2>
           <Clashes plan={plan}/>
           <MoveList moves={revision.moves()}/>
-          <p id="effect">{effect_on_cost(revision.saving)}</p>
+          <p id="effect">{effect_on_cost(revision.saving, plan.currency)}</p>
           <footer>
             <button on.click={film.drop_clashing()}>"Cancel my change"</button>
             <button class="primary" autofocus on.click={film.keep(revision)}>
@@ -86,10 +86,12 @@ fn describe_clashes(plan: Plan) -> List<Text> {
   sentences + rules.breaches(plan).map(breach => words.breach(plan, breach))
 }
 
-fn effect_on_cost(saving: Money) -> Text {
+// The change that's waiting may have another currency than the film.
+fn effect_on_cost(saving: Money, currency: Currency) -> Text {
+  amount = words.money_in(currency, saving.abs())
   if saving == 0 { return "Moving them costs nothing." }
-  if saving > 0 { return "Moving them also saves {words.money(saving)}." }
-  "Moving them adds {words.money(saving.abs())} in holds. A search afterward may win that back."
+  if saving > 0 { return "Moving them also saves {amount}." }
+  "Moving them adds {amount} in holds. A search afterward may win that back."
 }
 
 fn explain(plan: Plan, obstacle: Obstacle) -> Text {

@@ -1,6 +1,7 @@
 import json
 import test_tabs { css, open_tab }
-import ./helpers { plan_of, with_closure }
+import ./helpers { plan_of, with_closure, with_links }
+import ./plan { Plan }
 import ./reading { cell, day_order, figures, open_film, open_text, row }
 
 with test_tabs
@@ -72,4 +73,27 @@ test "a file that breaks a rule of order waits for room, or is told why there's 
   expect tab.texts(css("h1")) == ["Low Tide"]
   tab.click("Move the days")
   expect day_order(tab) == "2 1 0"
+}
+
+test "the price of room for a file is in that file's currency" {
+  tab = open_tab("/")
+  open_text(tab, json.encode(Plan { ..with_links(plan_of(["W.W"]), [(1, 0)]), currency: :eur }))
+  expect tab.texts(css("#effect")) == ["Moving them also saves €100."]
+}
+
+test "the page tells pins that clash and a search that gave up from a film with no order" {
+  set_time_limit(2m)
+  tab = open_tab("/")
+  open_text(tab, json.encode(with_links(plan_of(["..."], pinned: [0, 2]), [(2, 0)])))
+  expect tab.texts(css("dialog h2, #obstacle")) == [
+    "No order of the days allows that",
+    "“0” and “2” are pinned to those dates. Unpin one, and try again.",
+  ]
+  tab.click("Cancel my change")
+
+  open_text(tab, json.encode(with_links(plan_of([".".repeat(40)], pinned: [39]), [(39, 0)])))
+  expect tab.texts(css("dialog h2")) == ["No order was found that allows that"]
+  expect tab.has_text(css("#obstacle"), "There may be one")
+  tab.click("Cancel my change")
+  expect tab.texts(css("h1")) == ["Low Tide"]
 }

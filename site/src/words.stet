@@ -4,16 +4,14 @@ import time { Date }
 import ./calendar { Refusal }
 import ./film
 import ./pay { Mark }
-import ./plan { Actor, Money, Plan, Release }
+import ./plan { Actor, Currency, Money, Plan, Release }
 import ./rules { Breach }
 
+pub fn money(amount: Money) -> Text { money_in(film.plan.currency, amount) }
+
 // Cents are left out when there are none.
-pub fn money(amount: Money) -> Text {
-  locale.money(
-    amount,
-    film.plan.currency.code(),
-    decimals: if amount.units % 100 == 0 { 0 } else { 2 },
-  )
+pub fn money_in(currency: Currency, amount: Money) -> Text {
+  locale.money(amount, currency.code(), decimals: if amount.units % 100 == 0 { 0 } else { 2 })
 }
 
 pub fn date(day: Date) -> Text {
