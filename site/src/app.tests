@@ -1,5 +1,5 @@
 import test_tabs { css, open_tab }
-import ./helpers { plan_of, plan_on }
+import ./helpers { plan_of, plan_on, with_closure, with_links, with_nights }
 import ./reading { figures, open_film, row }
 
 with test_tabs
@@ -55,4 +55,10 @@ test "the page fits a phone, where only the chart scrolls sideways" {
 test "no sequence of clicks and keys makes the page panic" {
   set_time_limit(10m)
   simulate(only: [], () => open_film(plan_of(["W.UW", "UW.W"], pinned: [1])).run_random_steps(40))
+}
+
+test "nor does one on a film with rules of order" {
+  set_time_limit(10m)
+  film = with_closure(with_links(with_nights(plan_of(["W.UW", "UW.W"]), [3]), [(0, 2)]), 1, 3, 4)
+  simulate(only: [], () => open_film(film).run_random_steps(40))
 }

@@ -186,3 +186,11 @@ test "with all three rules, the search takes the example to $42,800 around its p
   expect figures(tab)[0] == "$42,800"
   expect headings(tab).has("Ferry, Tue Mar 9") and headings(tab).has("Lighthouse, Thu Mar 18")
 }
+
+test "a click lists every other day that isn't picked, whatever was typed for the last pick" {
+  tab = open_film(named_film(["Kitchen", "Kitchen", "Park", "Fire"], [1, 2, 3, 4]))
+  tab.click("Edit Fire")
+  pick(tab, "Park, Wed Mar 3")
+  tab.click(css("#shoot-after"))
+  expect tab.texts(css("[role=option]")) == ["Kitchen, Mon Mar 1", "Kitchen, Tue Mar 2"]
+}

@@ -53,8 +53,12 @@ pub view Strip(day: Day, slot: Int, is_at_fault: Bool) {
     >
       <span class="name">{day.name}</span>
     </button>
-    if not day.closed.is_empty() { <span class="sign is-closed"><Icon name={icons.calendar_x}/></span> }
-    if not day.after.is_empty() { <span class="sign follows"><Icon name={icons.link}/></span> }
+    if not day.closed.is_empty() {
+      <span class="sign is-closed"><Icon name={icons.calendar_x}/></span>
+    }
+    if not day.after.is_empty() {
+      <span class="sign follows"><Icon name={icons.link}/></span>
+    }
   </div>
 }
 
