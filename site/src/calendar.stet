@@ -1,6 +1,6 @@
 // Adding and removing shooting days, and moving them by hand.
 import time { Date }
-import ./plan { Actor, Day, Plan }
+import ./plan { Actor, Day, Plan, has_distinct_days, has_every_linked_day, ids_outlast_reordering }
 import ./rules { Breach }
 import ./schedule { Schedule, has_no_clash, is_shot_on }
 
@@ -37,10 +37,20 @@ pub fn without_day(plan: Plan, slot: Int) -> Plan {
   claim is_removal(plan, slot, result)
 
   id = plan.days[slot].id
-  var dates = plan.dates, days = plan.days
+  var dates = plan.dates, others = plan.days
   _ = dates.remove(slot)
-  _ = days.remove(slot)
-  for edit day in days { day.after.retain(other => other != id) }
+  _ = others.remove(slot)
+  days = others.map(day => Day { ..day, after: day.after.filter(other => other != id) })
+  prove every at, day in plan.days {
+    at == slot or days[if at < slot { at } else { at - 1 }].id == day.id
+  }
+
+  prove every day in days {
+    every it in day.after {
+      it != id and any other in plan.days { other.id == it }
+    }
+  }
+
   Plan { ..plan, dates, days }
 }
 
@@ -131,6 +141,7 @@ fn with_day_on(plan: Plan, slot: Int, date: Date) -> Plan {
     days.insert(new_slot, day)
   }
 
+  proof ids_outlast_reordering(plan.days, days)
   Plan { ..plan, dates, days }
 }
 

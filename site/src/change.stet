@@ -93,7 +93,8 @@ pub fn Change.applied_to(self, plan: Plan) -> Plan {
       and result.rests_after_nights == rests_after_nights
   }
 
-  // No other can be refused.
+  // A form that leaves the day on its date can't be refused, and nor can any other change.
+  claim if self is :edit_day(slot, _, date) and date == plan.dates[slot] { succeeds }
   claim succeeds or self is :slide(_, _) | :edit_day(_, _, _) | :set_basics(_, _, _, _, _)
 
   match self {

@@ -5,6 +5,8 @@ import ./plan { Plan }
 import ./rules
 import ./schedule { has_no_order }
 
+part proofs/exact_room
+
 pub type Outcome = found(order: List<Int>) | none_exists | gave_up
 
 // All that the later dates depend on. A day is known by its slot in the plan.
@@ -25,14 +27,24 @@ pub fn fewest_moves(plan: Plan, most_tries: Size?) -> Outcome {
   start = Progress { is_shot: List.filled(plan.days.size, false), ends_on_night: false }
   ways[start] = Way { order: [], trouble: 0.0 }
   for slot in 0..plan.days.size {
+    invariant are_sound(plan, ways, slot) and miss_nothing(plan, ways, slot)
+
     choices = choices_for(plan, slot)
     tries += F64(ways.size) * F64(choices.size)
     if most_tries is some(most) and tries > F64(most) { return :gave_up }
-    ways = extended(plan, ways, slot, choices)
+    longer = extended(plan, ways, slot, choices)
+    proof still_miss_nothing(plan, ways, slot, choices, longer)
+    ways = longer
   }
 
   var best: Way? = none
-  for _, way in ways {
+  for progress, way in ways {
+    invariant if best is some(it) { schedule.obeys_rules(plan, it.order) }
+    invariant if best is none {
+      every other, _ in ways { _rest.has(other) }
+    }
+
+    proof whole_way_obeys_rules(plan, progress, way.order)
     if best is some(other) and other.trouble <= way.trouble { continue }
     best = way
   }
@@ -43,6 +55,7 @@ pub fn fewest_moves(plan: Plan, most_tries: Size?) -> Outcome {
 // The days that the pins, the cast and the closed dates allow in this slot.
 fn choices_for(plan: Plan, slot: Int) -> List<Int> {
   require 0 <= slot < plan.days.size
+  claim are_choices(plan, slot, result)
 
   schedule.same_order(plan.days.size).filter(day => {
     (day == slot or not (plan.days[day].is_pinned or plan.days[slot].is_pinned))
@@ -52,12 +65,34 @@ fn choices_for(plan: Plan, slot: Int) -> List<Int> {
 
 // Every way to fill one more slot.
 fn extended(plan: Plan, ways: Map<Progress, Way>, slot: Int, choices: [Int]) -> Map<Progress, Way> {
+  proved require 0 <= slot < plan.days.size
+  proved require are_sound(plan, ways, slot) and are_choices(plan, slot, choices)
+  claim never panics
+  claim are_sound(plan, result, slot + 1)
+  claim every day in choices {
+    every progress, _ in ways { leads_into(plan, progress, day, slot, result) }
+  }
+
   var longer = Map<Progress, Way>()
-  for day in choices {
+  for done, day in choices {
+    invariant are_sound(plan, longer, slot + 1)
+    invariant every at in 0..done {
+      every progress, _ in ways { leads_into(plan, progress, choices[at], slot, longer) }
+    }
+
     leaders = rules.leaders_of(plan, day)
     is_night = plan.days[day].is_night()
     spoils_rest = rules.needs_rest(plan, slot) and not is_night
     for progress, way in ways {
+      invariant are_sound(plan, longer, slot + 1)
+      invariant every at in 0..done {
+        every other, _ in ways { leads_into(plan, other, choices[at], slot, longer) }
+      }
+
+      invariant every other, _ in ways {
+        _rest.has(other) or leads_into(plan, other, day, slot, longer)
+      }
+
       if progress.is_shot[day] or (progress.ends_on_night and spoils_rest) { continue }
       if not leaders.all(leader => progress.is_shot[leader]) { continue }
 
@@ -66,7 +101,9 @@ fn extended(plan: Plan, ways: Map<Progress, Way>, slot: Int, choices: [Int]) -> 
       next = Progress { is_shot, ends_on_night: is_night }
       trouble = way.trouble + trouble_of(day, slot, plan.days.size)
       if longer.get(next) is some(known) and known.trouble <= trouble { continue }
-      longer[next] = Way { order: way.order + [day], trouble }
+      order = way.order + [day]
+      proof stays_sound(plan, progress, way.order, day, next, order)
+      longer[next] = Way { order, trouble }
     }
   }
 

@@ -46,6 +46,7 @@ pub fn remedy_for(plan: Plan) -> Remedy {
   matched = find_order(plan) catch obstacle { return :impossible(obstacle) }
   if Revision.of(plan, matched) is some(revision) { return :reorder(revision) }
   for breach in rules.breaches(plan) {
+    prove breach.is_in(plan)
     slots = breach.slots()
     if slots.all(slot => plan.days[slot].is_pinned) { return :impossible(:pinned_together(slots)) }
   }
@@ -61,6 +62,8 @@ pub fn remedy_for(plan: Plan) -> Remedy {
 }
 
 fn repaired(plan: Plan, start: [Int]) -> Revision? {
+  proved require schedule.suits_dates(plan, start)
+
   book = Rulebook(plan)
   most_steps = most_repair_effort / book.effort()
   Revision.of(plan, try repair.with_few_moves(book, start, most_steps))
@@ -109,7 +112,7 @@ pub fn find_order(plan: Plan) -> List<Int> {
 
   proof fills_every_seat(plan, seats)
   order = seats.map(day => day else never)
-  proof is_each_once(order)
+  proof schedule.is_each_once(order)
   order
 }
 

@@ -175,3 +175,25 @@ pub fn total_cost(plan: Plan) -> Money {
 
   plan.cast.sum(actor => actor_cost(plan, actor))
 }
+
+// The rules of order never change what an order costs.
+pub proof fn ignores_rules_of_order(one: Plan, other: Plan) {
+  require identical(one.cast, other.cast) and one.dates == other.dates and one.week == other.week
+  require every slot, day in one.days { day.cast == other.days[slot].cast }
+  claim owed_to_cast(one) == owed_to_cast(other)
+
+  prove every actor in one.cast { owed_to(one, actor) == owed_to(other, actor) } by {
+    prove every slot in 0..one.days.size {
+      mark_before(one, actor, slot) == mark_before(other, actor, slot)
+        and mark_at(one, actor, slot) == mark_at(other, actor, slot)
+        and dark_days_before(one, slot) == dark_days_before(other, slot)
+    } by {
+      prove every at in 0..one.days.size {
+        one.days[at].calls(actor) == other.days[at].calls(actor)
+      }
+
+      prove call_before(one, actor, slot) == call_before(other, actor, slot)
+      prove call_from(one, actor, slot) == call_from(other, actor, slot)
+    }
+  }
+}

@@ -185,3 +185,14 @@ pub fn Plan.absentees(self, day: Day, date: Date) -> List<Actor> {
 
   @cast.filter(actor => day.calls(actor) and actor.unavailable.has(date))
 }
+
+// Reordering the days keeps their ids apart, and every link with its day.
+pub proof fn ids_outlast_reordering(before: [Day], after: [Day]) {
+  require is_permutation(after, before) and has_distinct_days(before)
+  require has_every_linked_day(before)
+  claim has_distinct_days(after) and has_every_linked_day(after)
+
+  permutation_distinct(after, before, day => day.id)
+  prove every day in after { before.has(day) }
+  prove every day in before { after.has(day) }
+}

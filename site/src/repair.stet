@@ -22,16 +22,24 @@ const steps_per_round = 40
 // `slots` says where each day is in `order`. A day's row of weights has one for its link to each
 // other day, then in its own place one for the dates that suit it, and last one for its rest.
 type Repair { order: List<Int>, slots: List<Int>, weights: List<List<F64>> }
+  claim every method { @order.size == old @order.size }
   claim @slots.size == @order.size and @weights.size == @order.size
   claim every row in @weights { row.size == @order.size + 1 }
   claim are_below(@order, @order.size) and are_below(@slots, @order.size)
 
 // An allowed order near `start` that moves few days, if it finds one in this many steps.
 pub fn with_few_moves(book: Rulebook, start: [Int], most_steps: Size) -> List<Int>? {
+  proved require start.size == book.size and are_below(start, book.size)
+  claim never panics
+
   var rng = random.new(1)
   var best = try repaired(book, start, most_steps, edit rng)
   var vain_rounds = 0
   for _ in 0..most_steps / steps_per_round {
+    invariant best.size == book.size
+      and are_below(best, book.size)
+      and 0 <= vain_rounds <= most_vain_rounds
+
     moved = book.free_slots.filter(slot => best[slot] != slot)
     if moved.is_empty() or vain_rounds == most_vain_rounds { break }
 
@@ -58,6 +66,8 @@ pub fn repaired(
   most_steps: Size,
   edit rng: random.Rng,
 ) -> List<Int>? {
+  claim if result is some(order) { order.size == start.size and are_below(order, start.size) }
+
   // A repair that has gone wrong seldom recovers, so there are short ones before the long ones.
   for divisor in [256, 128, 64, 32, 16, 8, 4, 2] {
     var repair = Repair(start)
@@ -78,6 +88,9 @@ fn Repair.new(order: [Int]) -> Repair {
 
 // Returns whether it got to an order with no day at fault.
 fn Repair.settle(edit self, book: Rulebook, most_steps: Size, edit rng: random.Rng) -> Bool {
+  require book.size == @order.size
+  claim never panics
+
   for _ in 0..most_steps {
     at_fault = book.free_slots.filter(day => @strain(book, day) > 0.0)
     if at_fault.is_empty() { return true }
@@ -96,6 +109,10 @@ fn Repair.settle(edit self, book: Rulebook, most_steps: Size, edit rng: random.R
 
 // The day that it helps most to trade this one with, if any helps.
 fn Repair.best_partner(edit self, book: Rulebook, day: Int, edit rng: random.Rng) -> Int? {
+  proved require book.size == @order.size and 0 <= day < book.size
+  claim never panics
+  claim if result is some(partner) { 0 <= partner < book.size }
+
   var best: Int? = none, most_gain = 0.0
   own_cost = @cost(book, day)
   for slot in book.open_slots[day] {
@@ -112,23 +129,37 @@ fn Repair.best_partner(edit self, book: Rulebook, day: Int, edit rng: random.Rng
 }
 
 fn Repair.trade(edit self, day: Int, other: Int) {
+  proved require 0 <= day < @order.size and 0 <= other < @order.size
+  claim never panics
+
   @order.swap(@slots[day], @slots[other])
   @slots.swap(day, other)
 }
 
 fn Repair.cost(self, book: Rulebook, day: Int) -> F64 {
+  proved require book.size == @order.size and 0 <= day < book.size
+
   @strain(book, day) + if @slots[day] == day { 0.0 } else { weight_of_a_move }
 }
 
 // The weight of the rules that the day breaks where it is.
 fn Repair.strain(self, book: Rulebook, day: Int) -> F64 {
+  proved require book.size == @order.size and 0 <= day < book.size
+  claim never panics
+
   var strain = 0.0
   each_broken_rule(book, @order, @slots, day, (one, other) => strain += @weights[one][other])
   strain
 }
 
 // Visits each of those rules, by its place in a Repair's weights.
-fn each_broken_rule(book: Rulebook, order: [Int], slots: [Int], day: Int, visit: fn(Int, Int)) {
+inline fn each_broken_rule(
+  book: Rulebook,
+  order: [Int],
+  slots: [Int],
+  day: Int,
+  visit: fn(Int, Int),
+) {
   slot = slots[day]
   if not book.can_shoot[day][slot] { visit(day, day) }
   if book.lacks_rest(order, slot) { visit(order[slot - 1], book.size) }

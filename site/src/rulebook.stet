@@ -85,6 +85,8 @@ pub fn Rulebook.count_breaches(self, order: [Int]) -> Int {
 
 // By day, the slot that the order gives it.
 pub fn slots_in(order: [Int]) -> List<Int> {
+  claim result.size == order.size and are_below(result, order.size)
+
   var slots = List.filled(order.size, 0)
   for slot, day in order { slots[day] = slot }
   slots

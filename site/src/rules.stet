@@ -6,7 +6,7 @@ pub type Breach =
   // The day in this slot is on one of its closed dates.
   | closed(slot: Int)
   // This slot has a day shoot, and the one before has a night shoot on the date before.
-  | no_rest(slot: Int)
+  | no_rest(slot: Size)
   // The day in `slot` has to be shot after the one in `leader`, and isn't.
   | too_early(slot: Int, leader: Int)
 
@@ -33,17 +33,48 @@ pub spec fn Breach.is_in(self, plan: Plan) -> Bool {
 pub fn breaches(plan: Plan) -> List<Breach> {
   claim never panics
   claim every breach: Breach { result.has(breach) == breach.is_in(plan) }
+  claim result.is_empty() == are_kept(plan)
 
   var found = List<Breach>()
   for slot, day in plan.days {
+    invariant every breach: Breach {
+      found.has(breach) == (breach.is_in(plan) and breach.slot() < slot)
+    }
+
     if day.is_closed_on(plan.dates[slot]) { found.push(:closed(slot)) }
     if slot > 0 and lacks_rest(plan, plan.days[slot - 1], day, slot) { found.push(:no_rest(slot)) }
     for leader in slot..plan.days.size {
+      invariant every breach: Breach {
+        is_to_come = breach is :too_early(at, other) and at == slot and other >= leader
+        found.has(breach) == (breach.is_in(plan) and breach.slot() <= slot and not is_to_come)
+      }
+
       if day.follows(plan.days[leader]) { found.push(:too_early(slot, leader)) }
     }
   }
 
+  prove if found.first() is some(first) { first.is_in(plan) }
+  prove every slot in 0..plan.days.size {
+    found.has(:closed(slot)) == Breach.closed(slot).is_in(plan)
+      and found.has(:no_rest(slot)) == Breach.no_rest(slot).is_in(plan)
+      and every leader in slot..plan.days.size {
+        found.has(:too_early(slot, leader)) == plan.days[slot].follows(plan.days[leader])
+      }
+  }
+
   found
+}
+
+spec fn Breach.slot(self) -> Int {
+  match self {
+    :closed(slot) | :too_early(slot, _) => slot
+    :no_rest(slot) => slot
+  }
+}
+
+pub spec fn are_kept(plan: Plan) -> Bool {
+  is_in_sequence(plan, plan.days)
+    and every slot, day in plan.days { not day.is_closed_on(plan.dates[slot]) }
 }
 
 pub fn has_any(plan: Plan) -> Bool {
@@ -54,6 +85,8 @@ pub fn has_any(plan: Plan) -> Bool {
 // The slots of the days that the one in this slot has to follow.
 pub fn leaders_of(plan: Plan, slot: Int) -> List<Int> {
   require 0 <= slot < plan.days.size
+  claim every leader in result { 0 <= leader < plan.days.size }
+  claim every other, day in plan.days { result.has(other) == plan.days[slot].follows(day) }
 
   List
     .filled_by(plan.days.size, other => other)

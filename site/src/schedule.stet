@@ -2,7 +2,7 @@
 // same dates goes through `arrange`, so the code that proposes one doesn't have to be trusted.
 import json { Json }
 import time { Date }
-import ./plan { Day, Plan }
+import ./plan { Day, Plan, ids_outlast_reordering, is_rising }
 import ./rules { is_in_sequence }
 
 pub type Schedule { pub readonly plan: Plan }
@@ -32,6 +32,54 @@ pub type Schedule { pub readonly plan: Plan }
   claim every slot, day in @plan.days {
     every later in slot..@plan.days.size { not day.after.has(@plan.days[later].id) }
   }
+
+// What those claims mean for any two days, by their dates and not by their places in the list.
+pub proof fn can_be_shot(schedule: Schedule, one: Int, other: Int) {
+  require 0 <= one < schedule.plan.days.size and 0 <= other < schedule.plan.days.size
+
+  spec plan = schedule.plan
+
+  // The unit never wraps a night and is called for a day shoot the next morning.
+  claim if plan.rests_after_nights
+      and plan.dates[one].day_number() + 1 == plan.dates[other].day_number() {
+    plan.days[one].setting is :interior_day | :exterior_day
+      or plan.days[other].setting is :interior_night | :exterior_night
+  }
+
+  // Each link leads to a day that's in the film, on an earlier date.
+  claim every id in plan.days[one].after {
+    any at, day in plan.days { day.id == id and plan.dates[at] < plan.dates[one] }
+  }
+
+  prove every later in 0..plan.dates.size {
+    every earlier in 0..later { plan.dates[earlier] < plan.dates[later] }
+  } by {
+    dates_rise(plan.dates, later)
+  }
+
+  prove if one + 1 < other {
+    plan.dates[one].day_number() < plan.dates[one + 1].day_number() < plan.dates[other].day_number()
+  }
+
+  prove if other < one {
+    plan.dates[other].day_number() < plan.dates[one].day_number()
+  }
+
+  prove every id in plan.days[one].after {
+    any day in plan.days { day.id == id }
+  }
+
+  prove every at, day in plan.days {
+    if plan.days[one].after.has(day.id) { at < one }
+  }
+}
+
+proof fn dates_rise(dates: [Date], later: Int) {
+  require is_rising(dates) and 0 <= later < dates.size
+  claim every earlier in 0..later { dates[earlier] < dates[later] }
+
+  if later > 0 { dates_rise(dates, later - 1) }
+}
 
 pub Schedule is Json { is_saved = true }
 
@@ -120,7 +168,9 @@ pub fn reordered(plan: Plan, order: [Int]) -> Plan {
   claim is_permutation(result.days, plan.days)
 
   proof keeps_every_day(plan.days, order)
-  Plan { ..plan, days: order.map(source => plan.days[source]) }
+  days = order.map(source => plan.days[source])
+  proof ids_outlast_reordering(plan.days, days)
+  Plan { ..plan, days }
 }
 
 // Every day is there exactly once with its cast intact, the pinned days are where they were, and
@@ -163,4 +213,13 @@ proof fn keeps_every_day(days: [Day], order: [Int]) {
 
   slots = range_list(0, days.size)
   permutation_map(order, slots, source => days[source])
+}
+
+pub proof fn is_each_once(order: [Int]) {
+  require order.all_distinct(day => day) and every day in order { 0 <= day < order.size }
+  claim uses_each_once(order, order.size)
+
+  slots = range_list(0, order.size)
+  pigeonhole_in_range(order, day => day, 0, order.size)
+  prove every day in 0..order.size { order.count_of(day) == 1 and slots.count_of(day) == 1 }
 }

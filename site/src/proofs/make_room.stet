@@ -74,15 +74,6 @@ proof fn fills_every_seat(plan: Plan, seats: [Int?]) {
   pigeonhole(range_list(0, seats.size), day => some(day), seats)
 }
 
-proof fn is_each_once(order: [Int]) {
-  require order.all_distinct(day => day) and every day in order { 0 <= day < order.size }
-  claim schedule.uses_each_once(order, order.size)
-
-  slots = range_list(0, order.size)
-  pigeonhole_in_range(order, day => day, 0, order.size)
-  prove every day in 0..order.size { order.count_of(day) == 1 and slots.count_of(day) == 1 }
-}
-
 // An order would have to give each of these days a different slot, and there's one too few.
 proof fn too_few_slots(plan: Plan, movers: [Int], wanted_by: Map<Int, Int>) {
   require movers.size == wanted_by.size + 1 and movers.all_distinct(mover => mover)
