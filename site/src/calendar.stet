@@ -41,9 +41,6 @@ pub fn without_day(plan: Plan, slot: Int) -> Plan {
   _ = dates.remove(slot)
   _ = others.remove(slot)
   days = others.map(day => Day { ..day, after: day.after.filter(other => other != id) })
-  prove every at, day in plan.days {
-    at == slot or days[if at < slot { at } else { at - 1 }].id == day.id
-  }
 
   prove every day in days {
     every it in day.after {

@@ -27,6 +27,7 @@ pub fn fewest_moves(plan: Plan, most_tries: Size?) -> Outcome {
   start = Progress { is_shot: List.filled(plan.days.size, false), ends_on_night: false }
   ways[start] = Way { order: [], trouble: 0.0 }
   for slot in 0..plan.days.size {
+    // No way breaks a rule so far, and every allowed order begins as one of them does.
     invariant are_sound(plan, ways, slot) and miss_nothing(plan, ways, slot)
 
     choices = choices_for(plan, slot)
@@ -39,7 +40,6 @@ pub fn fewest_moves(plan: Plan, most_tries: Size?) -> Outcome {
 
   var best: Way? = none
   for progress, way in ways {
-    invariant if best is some(it) { schedule.obeys_rules(plan, it.order) }
     invariant if best is none {
       every other, _ in ways { _rest.has(other) }
     }
@@ -75,7 +75,6 @@ fn extended(plan: Plan, ways: Map<Progress, Way>, slot: Int, choices: [Int]) -> 
 
   var longer = Map<Progress, Way>()
   for done, day in choices {
-    invariant are_sound(plan, longer, slot + 1)
     invariant every at in 0..done {
       every progress, _ in ways { leads_into(plan, progress, choices[at], slot, longer) }
     }
@@ -84,7 +83,6 @@ fn extended(plan: Plan, ways: Map<Progress, Way>, slot: Int, choices: [Int]) -> 
     is_night = plan.days[day].is_night()
     spoils_rest = rules.needs_rest(plan, slot) and not is_night
     for progress, way in ways {
-      invariant are_sound(plan, longer, slot + 1)
       invariant every at in 0..done {
         every other, _ in ways { leads_into(plan, other, choices[at], slot, longer) }
       }

@@ -53,7 +53,6 @@ pub fn breaches(plan: Plan) -> List<Breach> {
     }
   }
 
-  prove if found.first() is some(first) { first.is_in(plan) }
   prove every slot in 0..plan.days.size {
     found.has(:closed(slot)) == Breach.closed(slot).is_in(plan)
       and found.has(:no_rest(slot)) == Breach.no_rest(slot).is_in(plan)

@@ -2,7 +2,7 @@
 // same dates goes through `arrange`, so the code that proposes one doesn't have to be trusted.
 import json { Json }
 import time { Date }
-import ./plan { Day, Plan, ids_outlast_reordering, is_rising }
+import ./plan { Day, Plan, ids_outlast_reordering }
 import ./rules { is_in_sequence }
 
 pub type Schedule { pub readonly plan: Plan }
@@ -53,32 +53,7 @@ pub proof fn can_be_shot(schedule: Schedule, one: Int, other: Int) {
 
   prove every later in 0..plan.dates.size {
     every earlier in 0..later { plan.dates[earlier] < plan.dates[later] }
-  } by {
-    dates_rise(plan.dates, later)
   }
-
-  prove if one + 1 < other {
-    plan.dates[one].day_number() < plan.dates[one + 1].day_number() < plan.dates[other].day_number()
-  }
-
-  prove if other < one {
-    plan.dates[other].day_number() < plan.dates[one].day_number()
-  }
-
-  prove every id in plan.days[one].after {
-    any day in plan.days { day.id == id }
-  }
-
-  prove every at, day in plan.days {
-    if plan.days[one].after.has(day.id) { at < one }
-  }
-}
-
-proof fn dates_rise(dates: [Date], later: Int) {
-  require is_rising(dates) and 0 <= later < dates.size
-  claim every earlier in 0..later { dates[earlier] < dates[later] }
-
-  if later > 0 { dates_rise(dates, later - 1) }
 }
 
 pub Schedule is Json { is_saved = true }

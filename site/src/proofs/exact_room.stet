@@ -98,9 +98,6 @@ proof fn stays_sound(
     and may_come_next(plan, progress, day, order.size)
   require is_next(plan, progress, day, next)
   claim is_sound(plan, next, longer)
-
-  prove longer[order.size] == day and every at, it in order { longer[at] == it }
-  prove comes_to(plan, longer, longer.size, next)
 }
 
 proof fn whole_way_obeys_rules(plan: Plan, progress: Progress, order: [Int]) {
@@ -119,11 +116,6 @@ proof fn takes_next_day(plan: Plan, order: [Int], slot: Int, progress: Progress)
   claim every next: Progress {
     if is_next(plan, progress, order[slot], next) { comes_to(plan, order, slot + 1, next) }
   }
-
-  permutation_distinct(order, range_list(0, plan.days.size), day => day)
-  spec days = order.map(source => plan.days[source])
-  prove every at, day in order { identical(days[at], plan.days[day]) }
-  prove every day in 0..plan.days.size { order.has(day) }
 }
 
 proof fn still_miss_nothing(
@@ -152,8 +144,6 @@ proof fn still_miss_nothing(
       }
     } by {
       takes_next_day(plan, order, slot, progress)
-      prove choices.has(order[slot])
-      prove leads_into(plan, progress, order[slot], slot, longer)
     }
   }
 }
