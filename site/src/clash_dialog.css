@@ -1,0 +1,1 @@
+.clash + .clash { margin-top: 6px }
