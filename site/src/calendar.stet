@@ -10,6 +10,8 @@ pub type Refusal =
   | unavailable(actor: Actor, day: Day, date: Date)
   // `plan` is the film as the move would have left it.
   | breach(plan: Plan, breach: Breach)
+  // The calendar ends before another working date.
+  | no_later_date
 
 pub fn unused_id(plan: Plan) -> Int {
   claim every day in plan.days { day.id != result }
@@ -160,7 +162,7 @@ pub fn reorder(plan: Plan, order: [Int]) -> Schedule {
   schedule.arrange(plan, order) else never
 }
 
-fn check_clashes(plan: Plan) {
+pub fn check_clashes(plan: Plan) {
   claim never panics
   claim succeeds == has_no_clash(plan)
 

@@ -5,6 +5,7 @@ import ./calendar
 import ./casting
 import ./plan { Actor, Closure, Currency, Day, Plan, Setting, Week }
 import ./schedule { is_shot_on }
+import ./slip
 import ./stroke { Stroke }
 import ./week
 
@@ -30,6 +31,7 @@ pub type Change =
   | toggle_pin(slot: Int)
   | edit_day(slot: Int, entries: Entries, date: Date)
   | slide(from: Int, to: Int)
+  | lose_date(slot: Int)
   | set_basics(
     title: Text,
     currency: Currency,
@@ -78,8 +80,10 @@ pub fn Change.applied_to(self, plan: Plan) -> Plan {
     schedule.keeps_days(edited, result) and calendar.is_move(edited, slot, date, result)
   }
 
-  // A drag or a new date is never left to wait for room. It's judged by the day's new rules.
-  claim if succeeds and self is :slide(_, _) { schedule.has_no_clash(result) }
+  claim if succeeds and self is :lose_date(slot) { slip.is_slip(plan, slot, result) }
+
+  // A drag, a slip or a new date never waits for room. It's judged by the day's new rules.
+  claim if succeeds and self is :slide(_, _) | :lose_date(_) { schedule.has_no_clash(result) }
   claim if succeeds and self is :edit_day(slot, _, date) {
     date == plan.dates[slot] or schedule.has_no_clash(result)
   }
@@ -95,7 +99,8 @@ pub fn Change.applied_to(self, plan: Plan) -> Plan {
 
   // A form that leaves the day on its date can't be refused, and nor can any other change.
   claim if self is :edit_day(slot, _, date) and date == plan.dates[slot] { succeeds }
-  claim succeeds or self is :slide(_, _) | :edit_day(_, _, _) | :set_basics(_, _, _, _, _)
+  claim succeeds
+    or self is :slide(_, _) | :lose_date(_) | :edit_day(_, _, _) | :set_basics(_, _, _, _, _)
 
   match self {
     :paint(stroke) => stroke.applied_to(plan)
@@ -112,6 +117,7 @@ pub fn Change.applied_to(self, plan: Plan) -> Plan {
       calendar.move_to_date(edited, slot, date)
     }
     :slide(from, to) => calendar.reorder(plan, calendar.slid_order(plan, from, to)).plan
+    :lose_date(slot) => slip.without_date(plan, slot)
     :set_basics(title, currency, weekdays, dates, rests_after_nights) =>
       week.with_dates(Plan { ..plan, title, currency, week: weekdays, rests_after_nights }, dates)
   }

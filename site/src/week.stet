@@ -25,8 +25,26 @@ pub fn lay_out(start: Date, weekdays: [Int], count: Size) -> List<Date>? {
 
 // The working date after the film's last.
 pub fn next_date(plan: Plan) -> Date? {
+  claim never panics
+  claim every date: Date { (result == date) == is_next_date(plan, date) }
+
   last = try plan.dates.last()
-  (try lay_out(try last.plus_days(1), plan.week, 1))[0]
+  for offset in 1..=7 {
+    date = try last.plus_days(offset)
+    if plan.week.has(date.weekday()) { return date }
+  }
+
+  none
+}
+
+// Whether this is the first date in the working week after the film's last.
+pub spec fn is_next_date(plan: Plan, date: Date) -> Bool {
+  plan.dates.last() is some(last)
+    and last < date
+    and plan.week.has(date.weekday())
+    and every other: Date {
+      if last < other < date { not plan.week.has(other.weekday()) }
+    }
 }
 
 // Puts the days on other dates, in the same order. It fails if that would move a pinned day.

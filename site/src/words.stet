@@ -68,6 +68,7 @@ pub fn refusal(reason: Refusal) -> Text {
     :unavailable(actor, day, when) =>
       "That would put “{day.name}” on {date(when)}, when {actor.name} is unavailable."
     :breach(plan, broken) => breach(plan, broken)
+    :no_later_date => "The calendar has no working date after the shoot's last."
   }
 }
 
