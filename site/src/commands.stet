@@ -70,6 +70,10 @@ pub view Help() {
         "Every order keeps the " <b>"rules of order"</b>
         ". Click a day's strip to give it closed dates, or days to be shot after. Rest after nights is in “Title and dates”."
       </p>
+      <p>
+        "If a date is rained out, click its strip and choose " <b>"Lose this date"</b>
+        ". That day and the later ones slip, and the shoot gains a date at its end."
+      </p>
       <shortcuts.Sheet commands={@commands}/>
       <footer><button on.click={@is_help_open = false}>"Close"</button></footer>
     </div>

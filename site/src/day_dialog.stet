@@ -2,6 +2,7 @@
 import locale
 import time { Date }
 import unicode
+import widgets/toasts
 import ./calendar
 import ./change { Entries }
 import ./closed_dates { ClosedDates }
@@ -12,6 +13,9 @@ import ./plan { Day, Plan, Setting }
 import ./shoot_after { ShootAfter }
 import ./week
 import ./words
+
+// This is long enough to copy the figures down.
+const notice_time = 20s
 
 // `slot` is none for a new day.
 pub view DayDialog(plan: Plan, slot: Int?, on.close) {
@@ -58,6 +62,15 @@ pub view DayDialog(plan: Plan, slot: Int?, on.close) {
     on.close()
   }
 
+  fn lose_date(it: Int) {
+    notice = film.lose_date(it) catch refusal {
+      return refuse("The shoot can't slip. {words.refusal(refusal)}")
+    }
+
+    if notice is some(told) { toasts.show(words.notice(told), duration: notice_time) }
+    on.close()
+  }
+
   <FormDialog label="Shooting day" on.close={on.close()}>
     <form class="stack" on.submit={save()}>
       <h2>
@@ -94,6 +107,7 @@ pub view DayDialog(plan: Plan, slot: Int?, on.close) {
           <button type="button" class="ghost remove" on.click={remove(it)}>
             "Remove this day"
           </button>
+          <button type="button" on.click={lose_date(it)}>"Lose this date"</button>
         }
         <button type="button" on.click={on.close()}>"Cancel"</button>
         <button class="primary">"Save"</button>

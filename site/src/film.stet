@@ -11,6 +11,7 @@ import ./example
 import ./plan { Plan }
 import ./revision { Revision }
 import ./schedule { Schedule }
+import ./slip { Notice }
 
 var history = undo.History<Schedule>.new(max_steps: 200)
 
@@ -48,6 +49,18 @@ pub fn change(wanted: Change) {
   claim if succeeds { offer.calls.size == 1 }
 
   offer(wanted.applied_to(@plan))
+}
+
+// Fails with a calendar.Refusal. There's no notice if the change is dropped for another tab's.
+pub fn lose_date(slot: Int) -> Notice? {
+  claim before change(wanted) { wanted == :lose_date(slot) }
+  claim if succeeds {
+    if result is some(notice) { notice.is_true(old @plan, slot, @plan) } else { @plan == old @plan }
+  }
+
+  before = copy @plan
+  change(:lose_date(slot))
+  if @plan == before { none } else { Notice.of(before, slot, @plan) }
 }
 
 // Puts another film in this one's place. app.stet says who may.

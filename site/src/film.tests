@@ -89,7 +89,7 @@ test "a tab that missed another's save doesn't write over it" {
   expect row(tab, 0) == "SW W H H WF"
 }
 
-type Way = stroke | pin | form | proposal | making_room | other_film | undo | redo
+type Way = stroke | pin | form | slip | proposal | making_room | other_film | undo | redo
 
 fn change_by(tab: BrowserTab, way: Way, meanwhile: fn()) {
   last_click: Text = match way {
@@ -98,6 +98,10 @@ fn change_by(tab: BrowserTab, way: Way, meanwhile: fn()) {
     :form => {
       tab.click("Edit 1")
       "Remove this day"
+    }
+    :slip => {
+      tab.click("Edit 4")
+      "Lose this date"
     }
     :proposal => {
       tab.click("Find a cheaper order")

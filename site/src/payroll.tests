@@ -7,6 +7,7 @@ import ./pay
 import ./plan { Actor, Money, Plan }
 import ./revision { Revision }
 import ./scoring { Scorer }
+import ./slip { Notice, without_date }
 import ./spreadsheet
 import ./waits
 
@@ -71,4 +72,12 @@ test "so is what any new order saves" (film: SpreadSketch, choice: u16) {
   if revisions.is_empty() { return }
   revision = revisions[Int(choice) % revisions.size]
   expect revision.saving == payroll(plan) - payroll(revision.after.plan)
+}
+
+test "so is what losing a date costs" (film: SpreadSketch) {
+  plan = film.plan()
+  for slot in 0..plan.days.size {
+    slipped = without_date(plan, slot) catch _ { continue }
+    expect Notice.of(plan, slot, slipped).rise == payroll(slipped) - payroll(plan)
+  }
 }

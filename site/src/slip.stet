@@ -1,7 +1,8 @@
 // Losing a date, as to the weather, so that the rest of the shoot slips.
 import time { Date }
 import ./calendar { Refusal }
-import ./plan { Plan }
+import ./pay
+import ./plan { Money, Plan }
 import ./schedule { has_no_clash }
 import ./week
 
@@ -46,4 +47,24 @@ pub spec fn is_slip(before: Plan, slot: Int, after: Plan) -> Bool {
     and after.dates.last() is some(gained)
     and week.is_next_date(before, gained)
     and after.dates == before.dates.without(slot) + [gained]
+}
+
+// What to tell the producer. `rise` is negative if the cast's cost fell.
+pub data Notice { lost: Date, last: Date, rise: Money }
+
+pub fn Notice.of(before: Plan, slot: Int, after: Plan) -> Notice {
+  require 0 <= slot < before.dates.size and not after.dates.is_empty()
+  claim result.is_true(before, slot, after)
+
+  Notice {
+    lost: before.dates[slot],
+    last: after.dates[after.dates.size - 1],
+    rise: pay.total_cost(after) - pay.total_cost(before),
+  }
+}
+
+pub spec fn Notice.is_true(self, before: Plan, slot: Int, after: Plan) -> Bool {
+  before.dates.get(slot) == @lost
+    and after.dates.last() == @last
+    and pay.owed_to_cast(before) + @rise == pay.owed_to_cast(after)
 }

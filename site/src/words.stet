@@ -6,6 +6,7 @@ import ./film
 import ./pay { Mark }
 import ./plan { Actor, Currency, Money, Plan, Release }
 import ./rules { Breach }
+import ./slip { Notice }
 
 pub fn money(amount: Money) -> Text { money_in(film.plan.currency, amount) }
 
@@ -60,6 +61,16 @@ pub table mark(kind: Mark) -> Str {
   :work     => "works"
   :hold     => "on paid hold"
   :released => "released without pay"
+}
+
+pub fn notice(told: Notice) -> Text {
+  effect = if told.rise == 0 {
+    "is the same"
+  } else {
+    "{if told.rise > 0 { "rose" } else { "fell" }} by {money(told.rise.abs())}"
+  }
+
+  "{date(told.lost)} is lost, so the shoot now ends on {date(told.last)}. The cast's cost {effect}."
 }
 
 pub fn refusal(reason: Refusal) -> Text {
