@@ -54,5 +54,6 @@ small { display: block; color: var(--muted-foreground); font-size: 0.7rem; line-
 @media (max-width: 700px) {
   .scroller { scroll-padding-left: 10.5rem }
   .who { width: 7.5rem; padding: 0 6px 0 12px; box-shadow: 1px 0 var(--border) }
-  .who button { max-width: 6.6rem }
+  .who button { width: 6.6rem; padding-block: 3px }
+  .who button > small { white-space: normal; overflow-wrap: anywhere }
 }

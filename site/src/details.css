@@ -12,5 +12,5 @@ small { display: block; color: var(--muted-foreground) }
   .details section:first-child { order: 1 }
 }
 
-/* The data table paints its cells in the color of the page. */
-section :global(:is(th, td)) { background: var(--card) }
+/* The data table paints its cards and cells in the color of the page. */
+section :global(:is(tr, th, td)) { background: var(--card) }

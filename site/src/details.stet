@@ -84,7 +84,6 @@ view PaySheet(chart: Chart) {
   <data_table.Table
     id="pay-sheet"
     class="pin-first"
-    cards={false}
     table={@sheet}
     label="Pay sheet"
     empty="There's nobody in the cast yet."

@@ -41,3 +41,8 @@ button.unavailable { background: var(--hatching) }
 
 .mark[data-mark=released]::before,
 .mark[data-mark=released]::after { content: ""; flex: 1; border-top: 1px solid }
+
+/* A row is taller here if the terms under its name wrap. */
+@media (max-width: 700px) {
+  button, .dark-cell { height: 100%; min-height: 41px }
+}
