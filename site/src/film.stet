@@ -54,6 +54,7 @@ pub fn change(wanted: Change) {
 // Fails with a calendar.Refusal. There's no notice if the change is dropped for another tab's.
 pub fn lose_date(slot: Int) -> Notice? {
   claim before change(wanted) { wanted == :lose_date(slot) }
+  claim if succeeds { offer.calls.size == 1 }
   claim if succeeds {
     if result is some(notice) { notice.is_true(old @plan, slot, @plan) } else { @plan == old @plan }
   }

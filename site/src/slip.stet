@@ -43,7 +43,8 @@ pub fn without_date(plan: Plan, slot: Int) -> Plan {
 pub spec fn is_slip(before: Plan, slot: Int, after: Plan) -> Bool {
   require 0 <= slot < before.days.size
 
-  identical(after, Plan { ..before, dates: after.dates })
+  after.dates.size == before.dates.size
+    and identical(after, Plan { ..before, dates: after.dates })
     and after.dates.last() is some(gained)
     and week.is_next_date(before, gained)
     and after.dates == before.dates.without(slot) + [gained]
