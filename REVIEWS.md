@@ -70,3 +70,67 @@ These look deliberate, but could hurt.
   June Okafor a hold rate of 600, and the end of "Release at 10 calendar days" is hidden.
 - **One click on the chart takes away "Download it"** for a stored film that can't be read. The
   browser still has the text, but the page no longer offers it.
+
+## 2027-01-09, a second review, of commit c30828d
+
+The code is as it was for the first review, so its bugs stand and aren't repeated. I drove the built
+page in Chromium 156 with a mouse, keys and touch, and looked where that review didn't.
+
+I tried the "Shoot after" picker, whether the chart holds still under a click (360 to 1,920 pixels),
+amounts with cents on a phone, and the forms after a refusal. I found nothing wrong with:
+
+- Badly typed rates, gaps and closed dates, shortcuts while a form is open, and painting a film of 60
+  days by keyboard.
+- Storage that's full or blocked, a killed browser, the Back button after another tab's change, and
+  getting a replaced film back by Undo.
+- Films of both earlier versions, and files that are cut short, doubled, empty or edited by hand.
+- Making room on 30 films of 13 to 200 days, with many nights, chains of links or mostly pins. It
+  found an order wherever there was one, and took 2.6 seconds at most.
+
+### Bugs, worst first
+
+1. **A day that's typed into "Shoot after" is dropped by Save, without a word.**
+   - Input: in the example, open Kitchen, type "Harbor" in "Shoot after", and click Save.
+   - Right: the link is saved, or the form stays open and says that Harbor has to be picked. The
+     field shows a day's exact name, and the form refuses every other entry that it can't take.
+   - Seen: the form closes as if all were saved, and there's no rule. Kitchen can then be dragged
+     before Harbor. It's the same by touch, and after Tab, which leaves the name in the field. Enter
+     does make the link.
+
+2. **One click of a mouse that doesn't move can paint two cells, and both are saved.**
+   - Input: in the example at 1,366 × 900, set the currency to CAD and Walt Brennan's day rate to
+     650.50. Click his cell for Tue Mar 23 within 3 pixels of its right edge, and hold the button
+     for about a tenth of a second.
+   - Right: he's added to Bus stop alone, for CA$70,578.50. README.md has a stroke alter just its
+     rectangle, and only one cell was clicked.
+   - Seen: in 4 of 6 clicks, he's added to Low tide too, for CA$71,229. The columns slide sideways
+     while the button is down. It happens in CHF at 1,920 pixels as well, and didn't in USD.
+   - In a window 390 to 480 pixels wide, it happens in USD with whole rates. Take a film of 10 days
+     with Ann, Bo, Cy and Di at 250, rest after nights on, and only Bo on Set 1. Click the upper
+     third of Bo's cell for Set 4. The chart drops by 19 pixels, and Ann is put on Set 4 too.
+
+3. **On a phone, "Paid to wait" runs off the screen.**
+   - Input: the example at 390 pixels with touch on, in CHF, with Idris Kane's day rate at 800.25.
+   - Right: CHF 38,377.25 can be read, and only the chart scrolls sideways.
+   - Seen: it reads "CHF 38,37", the bar under it leaves its panel, and the page is 432 pixels wide.
+     In CAD the page is 408. This is apart from the 393 pixels of the first review's bug 5.
+
+### For the owner to decide
+
+- **A refused Save puts "Lose this date" where Save was.** Give Inquest the date Mar 15 and press
+  Save. The refusal makes the form taller, and a second press on the same spot loses Mon Mar 22, for
+  $3,125 more. A quick double click is ignored, but a tap 0.45 seconds later or a click 0.7 seconds
+  later isn't. The notice shows, and there's Undo.
+- **When no room can be made, all that was typed in the day's form is lost.** Rename Ferry, close it
+  from Mar 8 to Mar 10, and save. The page says "Unpin it, and try again", but its only button is
+  "Cancel my change", and the form is gone. A refused date or slip keeps the form as it was typed.
+- **Another tab's change drops an offer of room without a word,** along with the edit that was
+  waiting. Rename Inquest, close it on Mar 22 and save, then paint a cell in a second tab. The offer
+  goes, and neither the name nor the closed date is saved. A revised order that isn't kept goes
+  silently too, as it does on Ctrl+Z, and Redo doesn't bring it back.
+- **The pay sheet hides its totals on a tablet that's held sideways.** At 1,180 pixels, the example's
+  Total column is off to the right, and so is the chart's Cost. That's what the ticket complains of
+  on a phone. The sheet scrolls sideways from 1,051 to about 1,300 pixels.
+- **"There may be one" is said of an order that plainly can't exist.** In a film of 20 days, have
+  the fourth be shot after the last, which is pinned. After two seconds, the page says that there are
+  too many orders to try, and doesn't name the pin.
