@@ -43,6 +43,84 @@ async function expectWholeExample(tab) {
   assert.deepEqual(others, [])
 }
 
+const words = ["EXT.", "HARBOR", "-", "DAY,", "scenes", "14", "WAREHOUSE", "Schoolhouse", "ШКОЛА", "WWWWWW"]
+
+// A film whose names run from one word to a page of them, with or without spaces.
+function drawFilm(seed) {
+  let state = seed
+  const below = limit => (state = (state * 48271 + 11) % 2147483647) % limit
+  const oneOf = choices => choices[below(choices.length)]
+  const some = (count, make) => Array.from({ length: count }, (_, index) => make(index))
+  const name = most => some(1 + below(most), () => oneOf(words)).join(oneOf([" ", " ", "/"]))
+  const [wordsInDay, wordsInActor] = [[1, 4, 10, 30, 150][seed % 5], [2, 3, 25][seed % 3]]
+
+  const cast = some(oneOf([1, 8, 30]), id => ({
+    id,
+    name: `Actor ${id}: ${name(wordsInActor)}`,
+    day_rate: oneOf([250, 1246.5, 999999.99]),
+    release: oneOf(["not_allowed", { shooting_days: 2 }]),
+  }))
+  const days = some(oneOf([3, 18, 20, 40, 45]), id => ({
+    id,
+    name: name(wordsInDay),
+    cast: cast.map(actor => actor.id).filter(() => below(3) === 0),
+    is_pinned: below(5) === 0,
+    after: id > 0 && below(10) === 0 ? [id - 1] : [],
+  }))
+
+  let date = 0
+  const longestStep = oneOf([1, 1, 3])
+  const dates = days.map(() => new Date(Date.UTC(2027, 2, date += 1 + below(longestStep))).toJSON().slice(0, 10))
+  const currency = oneOf(["usd", "chf"])
+  return { stet_version: 3, title: name(oneOf([2, 30])), currency, week: [1, 2, 3, 4, 5], cast, dates, days }
+}
+
+async function openFilm(tab, film) {
+  await tab.run(text => {
+    const [input, transfer] = [document.querySelector("input[type=file]"), new DataTransfer()]
+    transfer.items.add(new File([text], "film.json"))
+    input.files = transfer.files
+    for (const name of ["input", "change"]) input.dispatchEvent(new Event(name, { bubbles: true }))
+  }, JSON.stringify(film))
+  await tab.until(title => document.querySelector("h1").textContent === title, film.title)
+}
+
+function chartOnScreen() {
+  const texts = (parent, selector) => [...parent.querySelectorAll(selector)].map(it => it.textContent)
+  return {
+    total: texts(document, "#total")[0],
+    titles: texts(document, "#board .strips th"),
+    dates: texts(document, "#board .date"),
+    rows: [...document.querySelectorAll("#board .actor")].map(row => ({
+      who: texts(row, ".who")[0],
+      cells: texts(row, ".cell"),
+      figures: texts(row, ".figure"),
+    })),
+  }
+}
+
+// The columns are shared evenly among as few sheets as will take 20 each. A large cast runs on
+// over several pages.
+async function expectWholeChart(tab, paper) {
+  const pages = await printAfterReload(tab, paper)
+  const { total, titles, dates, rows } = await tab.run(chartOnScreen)
+  const sheets = pages.join("").split(squeezed("Day Out of Days")).slice(1)
+  assert.equal(sheets.length, Math.ceil(dates.length / 20))
+  for (const [number, sheet] of sheets.entries()) {
+    const part = all => all.slice(...[number, number + 1].map(it => Math.floor(all.length * it / sheets.length)))
+    for (const line of [
+      ["Cast cost", total],
+      [...part(dates), "Work Hold Cost"],
+      ...rows.map(row => [row.who, ...part(row.cells), ...row.figures]),
+      ...part(titles).map(title => [title]),
+    ]) {
+      assert.ok(sheet.includes(squeezed(line.join(""))), `Sheet ${number + 1} lacks “${line.join(" ")}”.`)
+    }
+  }
+
+  assert.ok(!pages.includes(""), "A page is blank.")
+}
+
 await withChromium(async openTab => {
   await test("the example is whole with every day named like a scene", async () => {
     const tab = await openTab()
@@ -58,4 +136,13 @@ await withChromium(async openTab => {
     await expectWholeExample(tab)
     await tab.close()
   })
+
+  for (let seed = 1; seed <= 15; seed++) {
+    await test(`paper has all that the screen's chart has, for film ${seed}`, async () => {
+      const tab = await openTab()
+      await openFilm(tab, drawFilm(seed))
+      await expectWholeChart(tab, seed % 2 === 0 ? "a4" : "letter")
+      await tab.close()
+    })
+  }
 })

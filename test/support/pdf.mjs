@@ -9,8 +9,8 @@ export function visibleText(pdf, marginInMm) {
   const object = id => source.slice(starts.get(id), source.indexOf("\nendobj", starts.get(id)))
   const referredTo = (text, key) => text.match(`${key} (\\d+) 0 R`)[1]
   const stream = id => {
-    const packed = object(id).slice(object(id).indexOf("stream\n") + "stream\n".length)
-    return zlib.inflateSync(Buffer.from(packed, "latin1")).toString("latin1")
+    const [, head, body] = object(id).match(/^(.*?)stream\n(.*)\nendstream$/s)
+    return head.includes("/FlateDecode") ? zlib.inflateSync(Buffer.from(body, "latin1")).toString("latin1") : body
   }
 
   const fonts = {}
