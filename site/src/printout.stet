@@ -59,9 +59,19 @@ view Heading(chart: Chart, revision: Revision?) {
   </header>
 }
 
-// A name is printed on its side, so each line that it wraps to widens its column. This many
-// millimeters keep it to about three.
-fn name_height(name: Str) -> Int { max(32, 10 + name.char_count() * 3 / 4) }
+// In millimeters. This leaves room on the page for the heading, the dates and a few actors.
+const tallest_name = 120
+
+// A name is printed on its side, in a column that has room for three lines.
+view DayName(name: Str) {
+  // This many millimeters keep it to three. If that's too tall, it's set in smaller type.
+  live needed = max(32, 10 + name.char_count() * 3 / 4)
+  live height = min(@needed, tallest_name)
+
+  <span style.max-height="{@height}mm" style.font-size="{(F64(@height) / F64(@needed)).sqrt()}em">
+    {name}
+  </span>
+}
 
 view Sheet(chart: Chart, start: Int, end: Int) {
   <table>
@@ -75,7 +85,7 @@ view Sheet(chart: Chart, start: Int, end: Int) {
             day = chart.plan.days[column.slot]
             <th class="day" data-setting={day.setting}>
               if day.is_pinned { <Icon name={icons.pin}/> }
-              <span style.max-height="{name_height(day.name)}mm">{day.name}</span>
+              <DayName name={day.name}/>
             </th>
           }
         }
