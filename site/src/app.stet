@@ -9,6 +9,7 @@ import ./clash_dialog { ClashDialog }
 import ./commands
 import ./day_drag
 import ./details { Details }
+import ./double_clicks
 import ./editors
 import ./film
 import ./film_dialogs
@@ -39,7 +40,7 @@ view Page() {
   live chart = Chart.of(day_drag.preview else painting.preview else proposal.plan_shown)
   live report = Report.of(film.plan, proposal.shown)
 
-  <div class="page" on.keydown={commands.press(event)}>
+  <div class="page" on.mount={double_clicks.watch()} on.keydown={commands.press(event)}>
     <TopBar/>
     <main class="contents">
       if film.is_unreadable {

@@ -38,6 +38,8 @@ pub live preview = if @held is some(it) and @order is some(slid) {
 
 pub fn press(slot: Int, event: PointerEvent) { @drag.begin(slot, event.handle) }
 
+pub fn forget_press() { @drag.stop() }
+
 pub fn cancel() { @held = none }
 
 fn lift(slot: Int) {

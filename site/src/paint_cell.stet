@@ -30,8 +30,8 @@ fn move_focus(event: KeyEvent) {
   Window.focus("cell-{target.line}-{target.column}")
 }
 
+// This is for mousedown, since pointerdown can't tell the rest of a double click from a fresh one.
 fn press(place: cells.Cell, event: PointerEvent) {
-  @is_tapping = event.touch or event.pen
   if event.button == 0 and not @is_tapping { painting.begin(place) }
 }
 
@@ -47,7 +47,8 @@ pub view PaintCell(cell: Cell, actor: Actor, date: Date, line: Size, slot: Size)
     tabindex={if @place == @tab_stop { 0 } else { -1 }}
     on.focus={@last_focused = @place}
     on.keydown={move_focus(event)}
-    on.pointerdown={press(@place, event)}
+    on.pointerdown={@is_tapping = event.touch or event.pen}
+    on.mousedown={press(@place, event)}
     on.pointerenter={painting.extend(@place)}
     on.click={if @is_tapping or event.click_count == 0 { painting.dab(@place) }}
   >
