@@ -27,6 +27,7 @@ pub view DayDialog(plan: Plan, slot: Int?, on.close) {
     slot.map(it => plan.dates[it]) else week.next_date(plan) else locale.local_date(Clock.now())
   var ranges = closed_dates.drafts_of(@existing?.closed else [])
   var picks: List<Int> = @existing?.after else []
+  var unpicked = ""
   var problem = ""
 
   live closed_loop = slot.map(it => loop_among(plan, it, @picks)) else none
@@ -39,6 +40,11 @@ pub view DayDialog(plan: Plan, slot: Int?, on.close) {
     chosen = @date else return refuse("Enter a date.")
     closed = @ranges.map(range => range.closure()) catch bad {
       return refuse(closed_dates.advice(bad))
+    }
+
+    // Even an exact name won't do, since two days may share one.
+    if not unicode.trim(@unpicked).is_empty() {
+      return refuse("Pick the day from the list in “Shoot after”, or clear the field.")
     }
 
     if @closed_loop is not none { return refuse("") }
@@ -95,7 +101,7 @@ pub view DayDialog(plan: Plan, slot: Int?, on.close) {
         </p>
       }
       <ClosedDates drafts={edit @ranges}/>
-      <ShootAfter plan={plan} slot={slot} picks={edit @picks}/>
+      <ShootAfter plan={plan} slot={slot} picks={edit @picks} query={edit @unpicked}/>
       if @closed_loop is some(slots) {
         <p class="alert danger" role="alert">
           "That can't be saved, since it makes a loop: {words.loop_of_links(plan, slots)}"

@@ -80,3 +80,11 @@ test "quick clicks that begin on the chart all paint" {
   tab.click("Undo")
   expect figures(tab)[0] == "$70,925"
 }
+
+test "a double click on a Save that's refused doesn't press the button that takes its place" {
+  tab = open_tab("/")
+  tab.click("Edit Inquest")
+  tab.type("Shoot after", "Harbor")
+  tab.double_click("Save")
+  expect tab.value("Shoot after") == "Harbor" and figures(tab)[0] == "$69,925"
+}

@@ -156,7 +156,11 @@ pub view SettingsDialog(plan: Plan, on.close) {
           "Leave every date where it is"
         </label>
       }
-      if @lays_out {
+      if @lays_out and plan.days.is_empty() {
+        <p class="alert warning" role="status">
+          "There are no shooting days to lay out yet, so the first date isn't kept."
+        </p>
+      } else if @lays_out {
         <p class="muted">
           "The days will be laid out again from the first date, in the same order."
         </p>

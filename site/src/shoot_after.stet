@@ -5,10 +5,9 @@ import ./plan { Plan }
 import ./schedule
 import ./words
 
-// `slot` is the form's own day, and `picks` has the ids of the others.
-pub view ShootAfter(plan: Plan, slot: Int?, edit picks: List<Int>) {
-  var query = ""
-
+// `slot` is the form's own day, and `picks` has the ids of the others. `query` is what's been typed
+// in the field since the last pick.
+pub view ShootAfter(plan: Plan, slot: Int?, edit picks: List<Int>, edit query: Text) {
   live others = schedule.same_order(plan.days.size).filter(other => other != slot)
   live chosen = @others.filter(it => @picks.has(plan.days[it].id)).map(it => option_for(plan, it))
   live matches = @others
