@@ -6,6 +6,7 @@ import ./columns { Column }
 import ./editors
 import ./key { Key }
 import ./paint_cell { DarkCell, PaintCell }
+import ./painting
 import ./rules
 import ./strip { DarkStrip, Strip }
 import ./words
@@ -15,7 +16,7 @@ pub view Board(chart: Chart) {
   live at_fault = rules.breaches(chart.plan).flat_map(breach => breach.slots())
 
   <div id="scroller" class="scroller">
-    <table id="board" aria-label="Who works on each day">
+    <table id="board" aria-label="Who works on each day" on.pointermove={painting.follow(event)}>
       <thead>
         <tr class="strips">
           <td id="corner" class="who"><div class="wide-only"><Key/></div></td>

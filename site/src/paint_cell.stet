@@ -32,7 +32,7 @@ fn move_focus(event: KeyEvent) {
 
 // This is for mousedown, since pointerdown can't tell the rest of a double click from a fresh one.
 fn press(place: cells.Cell, event: PointerEvent) {
-  if event.button == 0 and not @is_tapping { painting.begin(place) }
+  if event.button == 0 and not @is_tapping { painting.begin(place, event) }
 }
 
 pub view PaintCell(cell: Cell, actor: Actor, date: Date, line: Size, slot: Size) {

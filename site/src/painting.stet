@@ -1,4 +1,5 @@
 // The brush, and the stroke that's under way. The film only changes when a stroke ends.
+import page { Rect }
 import extra/data_table/cells { Cell }
 import ./film
 import ./plan { Plan }
@@ -9,23 +10,46 @@ pub var brush = Brush.work
 
 // The stroke, with the plan that it began on. Undo or another tab may replace that meanwhile.
 var started: (Stroke, Plan)? = none
-live current = if @started is some((it, base)) and base == film.plan { it } else { none }
+
+// Where the first cell was when it was pressed, until the press becomes a drag. The preview's totals
+// can move the chart, so another cell may come under a pointer that hasn't gone anywhere.
+var pressed_area: Rect? = none
+
+live current = if @started is some((it, base)) and base == film.plan {
+  if @pressed_area is none { it } else { Stroke { ..it, to: it.from } }
+} else {
+  none
+}
 
 // The plan as it will be if the stroke ends now.
 pub live preview = @current.map(it => it.applied_to(film.plan))
 
 pub fn choose(chosen: Brush) { @brush = chosen }
 
-pub fn begin(cell: Cell) {
+pub fn begin(cell: Cell, press: PointerEvent) {
   if proposal.refuses_edit() { return }
   @started = (Stroke.begin(film.plan, @brush, cell), film.plan)
+  @pressed_area = Rect {
+    x: press.client_x - press.x,
+    y: press.client_y - press.y,
+    width: press.width,
+    height: press.height,
+  }
+}
+
+pub fn follow(move: PointerEvent) {
+  area = @pressed_area else return
+
+  // The pointer is a pixel wide, so it's on a cell from just before that starts.
+  is_within = -1.0 < move.client_x - area.x < area.width and -1.0 < move.client_y - area.y < area.height
+  if not is_within { @pressed_area = none }
 }
 
 pub fn extend(cell: Cell) {
   if edit @started is some(pair) { pair.0.to = cell }
 }
 
-pub fn cancel() { @started = none }
+pub fn cancel() { (@started, @pressed_area) = (none, none) }
 
 // Paints or erases one cell, for a tap or a key.
 pub fn dab(cell: Cell) {
@@ -40,6 +64,14 @@ task finish_on_release {
   await Window.wait_for(["pointerup"])
   if @current is some(finished) { film.change(:paint(finished)) }
   cancel()
+}
+
+// Scrolling with the button down drags the chart under the pointer.
+task drag_by_wheel {
+  run while @pressed_area is not none
+
+  await Window.wait_for(["wheel"])
+  @pressed_area = none
 }
 
 task cancel_on_interruption {
