@@ -205,3 +205,19 @@ test "there's still a notice when the browser can't save" {
   expect cost(tab) == "$5,000" and has_notice(tab, "Tue Mar 2", "Thu Mar 4", "rose by $1,000")
   expect tab.is_visible(css("#unsaved"))
 }
+
+fn notices(tab: BrowserTab) -> List<Text> {
+  tab.screen().lines().filter(line => line.contains("is lost")).map(line => "{line}")
+}
+
+test "only the latest loss has a notice, which Undo takes away and Redo doesn't bring back" {
+  tab = open_tab("/")
+  lose(tab, "Inquest")
+  lose(tab, "Low tide")
+  expect cost(tab) == "$74,750" and has_notice(tab, "Thu Mar 25", "Fri Mar 26", "rose by $1,700")
+  expect notices(tab).size == 1
+  tab.click("Undo")
+  expect (cost(tab), notices(tab)) == ("$73,050", [])
+  tab.click("Redo")
+  expect (cost(tab), notices(tab)) == ("$74,750", [])
+}
