@@ -1,8 +1,9 @@
 import json
-import test_tabs { BrowserTab, css, open_tab }
+import random
+import test_tabs { BrowserTab, css, open_tab, wait }
 import ./helpers { march, named_film, with_closure, with_nights }
 import ./plan { Plan }
-import ./reading { choose, csv_lines, figures, headings, open_film, row }
+import ./reading { cell, choose, csv_lines, figures, headings, open_film, row }
 import ./schedule { Schedule }
 
 with test_tabs
@@ -220,4 +221,47 @@ test "only the latest loss has a notice, which Undo takes away and Redo doesn't 
   expect (cost(tab), notices(tab)) == ("$73,050", [])
   tab.click("Redo")
   expect (cost(tab), notices(tab)) == ("$74,750", [])
+}
+
+type Step = lose | undo | redo | paint | pin | save_unchanged | edit_elsewhere | lose_elsewhere
+
+fn take_step(tab: BrowserTab, other: BrowserTab, step: Step) {
+  match step {
+    :lose => lose(tab, "Shop")
+    :undo => tab.press("ctrl+z")
+    :redo => tab.press("ctrl+shift+z")
+    :paint => tab.click(cell(1, 0))
+    :pin => tab.click("Pin Park")
+    :save_unchanged => for label in ["Edit Ann", "Save"] { tab.click(label) }
+    :edit_elsewhere => other.click(cell(1, 2))
+    :lose_elsewhere => lose(other, "Bank")
+  }
+}
+
+test "whatever is done, a notice shows just while its loss is the film's latest change" {
+  set_time_limit(2m)
+  first = each(Step.all)
+  var rng = random.new(Int(first)), expected = 0
+  tab = open_film(film_on([1, 2, 3]))
+  other = open_tab("/")
+  for step in [Step.lose, first][..] + List.filled_by(6, _ => Step.all[rng.below(Step.all.size)]) {
+    before = tab.stored(:unsent, "film")
+    take_step(tab, other, step)
+    if tab.stored(:unsent, "film") != before {
+      expected = if step == :lose { 1 } else { 0 }
+    }
+
+    expect (step, notices(tab).size) == (step, expected)
+  }
+}
+
+test "left alone, a notice stays for 20 seconds, with nothing to press but its ×" {
+  tab = open_film(film_on([1, 2, 3]))
+  lose(tab, "Shop")
+  expect tab.texts(css("[data-kind=info] button")) == ["×"]
+  tab.hover(css("h1"))
+  wait(19s)
+  expect notices(tab).size == 1
+  wait(2s)
+  expect notices(tab) == []
 }
