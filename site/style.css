@@ -76,6 +76,9 @@ dialog footer { display: flex; flex-wrap: wrap; justify-content: end; gap: 8px }
 dialog .remove { margin-right: auto; color: var(--destructive) }
 dialog .pair { display: grid; grid-template-columns: repeat(2, minmax(0, 1fr)); align-items: start; gap: 12px }
 
+/* The notice of a lost date is a toast whose button has no label. */
+.toast button:empty { display: none }
+
 @media (max-width: 700px) {
   .page { gap: 12px; padding: 12px 10px 40px }
 }

@@ -2,7 +2,6 @@
 import locale
 import time { Date }
 import unicode
-import widgets/toasts
 import ./calendar
 import ./change { Entries }
 import ./closed_dates { ClosedDates }
@@ -11,11 +10,9 @@ import ./form_dialog { FormDialog }
 import ./loops
 import ./plan { Day, Plan, Setting }
 import ./shoot_after { ShootAfter }
+import ./slip_notice
 import ./week
 import ./words
-
-// This is long enough to copy the figures down.
-const notice_time = 20s
 
 // `slot` is none for a new day.
 pub view DayDialog(plan: Plan, slot: Int?, on.close) {
@@ -73,7 +70,7 @@ pub view DayDialog(plan: Plan, slot: Int?, on.close) {
       return refuse("The shoot can't slip. {words.refusal(refusal)}")
     }
 
-    if notice is some(told) { toasts.show(words.notice(told), duration: notice_time) }
+    if notice is some(told) { slip_notice.show(told) }
     on.close()
   }
 
