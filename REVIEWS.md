@@ -134,3 +134,8 @@ amounts with cents on a phone, and the forms after a refusal. I found nothing wr
 - **"There may be one" is said of an order that plainly can't exist.** In a film of 20 days, have
   the fourth be shot after the last, which is pinned. After two seconds, the page says that there are
   too many orders to try, and doesn't name the pin.
+
+## What's been fixed since
+
+Bugs 1 and 2 of the first review and of the second, and the notice that outlasted Undo. The rest
+stand.

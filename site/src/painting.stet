@@ -11,8 +11,8 @@ pub var brush = Brush.work
 // The stroke, with the plan that it began on. Undo or another tab may replace that meanwhile.
 var started: (Stroke, Plan)? = none
 
-// Where the first cell was when it was pressed, until the press becomes a drag. The preview's totals
-// can move the chart, so another cell may come under a pointer that hasn't gone anywhere.
+// Where the first cell was when it was pressed, until the press becomes a drag. The preview's
+// totals can move the chart, so another cell may come under a pointer that hasn't gone anywhere.
 var pressed_area: Rect? = none
 
 live current = if @started is some((it, base)) and base == film.plan {
@@ -41,8 +41,8 @@ pub fn follow(move: PointerEvent) {
   area = @pressed_area else return
 
   // The pointer is a pixel wide, so it's on a cell from just before that starts.
-  is_within = -1.0 < move.client_x - area.x < area.width and -1.0 < move.client_y - area.y < area.height
-  if not is_within { @pressed_area = none }
+  (x, y) = (move.client_x - area.x, move.client_y - area.y)
+  if not (-1.0 < x < area.width and -1.0 < y < area.height) { @pressed_area = none }
 }
 
 pub fn extend(cell: Cell) {

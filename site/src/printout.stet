@@ -64,7 +64,7 @@ const tallest_name = 120
 
 // A name is printed on its side, in a column that has room for three lines.
 view DayName(name: Str) {
-  // This many millimeters keep it to three. If that's too tall, it's set in smaller type.
+  // This many millimeters keep it to about three. If that's too tall, it's set in smaller type.
   live needed = max(32, 10 + name.char_count() * 3 / 4)
   live height = min(@needed, tallest_name)
 
