@@ -1,6 +1,7 @@
 import test_tabs { css, open_tab }
+import ./acting { cell, open_film }
 import ./helpers { plan_of }
-import ./reading { cell, figures, open_film, row }
+import ./reading { figures, row }
 
 with test_tabs
 

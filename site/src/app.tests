@@ -1,6 +1,7 @@
 import test_tabs { css, open_tab }
+import ./acting { open_film }
 import ./helpers { plan_of, plan_on, with_closure, with_links, with_nights }
-import ./reading { figures, open_film, row }
+import ./reading { figures, row }
 
 with test_tabs
 

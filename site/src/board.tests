@@ -1,6 +1,6 @@
 import test_tabs { BrowserTab, css }
+import ./acting { cell, open_film }
 import ./films { tangled_film }
-import ./reading { cell, open_film }
 
 with test_tabs
 

@@ -1,8 +1,9 @@
 import json
 import test_tabs { css, open_tab }
+import ./acting { cell, open_film, open_text }
 import ./helpers { plan_of, with_closure, with_links }
 import ./plan { Plan }
-import ./reading { cell, day_order, figures, open_film, open_text, row }
+import ./reading { cost, day_order, row }
 
 with test_tabs
 
@@ -16,7 +17,7 @@ test "marking a working date as unavailable offers to move that day" {
   expect tab.count(css(".cell .unavailable")) == 0
 
   tab.click("Move the days")
-  expect (day_order(tab), row(tab, 0), figures(tab)[0]) == ("0 2 1 3", "SW H WF .", "$300")
+  expect (day_order(tab), row(tab, 0), cost(tab)) == ("0 2 1 3", "SW H WF .", "$300")
   expect tab.count(css(".cell .unavailable")) == 1
 
   tab.click("Undo")

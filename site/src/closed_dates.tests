@@ -1,6 +1,7 @@
 import test_tabs { BrowserTab, css }
+import ./acting { add_range, carry, choose, open_film }
 import ./helpers { named_film, with_closure }
-import ./reading { add_range, carry, choose, day_order, headings, open_film }
+import ./reading { day_order, headings }
 
 with test_tabs
 

@@ -1,6 +1,7 @@
 import test_tabs { css, open_tab, wait }
+import ./acting { cell, open_film, search_button }
 import ./helpers { plan_of }
-import ./reading { cell, day_order, open_film, row }
+import ./reading { day_order, row }
 
 with test_tabs
 
@@ -17,7 +18,7 @@ test "the keys choose a brush, undo, redo and search" {
   tab.press("f")
   wait(5s)
   tab.press("enter")
-  expect day_order(tab) == "0 2 1 3 4" and tab.is_visible("Find a cheaper order")
+  expect day_order(tab) == "0 2 1 3 4" and tab.is_visible(search_button)
 }
 
 test "the help opens and closes" {

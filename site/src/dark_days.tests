@@ -1,7 +1,8 @@
-import test_tabs { BrowserTab, css, open_tab, wait }
+import test_tabs { BrowserTab, css, open_tab }
+import ./acting { cell, choose, open_film, open_text, run_search, set_date }
 import ./helpers { march, plan_on }
 import ./plan { Plan }
-import ./reading { cell, choose, csv_lines, figures, headings, open_film, open_text, row }
+import ./reading { cost, csv_lines, figures, headings, row }
 
 with test_tabs
 
@@ -67,27 +68,27 @@ test "a day that's removed from the example leaves a dark day" {
   tab = open_tab("/")
   tab.click("Edit Cannery")
   tab.click("Remove this day")
-  expect figures(tab)[0] == "$66,625" and headings(tab)[7] == "1 dark day, Wed Mar 10"
+  expect cost(tab) == "$66,625" and headings(tab)[7] == "1 dark day, Wed Mar 10"
   expect tab.texts(css(".dark-cell")) == ["H", "H", "H", "R", "H", "R", "H", "H"]
   expect tab.texts(css(".by-date td"))[7] == "3.7K"
 }
 
 test "another working day adds a dark one, through Undo, a reload and a file" {
   tab = open_film(film_on([4, 9], ["WW"]))
-  expect (headings(tab)[1], figures(tab)[0]) == ("2 dark days, Fri Mar 5", "$4,000")
+  expect (headings(tab)[1], cost(tab)) == ("2 dark days, Fri Mar 5", "$4,000")
   choose(tab, "Title and dates…")
   for step in ["Sat", "Leave every date where it is", "Save"] { tab.click(step) }
-  expect (headings(tab)[1], figures(tab)[0]) == ("3 dark days, Fri Mar 5", "$5,000")
+  expect (headings(tab)[1], cost(tab)) == ("3 dark days, Fri Mar 5", "$5,000")
   tab.click("Undo")
-  expect figures(tab)[0] == "$4,000"
+  expect cost(tab) == "$4,000"
   tab.click("Redo")
   tab.reload()
-  expect figures(tab)[0] == "$5,000"
+  expect cost(tab) == "$5,000"
 
   choose(tab, "Save to a file")
   other = open_tab("/", browser: "other")
   open_text(other, tab.downloads()[0].text())
-  expect figures(other)[0] == "$5,000"
+  expect cost(other) == "$5,000"
 }
 
 test "a day outside the week is held only if it's shot, and dark days only between calls" {
@@ -100,10 +101,9 @@ test "a day outside the week is held only if it's shot, and dark days only betwe
 
 test "the search moves calls to one side of the dark days" {
   tab = open_film(film_on([1, 2, 5], ["W..", ".WW"]))
-  expect figures(tab)[0] == "$5,000"
-  tab.click("Find a cheaper order")
-  wait(5s)
-  expect (figures(tab)[0], tab.texts(css("#saving"))[0]) == ("$3,000", "Saves $2,000")
+  expect cost(tab) == "$5,000"
+  run_search(tab)
+  expect (cost(tab), tab.texts(css("#saving"))[0]) == ("$3,000", "Saves $2,000")
   expect headings(tab)[2..] == ["2 dark days, Wed Mar 3", "0, Fri Mar 5"]
 }
 
@@ -120,15 +120,13 @@ test "a dark day is held even if the actor is unavailable then" {
   var film = film_on([1, 3], ["WW"])
   film.cast[0].unavailable = [march(2)]
   tab = open_film(film)
-  expect (row(tab, 0), figures(tab)[0]) == ("SW H WF", "$3,000")
+  expect (row(tab, 0), cost(tab)) == ("SW H WF", "$3,000")
 }
 
 test "a mistyped year shows as a great many dark days" {
   tab = open_film(film_on([1, 2], ["WW"]))
-  tab.click("Edit 1")
-  tab.type("Date", "2028-03-02")
-  tab.click("Save")
-  expect (headings(tab)[1], figures(tab)[0]) == ("262 dark days, Tue Mar 2", "$264,000")
+  set_date(tab, "1", "2028-03-02")
+  expect (headings(tab)[1], cost(tab)) == ("262 dark days, Tue Mar 2", "$264,000")
 }
 
 test "dark days can't be painted, and strokes, arrows and drags pass over them" {

@@ -1,6 +1,7 @@
-import test_tabs { css, open_tab, wait }
+import test_tabs { css, open_tab }
+import ./acting { open_film, run_search, set_date }
 import ./helpers { plan_of }
-import ./reading { day_order, headings, open_film, row }
+import ./reading { day_order, headings, row }
 
 with test_tabs
 
@@ -37,18 +38,14 @@ test "a day keeps its cast when it's renamed and given another date" {
 test "a pin holds a day against the search and the dialog, until it's taken out" {
   tab = open_film(plan_of(["W.W"], pinned: [0]))
   tab.click("Pin 2")
-  tab.click("Find a cheaper order")
-  wait(5s)
+  run_search(tab)
   expect tab.has_text(css(".search"), "found no cheaper order")
-  tab.click("Edit 2")
-  tab.type("Date", "2027-03-20")
-  tab.click("Save")
+  set_date(tab, "2", "2027-03-20")
   expect tab.is_visible("“2” is pinned to its date.")
   tab.click("Cancel")
 
   tab.click("Pin 2")
-  tab.click("Find a cheaper order")
-  wait(5s)
+  run_search(tab)
   expect day_order(tab) == "0 2 1"
 }
 

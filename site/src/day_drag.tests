@@ -1,16 +1,17 @@
 import random
 import test_tabs { BrowserTab, css, open_tab, wait }
+import ./acting { carry, cell, open_film }
 import ./films { with_dark_days }
 import ./helpers { plan_of }
 import ./plan { Plan }
-import ./reading { carry, cell, day_order, figures, open_film, row }
+import ./reading { cost, day_order, row }
 
 with test_tabs
 
 test "a dragged day shows its cost as it goes, and lands around the pins" {
   tab = open_film(plan_of(["W...W"], pinned: [2]))
   carry(tab, "0", 3)
-  expect figures(tab)[0] == "$200" and tab.texts(css(".lifted")) == ["0"]
+  expect cost(tab) == "$200" and tab.texts(css(".lifted")) == ["0"]
   tab.pointer_up()
   expect (day_order(tab), row(tab, 0)) == ("1 3 2 0 4", ". . . SW WF")
   expect tab.count(css("dialog")) == 0

@@ -1,6 +1,6 @@
 import test_tabs { css, open_tab }
+import ./acting { open_film }
 import ./helpers { plan_of }
-import ./reading { open_film }
 
 with test_tabs
 

@@ -1,5 +1,6 @@
 import test_tabs { BrowserTab, css, open_tab }
-import ./reading { cell, figures, headings }
+import ./acting { cell }
+import ./reading { cost, headings }
 
 with test_tabs
 
@@ -15,7 +16,7 @@ test "a double click on Cancel changes nothing, and a fresh click still paints" 
   expect cells(tab) == before and tab.is_disabled("Undo")
 
   tab.click(cell(7, 17))
-  expect tab.is_visible("Otto Marsh, Wed Mar 24: works") and figures(tab)[0] == "$70,925"
+  expect tab.is_visible("Otto Marsh, Wed Mar 24: works") and cost(tab) == "$70,925"
 }
 
 test "a double click on “Lose this date” only loses the date" {
@@ -23,10 +24,10 @@ test "a double click on “Lose this date” only loses the date" {
   tab.resize(1440, 900)
   tab.click("Edit Inquest")
   tab.double_click("Lose this date")
-  expect figures(tab)[0] == "$73,050"
+  expect cost(tab) == "$73,050"
   expect tab.is_visible("Mei Lindqvist, Tue Mar 16: on paid hold")
   tab.click("Undo")
-  expect headings(tab)[15] == "Inquest, Mon Mar 22" and figures(tab)[0] == "$69,925"
+  expect headings(tab)[15] == "Inquest, Mon Mar 22" and cost(tab) == "$69,925"
   expect tab.is_disabled("Undo")
 }
 
@@ -76,9 +77,9 @@ test "quick clicks that begin on the chart all paint" {
   tab.click("Edit Nora Vale")
   tab.click("Cancel")
   tab.double_click(cell(7, 17))
-  expect figures(tab)[0] == "$69,925"
+  expect cost(tab) == "$69,925"
   tab.click("Undo")
-  expect figures(tab)[0] == "$70,925"
+  expect cost(tab) == "$70,925"
 }
 
 test "a double click on a Save that's refused doesn't press the button that takes its place" {
@@ -86,5 +87,5 @@ test "a double click on a Save that's refused doesn't press the button that take
   tab.click("Edit Inquest")
   tab.type("Shoot after", "Harbor")
   tab.double_click("Save")
-  expect tab.value("Shoot after") == "Harbor" and figures(tab)[0] == "$69,925"
+  expect tab.value("Shoot after") == "Harbor" and cost(tab) == "$69,925"
 }

@@ -1,6 +1,7 @@
 import test_tabs { BrowserTab, css, open_tab }
+import ./acting { cell, choose, open_film }
 import ./helpers { plan_of }
-import ./reading { cell, choose, open_film, row }
+import ./reading { row }
 
 with test_tabs
 

@@ -1,7 +1,10 @@
 import json
-import test_tabs { BrowserTab, css, open_blank_tab, open_tab, wait }
+import test_tabs { BrowserTab, css, open_blank_tab, open_tab }
+import ./acting {
+  carry, cell, choose, open_film, open_text, run_search, save_unheard, set_date, stored_text,
+}
 import ./helpers { plan_of }
-import ./reading { cell, choose, open_film, open_text, row }
+import ./reading { row }
 
 with test_tabs
 
@@ -17,22 +20,13 @@ fn saved_days(tab: BrowserTab) -> Text {
     .join(" ")
 }
 
-fn set_date(tab: BrowserTab, name: Str, date: Str) {
-  tab.click("Edit {name}")
-  tab.type("Date", date)
-  tab.click("Save")
-}
-
 test "every way of moving days is saved, and Undo and Redo retrace them all" {
   var film = plan_of(["W.W.", "WW..", "W..W"], pinned: [0])
   film.cast[1].day_rate = 200
   film.cast[2].day_rate = 350
   tab = open_film(film)
   var steps: List<Text> = [saved_days(tab)]
-  tab.hover("Edit 1")
-  tab.pointer_down()
-  tab.point_at(css("#slot-3"), 10, 60)
-  tab.point_at(css("#slot-3"), 20, 60)
+  carry(tab, "1", 3)
   tab.pointer_up()
   steps.push(saved_days(tab))
   set_date(tab, "2", "2027-03-09")
@@ -48,8 +42,7 @@ test "every way of moving days is saved, and Undo and Redo retrace them all" {
   tab.click(cell(1, 2))
   tab.click("Move the days")
   steps.push(saved_days(tab))
-  tab.click("Find a cheaper order")
-  wait(5s)
+  run_search(tab)
   tab.click("Keep this order")
   steps.push(saved_days(tab))
   expect steps == [
@@ -71,11 +64,6 @@ test "every way of moving days is saved, and Undo and Redo retrace them all" {
     tab.click("Redo")
     expect saved_days(tab) == step
   }
-}
-
-// A tab that's frozen, or in the back/forward cache, isn't told of another tab's save.
-fn save_unheard(tab: BrowserTab, film: Plan) {
-  tab.store(:unsent, "film", json.encode(Schedule.of(film) else never), is_heard: false)
 }
 
 test "a tab that missed another's save doesn't write over it" {
@@ -104,8 +92,7 @@ fn change_by(tab: BrowserTab, way: Way, meanwhile: fn()) {
       "Lose this date"
     }
     :proposal => {
-      tab.click("Find a cheaper order")
-      wait(5s)
+      run_search(tab)
       "Keep this order"
     }
     :making_room => {
@@ -165,7 +152,7 @@ test "a reload asks first if it would lose changes that the browser couldn't sav
 test "a change is saved in the area that outlasts a crash" {
   tab = open_film(plan_of(["W.."]))
   tab.click(cell(0, 2))
-  expect tab.stored(:unsent, "film") == json.encode(Schedule.of(plan_of(["W.W"])) else never)
+  expect tab.stored(:unsent, "film") == stored_text(plan_of(["W.W"]))
 }
 
 fn open_earlier(text: Str) -> BrowserTab {
@@ -176,7 +163,7 @@ fn open_earlier(text: Str) -> BrowserTab {
 }
 
 test "a film that an earlier version saved is opened, and can be changed" {
-  tab = open_earlier(json.encode(Schedule.of(plan_of(["W.."])) else never))
+  tab = open_earlier(stored_text(plan_of(["W.."])))
   expect row(tab, 0) == "SWF . ."
   tab.click(cell(0, 2))
   expect tab.is_enabled("Undo")
@@ -205,7 +192,7 @@ type Damage = alone | over_earlier_film | over_earlier_damage | earlier_alone
 
 test "whichever stored film the page warns of, and whatever is wrong with it, it's given back" {
   set_time_limit(3m)
-  sound = json.encode(Schedule.of(plan_of(["WU"])) else never)
+  sound = stored_text(plan_of(["WU"]))
   with_clash = sound.replace(`"cast":[]`, `"cast":[0]`)
   for damage in Damage.all {
     tab = open_tab("/", browser: damage.name)
@@ -222,7 +209,7 @@ test "whichever stored film the page warns of, and whatever is wrong with it, it
 
 test "a download that's been repaired can be opened" {
   tab = open_tab("/")
-  tab.store(:unsent, "film", json.encode(Schedule.of(plan_of(["W.W"])) else never) + "junk")
+  tab.store(:unsent, "film", stored_text(plan_of(["W.W"])) + "junk")
   tab.reload()
   tab.click("Download it")
   open_text(tab, tab.downloads()[0].text().replace("junk", ""))

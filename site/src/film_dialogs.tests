@@ -1,6 +1,7 @@
 import test_tabs { css, open_tab }
+import ./acting { cell, choose, open_film, set_date }
 import ./helpers { plan_of, plan_on }
-import ./reading { cell, choose, day_order, figures, headings, open_film, ticked_week }
+import ./reading { cost, day_order, figures, headings, ticked_week }
 
 with test_tabs
 
@@ -23,7 +24,7 @@ test "a new film gets its cast and a working week of dates, and Undo brings the 
 
   tab.click("Undo")
   tab.click("Undo")
-  expect tab.texts(css("h1")) == ["Low Tide"] and figures(tab)[0] == "$69,925"
+  expect tab.texts(css("h1")) == ["Low Tide"] and cost(tab) == "$69,925"
 }
 
 test "a new film needs a title, a date and a working week, but no cast" {
@@ -87,9 +88,7 @@ test "adding, moving or removing a day leaves the working week alone" {
   tab.type("Name", "Pier")
   tab.type("Date", "2027-03-06")
   tab.click("Save")
-  tab.click("Edit 0")
-  tab.type("Date", "2027-02-28")
-  tab.click("Save")
+  set_date(tab, "0", "2027-02-28")
   tab.click("Edit 1")
   tab.click("Remove this day")
   expect day_order(tab) == "0 Pier 2" and ticked_week(tab) == "Mon Tue Wed Thu Fri"

@@ -1,6 +1,7 @@
 import test_tabs { BrowserTab, css, open_tab, wait }
+import ./acting { choose, open_film, open_text, run_search, search_button }
 import ./helpers { plan_of, plan_on }
-import ./reading { choose, csv_lines, day_order, figures, open_film, open_text, row }
+import ./reading { cost, csv_lines, day_order, row }
 
 with test_tabs
 
@@ -15,7 +16,7 @@ test "a saved file opens as the same film, once the question has been answered" 
   expect tab.texts(css("h1")) == ["Test"]
   choose(tab, "Open the example")
   tab.click("Open it")
-  expect figures(tab)[0] == "$69,925"
+  expect cost(tab) == "$69,925"
 
   open_text(tab, saved.text())
   expect row(tab, 0) == "SW H H WF" and tab.attribute("Pin 3", "aria-pressed") == "true"
@@ -49,16 +50,14 @@ test "the CSV has the order that's shown" {
   ]
 
   tab.click("Pin 0")
-  tab.click("Find a cheaper order")
-  wait(5s)
+  run_search(tab)
   choose(tab, "Export the chart as CSV")
   expect tab.downloads()[1].text().contains(",1,0,2,")
 }
 
 test "the CSV's name says when it has a revised order that isn't kept" {
   tab = open_film(plan_on([1, 2, 5], ["W..", ".WW"]))
-  tab.click("Find a cheaper order")
-  wait(5s)
+  run_search(tab)
   choose(tab, "Export the chart as CSV")
   tab.click("Keep this order")
   choose(tab, "Export the chart as CSV")
@@ -87,13 +86,12 @@ fn expect_no_passing_off(tab: BrowserTab, step: Str) {
 test "at no step of a revision does a file or the printout pass it off as the schedule" {
   set_time_limit(2m)
   tab = open_film(plan_of(["W..W"], pinned: [0]))
-  search = "Find a cheaper order"
   for step in [
-    search,
+    search_button,
     "Current order",
     "Revised order",
     "Discard",
-    search,
+    search_button,
     "Keep this order",
     "Undo",
   ] {

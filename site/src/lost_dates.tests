@@ -1,10 +1,9 @@
-import json
 import random
 import test_tabs { BrowserTab, css, open_tab, wait }
+import ./acting { cell, choose, open_film, save_unheard, stored_text }
 import ./helpers { march, named_film, with_closure, with_nights }
 import ./plan { Plan }
-import ./reading { cell, choose, csv_lines, figures, headings, open_film, row }
-import ./schedule { Schedule }
+import ./reading { cost, csv_lines, headings, row }
 
 with test_tabs
 
@@ -19,8 +18,6 @@ fn lose(tab: BrowserTab, name: Str) {
   tab.click("Edit {name}")
   tab.click("Lose this date")
 }
-
-fn cost(tab: BrowserTab) -> Text { figures(tab)[0] }
 
 fn has_notice(tab: BrowserTab, lost: Str, last: Str, effect: Str) -> Bool {
   tab.is_visible("{lost} is lost, so the shoot now ends on {last}. The cast's cost {effect}.")
@@ -192,11 +189,12 @@ test "the notice counts a rate that another tab changed while the form was open"
 test "there's no notice of a slip that's dropped for another tab's save" {
   tab = open_film(film_on([1, 2, 3]))
   tab.click("Edit Shop")
-  unheard = json.encode(Schedule.of(film_on([1, 2, 5])) else never)
-  tab.store(:unsent, "film", unheard, is_heard: false)
+  unheard = film_on([1, 2, 5])
+  save_unheard(tab, unheard)
   tab.click("Lose this date")
   expect tab.is_visible("Another tab had changed the film. It's up to date now, so try that again.")
-  expect not tab.screen().contains("is lost") and tab.stored(:unsent, "film") == unheard
+  expect not tab.screen().contains("is lost")
+  expect tab.stored(:unsent, "film") == stored_text(unheard)
 }
 
 test "there's still a notice when the browser can't save" {

@@ -1,6 +1,7 @@
 import test_tabs { css, open_blank_tab, open_tab }
+import ./acting { cell, open_film }
 import ./helpers { plan_of }
-import ./reading { cell, figures, open_film, row }
+import ./reading { cost, figures, row }
 
 with test_tabs
 
@@ -18,7 +19,7 @@ test "a drag shows its cost as it goes, and is one step to undo" {
   tab.hover(cell(0, 1))
   tab.pointer_down()
   tab.hover(cell(1, 4))
-  expect figures(tab)[0] == "$800"
+  expect cost(tab) == "$800"
   tab.hover(cell(1, 2))
   tab.hover(css("h1"))
   tab.pointer_up()
@@ -26,9 +27,9 @@ test "a drag shows its cost as it goes, and is one step to undo" {
   expect (row(tab, 0), row(tab, 1)) == (". SW WF . .", ". SW WF . .")
 
   tab.click("Undo")
-  expect figures(tab)[0] == "$0" and tab.is_disabled("Undo")
+  expect cost(tab) == "$0" and tab.is_disabled("Undo")
   tab.click("Redo")
-  expect figures(tab)[0] == "$400" and tab.is_disabled("Redo")
+  expect cost(tab) == "$400" and tab.is_disabled("Redo")
 }
 
 test "Escape abandons a stroke" {

@@ -1,7 +1,7 @@
 import test_tabs { BrowserTab, css, open_tab }
+import ./acting { cell, open_film }
 import ./films { tangled_film }
 import ./helpers { plan_on }
-import ./reading { cell, open_film }
 
 with test_tabs
 

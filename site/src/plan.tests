@@ -1,6 +1,7 @@
 import test_tabs { css, open_tab }
+import ./acting { open_text }
 import ./helpers { march, plan_on }
-import ./reading { figures, headings, open_text, ticked_week }
+import ./reading { cost, headings, ticked_week }
 import ./schedule { Schedule }
 
 // A file as the page wrote it before films kept their week. Ann works on each of these dates.
@@ -35,7 +36,7 @@ test "an older file opens with the week that it had" with test_tabs {
   tab = open_tab("/")
   open_text(tab, older_file([2, 4, 11]))
   expect ticked_week(tab) == "Tue Thu"
-  expect (headings(tab)[2], figures(tab)[0]) == ("1 dark day, Tue Mar 9", "$4,000")
+  expect (headings(tab)[2], cost(tab)) == ("1 dark day, Tue Mar 9", "$4,000")
 }
 
 test "an older stored film keeps its week, even once a day has moved off it" with test_tabs {

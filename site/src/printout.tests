@@ -1,13 +1,12 @@
-import test_tabs { css, wait }
+import test_tabs { css }
+import ./acting { open_film, run_search }
 import ./helpers { plan_of }
-import ./reading { open_film }
 
 with test_tabs
 
 test "paper gets the revised chart and what moves, in place of the page" {
   tab = open_film(plan_of(["W..WU"], pinned: [0]))
-  tab.click("Find a cheaper order")
-  wait(5s)
+  run_search(tab)
   expect not tab.is_visible(css(".printout"))
   tab.set_printing(true)
   expect not tab.is_visible(css("#board"))
@@ -40,8 +39,7 @@ test "a long shoot is split over sheets, with each date on just one" {
 
 test "paper gets no saving or moves with the current order, or once the revision is kept" {
   tab = open_film(plan_of(["W..WU"], pinned: [0]))
-  tab.click("Find a cheaper order")
-  wait(5s)
+  run_search(tab)
   tab.click("Current order")
   tab.set_printing(true)
   expect tab.texts(css(".printout .day")) == ["0", "1", "2", "3", "4"]

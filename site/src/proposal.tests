@@ -1,13 +1,13 @@
 import test_tabs { BrowserTab, becomes_true, css, open_tab, wait }
+import ./acting { cell, open_film, run_search, search_button }
 import ./helpers { plan_of }
-import ./reading { cell, day_order, figures, open_film, row }
+import ./reading { cost, day_order, figures, row }
 
 with test_tabs
 
 fn open_and_search() -> BrowserTab {
   tab = open_film(plan_of(["WU.W.", "W...W", "..W.U"], pinned: [0]))
-  tab.click("Find a cheaper order")
-  wait(5s)
+  run_search(tab)
   tab
 }
 
@@ -28,11 +28,11 @@ test "a search proposes an order, which is kept on request and can be undone" {
 test "the two orders can be compared, and discarding restores the film's own" {
   tab = open_and_search()
   tab.click("Current order")
-  expect (day_order(tab), figures(tab)[0]) == ("0 1 2 3 4", "$1,000")
+  expect (day_order(tab), cost(tab)) == ("0 1 2 3 4", "$1,000")
   tab.click("Revised order")
-  expect figures(tab)[0] == "$600"
+  expect cost(tab) == "$600"
   tab.click("Discard")
-  expect (day_order(tab), figures(tab)[0]) == ("0 1 2 3 4", "$1,000")
+  expect (day_order(tab), cost(tab)) == ("0 1 2 3 4", "$1,000")
 }
 
 test "a proposal can't be painted on, pinned or edited" {
@@ -54,29 +54,28 @@ test "a proposal is dropped when another tab changes the film" {
 
 test "the page says when it found nothing, until the film changes" {
   tab = open_film(plan_of(["WUW"]))
-  tab.click("Find a cheaper order")
-  wait(5s)
+  run_search(tab)
   expect tab.has_text(css(".search"), "The search found no cheaper order.")
   tab.click(cell(0, 2))
   expect tab.has_text(css(".search"), "Nobody is paid to wait")
-  expect tab.is_disabled("Find a cheaper order")
+  expect tab.is_disabled(search_button)
 }
 
 test "a search that's stopped offers the best order so far" {
   tab = open_tab("/")
-  tab.click("Find a cheaper order")
+  tab.click(search_button)
   expect becomes_true(1s, () => tab.is_visible(css("#saving")))
   tab.click("Stop")
   tab.click("Keep this order")
   kept = day_order(tab)
   wait(5s)
-  expect day_order(tab) == kept and figures(tab)[0] != "$69,925"
+  expect day_order(tab) == kept and cost(tab) != "$69,925"
   expect tab.texts(css(".strip .name"))[6] == "Ferry"
 }
 
 test "a double click starts the search and doesn't stop it" {
   tab = open_film(plan_of(["W.W"], pinned: [0]))
-  tab.double_click("Find a cheaper order")
+  tab.double_click(search_button)
   wait(5s)
   expect tab.is_visible("Keep this order")
 }
@@ -85,8 +84,7 @@ test "a reload asks first if it would lose a revised order, and not once that's 
   tab = open_and_search()
   tab.reload()
   expect tab.browser_messages() == ["Leave site?"]
-  tab.click("Find a cheaper order")
-  wait(5s)
+  run_search(tab)
   tab.click("Keep this order")
   tab.reload()
   expect tab.browser_messages().size == 1

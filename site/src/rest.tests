@@ -1,10 +1,9 @@
 // Rest after nights, as someone meets it on the page.
-import test_tabs { css, open_tab, wait }
+import test_tabs { css, open_tab }
+import ./acting { carry, cell, choose, open_film, run_search, set_date, toggle_rest }
 import ./helpers { named_film, with_nights }
 import ./plan { Plan }
-import ./reading {
-  carry, cell, choose, day_order, figures, has_rest, headings, open_film, toggle_rest,
-}
+import ./reading { cost, day_order, has_rest, headings }
 
 with test_tabs
 
@@ -37,9 +36,7 @@ test "ticking it offers room, and then no drag or new date puts a day straight a
   expect tab.is_visible(no_rest) and day_order(tab) == "Park Roof Shop"
 
   tab.click("Pin Shop")
-  tab.click("Edit Shop")
-  tab.type("Date", "2027-03-06")
-  tab.click("Save")
+  set_date(tab, "Shop", "2027-03-06")
   expect tab.texts(css("dialog .alert")) == [
     "That would put the day shoot “Shop” on Sat Mar 6, with no rest after the night shoot “Roof” on Fri Mar 5.",
   ]
@@ -91,14 +88,13 @@ test "in the example it moves four days, and the search then reaches $38,850" {
   ]
   expect tab.count(css(".moves li")) == 4
   tab.click("Cancel my change")
-  expect figures(tab)[0] == "$69,925" and not has_rest(tab)
+  expect cost(tab) == "$69,925" and not has_rest(tab)
 
   toggle_rest(tab)
   tab.click("Move the days")
-  tab.click("Find a cheaper order")
-  wait(10s)
+  run_search(tab)
   tab.click("Keep this order")
-  expect figures(tab)[0] == "$38,850"
+  expect cost(tab) == "$38,850"
 }
 
 test "the title's dialog closes when another tab changes just the rest" {

@@ -1,7 +1,8 @@
 import test_tabs { css, open_tab }
+import ./acting { carry, choose, open_film }
 import ./helpers { named_film, plan_of, with_closure, with_links, with_nights }
 import ./plan { Day, Plan, Setting }
-import ./reading { carry, choose, csv_lines, figures, listed_rules, open_film, printed_rules, row }
+import ./reading { csv_lines, figures, listed_rules, printed_rules, row }
 
 with test_tabs
 

@@ -1,10 +1,11 @@
 import json
-import test_tabs { BrowserTab, css, open_tab, wait }
-import ./helpers { named_film, with_closure, with_links, with_nights }
-import ./reading {
-  add_range, carry, choose, day_order, figures, headings, listed_rules, printed_rules, open_film,
-  open_text, pick, set_after, toggle_rest,
+import test_tabs { BrowserTab, css, open_tab }
+import ./acting {
+  add_range, carry, choose, open_film, open_text, pick, run_search, set_after, set_date,
+  toggle_rest,
 }
+import ./helpers { named_film, with_closure, with_links, with_nights }
+import ./reading { cost, day_order, headings, listed_rules, printed_rules }
 
 with test_tabs
 
@@ -16,24 +17,19 @@ fn picks(tab: BrowserTab, name: Str) -> List<Text> {
   found.map(chip => chip.replace(" ×", ""))
 }
 
-fn search(tab: BrowserTab) {
-  tab.click("Find a cheaper order")
-  wait(10s)
-}
-
 test "links hold the search back, can't make a loop, and go with a day that's removed" {
   set_time_limit(2m)
   tab = open_film(named_film(["Long hair", "Barber", "Short hair"], [1, 2, 3], rows: [
     "W.W", ".W.",
   ]))
-  expect figures(tab)[0] == "$4,000"
-  search(tab)
+  expect cost(tab) == "$4,000"
+  run_search(tab)
   expect tab.texts(css("#saving")) == ["Saves $1,000"]
   tab.click("Discard")
   set_after(tab, "Barber", "Long hair, Mon Mar 1")
   set_after(tab, "Short hair", "Barber, Tue Mar 2")
-  search(tab)
-  expect tab.has_text(css(".search"), "found no cheaper order") and figures(tab)[0] == "$4,000"
+  run_search(tab)
+  expect tab.has_text(css(".search"), "found no cheaper order") and cost(tab) == "$4,000"
 
   set_after(tab, "Long hair", "Short hair, Wed Mar 3")
   expect tab.texts(css("dialog .alert")) == [
@@ -54,9 +50,7 @@ test "links hold the search back, can't make a loop, and go with a day that's re
 }
 
 fn expect_fire_refused(tab: BrowserTab, leader: Str) {
-  tab.click("Edit Fire")
-  tab.type("Date", "2027-03-01")
-  tab.click("Save")
+  set_date(tab, "Fire", "2027-03-01")
   expect tab.texts(css("dialog .alert"))
     == ["That would put “Fire” on Mon Mar 1, but it has to be shot after “{leader}” on Tue Mar 2."]
   tab.click("Cancel")
@@ -66,9 +60,7 @@ test "a link follows its own day through trades, renaming, a reload and a file" 
   set_time_limit(2m)
   tab = open_film(named_film(["Kitchen", "Kitchen", "Fire"], [1, 2, 3]))
   set_after(tab, "Fire", "Kitchen, Mon Mar 1")
-  tab.click("Edit Fire")
-  tab.type("Date", "2027-03-02")
-  tab.click("Save")
+  set_date(tab, "Fire", "2027-03-02")
   expect day_order(tab) == "Kitchen Fire Kitchen"
   expect_fire_refused(tab, "Kitchen")
 
@@ -170,7 +162,7 @@ test "with all three rules, the search takes the example to $42,800 around its p
   tab = open_tab("/")
   toggle_rest(tab)
   tab.click("Move the days")
-  search(tab)
+  run_search(tab)
   tab.click("Keep this order")
 
   tab.click("Edit Schoolhouse")
@@ -182,8 +174,8 @@ test "with all three rules, the search takes the example to $42,800 around its p
     take_any_room(tab)
   }
 
-  search(tab)
-  expect figures(tab)[0] == "$42,800"
+  run_search(tab)
+  expect cost(tab) == "$42,800"
   expect headings(tab).has("Ferry, Tue Mar 9") and headings(tab).has("Lighthouse, Thu Mar 18")
 }
 

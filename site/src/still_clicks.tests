@@ -1,8 +1,9 @@
 import random
 import test_tabs { BrowserTab, css, open_tab, wait }
+import ./acting { cell, choose, open_film }
 import ./helpers { plan_of }
 import ./plan { Currency, Plan, Rate }
-import ./reading { cell, choose, figures, open_film, row }
+import ./reading { cost, row }
 
 with test_tabs
 
@@ -24,9 +25,9 @@ test "a click at a cell's edge paints just that cell, though the columns slide" 
   tab.type("Day rate", "650.50")
   tab.click("Save")
   for _ in 0..6 {
-    expect figures(tab)[0] == "CA$69,928"
+    expect cost(tab) == "CA$69,928"
     hold_still(tab, cell(5, 16), tab.bounding_box(cell(5, 16)).width - 1.0, 20)
-    expect figures(tab)[0] == "CA$70,578.50" and row(tab, 5).ends_with("W WF .")
+    expect cost(tab) == "CA$70,578.50" and row(tab, 5).ends_with("W WF .")
     tab.click("Undo")
   }
 }
@@ -47,7 +48,7 @@ test "a click in a narrow window paints just its cell, though the chart drops" {
   tab.resize(430, 900)
   hold_still(tab, cell(1, 3), 20, 8)
   expect (row(tab, 0), row(tab, 1)) == (". . . . . . . . . .", "SW H H WF . . . . . .")
-  expect figures(tab)[0] == "$1,000"
+  expect cost(tab) == "$1,000"
 }
 
 const rates: List<Rate> = [250, 650.50, 9_999.99, 999_999.99]

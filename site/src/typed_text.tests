@@ -1,9 +1,10 @@
 import random
 import test_tabs { BrowserTab, css, open_tab, role }
 import unicode
+import ./acting { open_film }
 import ./helpers { named_film }
 import ./plan { Plan }
-import ./reading { day_order, listed_rules, open_film }
+import ./reading { day_order, listed_rules }
 
 with test_tabs
 
