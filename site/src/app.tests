@@ -42,8 +42,7 @@ test "the example's bars are drawn to scale, and its weekends are ruled off" {
 }
 
 test "someone with no release is paid for the working days on which nothing is shot" {
-  var film = plan_on([1, 5], ["WW"])
-  film.cast[0].day_rate = 1000
+  film = plan_on([1, 5], ["WW"], day_rate: 1000)
   expect figures(open_film(film)) == ["$5,000", "$2,000", "$3,000"]
 }
 

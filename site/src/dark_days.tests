@@ -6,15 +6,8 @@ import ./reading { cost, csv_lines, figures, headings, row }
 
 with test_tabs
 
-// A film on these dates in March, whose actors cost $1,000 a day.
-fn film_on(dates: [Int], rows: [Str]) -> Plan {
-  var film = plan_on(dates, rows)
-  for edit actor in film.cast { actor.day_rate = 1000 }
-  film
-}
-
 fn open_four_terms() -> BrowserTab {
-  var film = film_on([1, 5], ["WW", "WW", "WW", "WW"])
+  var film = plan_on([1, 5], ["WW", "WW", "WW", "WW"], day_rate: 1000)
   film.cast[1].release = :calendar_days(3)
   film.cast[2].release = :calendar_days(4)
   film.cast[2].hold_rate = 400
@@ -74,7 +67,7 @@ test "a day that's removed from the example leaves a dark day" {
 }
 
 test "another working day adds a dark one, through Undo, a reload and a file" {
-  tab = open_film(film_on([4, 9], ["WW"]))
+  tab = open_film(plan_on([4, 9], ["WW"], day_rate: 1000))
   expect (headings(tab)[1], cost(tab)) == ("2 dark days, Fri Mar 5", "$4,000")
   choose(tab, "Title and dates…")
   for step in ["Sat", "Leave every date where it is", "Save"] { tab.click(step) }
@@ -92,7 +85,7 @@ test "another working day adds a dark one, through Undo, a reload and a file" {
 }
 
 test "a day outside the week is held only if it's shot, and dark days only between calls" {
-  tab = open_film(film_on([5, 6, 8, 15], ["W.W.", "..WW"]))
+  tab = open_film(plan_on([5, 6, 8, 15], ["W.W.", "..WW"], day_rate: 1000))
   expect headings(tab)[3] == "4 dark days, Tue Mar 9"
   expect (row(tab, 0), row(tab, 1)) == ("SW H WF . .", ". . SW H WF")
   expect tab.texts(css(".actor .cost")) == ["$3,000", "$6,000"]
@@ -100,7 +93,7 @@ test "a day outside the week is held only if it's shot, and dark days only betwe
 }
 
 test "the search moves calls to one side of the dark days" {
-  tab = open_film(film_on([1, 2, 5], ["W..", ".WW"]))
+  tab = open_film(plan_on([1, 2, 5], ["W..", ".WW"], day_rate: 1000))
   expect cost(tab) == "$5,000"
   run_search(tab)
   expect (cost(tab), tab.texts(css("#saving"))[0]) == ("$3,000", "Saves $2,000")
@@ -108,7 +101,7 @@ test "the search moves calls to one side of the dark days" {
 }
 
 test "the price of making room includes them" {
-  var film = film_on([1, 2, 5], ["WW."])
+  var film = plan_on([1, 2, 5], ["WW."], day_rate: 1000)
   film.days[0].is_pinned = true
   tab = open_film(film)
   tab.click("Unavailable")
@@ -117,20 +110,20 @@ test "the price of making room includes them" {
 }
 
 test "a dark day is held even if the actor is unavailable then" {
-  var film = film_on([1, 3], ["WW"])
+  var film = plan_on([1, 3], ["WW"], day_rate: 1000)
   film.cast[0].unavailable = [march(2)]
   tab = open_film(film)
   expect (row(tab, 0), cost(tab)) == ("SW H WF", "$3,000")
 }
 
 test "a mistyped year shows as a great many dark days" {
-  tab = open_film(film_on([1, 2], ["WW"]))
+  tab = open_film(plan_on([1, 2], ["WW"], day_rate: 1000))
   set_date(tab, "1", "2028-03-02")
   expect (headings(tab)[1], cost(tab)) == ("262 dark days, Tue Mar 2", "$264,000")
 }
 
 test "dark days can't be painted, and strokes, arrows and drags pass over them" {
-  tab = open_film(film_on([1, 5, 8], ["..."]))
+  tab = open_film(plan_on([1, 5, 8], ["..."], day_rate: 1000))
   tab.click(css(".dark-cell"))
   expect tab.is_disabled("Undo")
   tab.drag(cell(0, 0), cell(0, 1))
@@ -148,7 +141,7 @@ test "dark days can't be painted, and strokes, arrows and drags pass over them" 
 
 test "columns of dark days count toward a full sheet" {
   tab = open_film(Plan {
-    ..film_on(List.filled_by(11, at => 1 + 2 * at), ["W.........W"]),
+    ..plan_on(List.filled_by(11, at => 1 + 2 * at), ["W.........W"], day_rate: 1000),
     week: [1, 2, 3, 4, 5, 6, 7],
   })
 

@@ -1,6 +1,6 @@
 // Small plans for the tests of the rules.
 import time { Date }
-import ./plan { Actor, Closure, Day, Money, Plan, Release, Week, usual_week }
+import ./plan { Actor, Closure, Day, Money, Plan, Rate, Release, Week, usual_week }
 
 // March 1, 2027 is a Monday.
 pub fn march(day: Int) -> Date { Date.of(2027, 3, day) else panic("March has no such day") }
@@ -31,15 +31,17 @@ pub fn plan_of(rows: [Str], pinned: [Int] = []) -> Plan {
 }
 
 // The same, with the days on these dates in March.
-pub fn plan_on(dates: [Int], rows: [Str]) -> Plan {
-  Plan { ..plan_of(rows), dates: dates.map(march) }
+pub fn plan_on(dates: [Int], rows: [Str], day_rate: Rate = 100) -> Plan {
+  plan = plan_of(rows)
+  Plan { ..plan, dates: dates.map(march), cast: plan.cast.map(actor => Actor { ..actor, day_rate }) }
 }
 
-// A film with these days on these dates in March, whose actors cost $1,000 a day.
-pub fn named_film(names: [Str], dates: [Int], rows: [Str] = []) -> Plan {
-  var plan = plan_on(dates, if rows.is_empty() { [".".repeat(names.size)[..]] } else { rows })
-  for slot, name in names { plan.days[slot].name = name }
-  for edit actor in plan.cast { actor.day_rate = 1000 }
+// A film with these days on these dates in March, whose actors cost $1,000 a day. `cast` names the
+// actors of its rows.
+pub fn named_film(days: [Str], dates: [Int], rows: [Str] = [], cast: [Str] = []) -> Plan {
+  var plan = plan_on(dates, if rows.is_empty() { [".".repeat(days.size)[..]] } else { rows }, day_rate: 1000)
+  for slot, name in days { plan.days[slot].name = name }
+  for line, name in cast { plan.cast[line].name = name }
   plan
 }
 

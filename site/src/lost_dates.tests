@@ -8,10 +8,8 @@ import ./reading { cost, csv_lines, headings, row }
 with test_tabs
 
 // Ann is in Park and Bank, and Bo is in Shop.
-fn film_on(dates: [Int]) -> Plan {
-  var film = named_film(["Park", "Shop", "Bank"], dates, rows: ["W.W", ".W."])
-  (film.cast[0].name, film.cast[1].name) = ("Ann", "Bo")
-  film
+fn park_shop_bank(dates: [Int]) -> Plan {
+  named_film(["Park", "Shop", "Bank"], dates, rows: ["W.W", ".W."], cast: ["Ann", "Bo"])
 }
 
 fn lose(tab: BrowserTab, name: Str) {
@@ -24,7 +22,7 @@ fn has_notice(tab: BrowserTab, lost: Str, last: Str, effect: Str) -> Bool {
 }
 
 test "losing a date drops what's typed, and is one step that's kept through a reload" {
-  tab = open_film(film_on([1, 2, 3]))
+  tab = open_film(park_shop_bank([1, 2, 3]))
   tab.click("Edit Shop")
   tab.type("Name", "Store")
   tab.type("Date", "2027-03-10")
@@ -47,7 +45,7 @@ test "losing a date drops what's typed, and is one step that's kept through a re
 }
 
 test "losing the first date leaves no dark day, and a new day has no date to lose" {
-  tab = open_film(film_on([1, 2, 3]))
+  tab = open_film(park_shop_bank([1, 2, 3]))
   lose(tab, "Park")
   expect headings(tab) == ["Park, Tue Mar 2", "Shop, Wed Mar 3", "Bank, Thu Mar 4"]
   expect has_notice(tab, "Mon Mar 1", "Thu Mar 4", "is the same")
@@ -56,7 +54,7 @@ test "losing the first date leaves no dark day, and a new day has no date to los
 }
 
 test "losing the last date moves one day, to the next date in the working week" {
-  film = film_on([3, 4, 5])
+  film = park_shop_bank([3, 4, 5])
   for (plan, last) in [
     (film, "Mon Mar 8"),
     (Plan { ..film, week: [1, 2, 3, 4, 5, 6] }, "Sat Mar 6"),
@@ -72,7 +70,7 @@ test "losing the last date moves one day, to the next date in the working week" 
 }
 
 test "a dark day that the shoot had stays dark" {
-  tab = open_film(film_on([1, 2, 4]))
+  tab = open_film(park_shop_bank([1, 2, 4]))
   expect cost(tab) == "$5,000"
   lose(tab, "Shop")
   expect headings(tab)
@@ -81,7 +79,7 @@ test "a dark day that the shoot had stays dark" {
 }
 
 test "a lost date counts toward a release in calendar days, but not one in shooting days" {
-  var film = film_on([1, 2, 3])
+  var film = park_shop_bank([1, 2, 3])
   film.cast[0].release = :calendar_days(2)
   tab = open_film(film)
   expect cost(tab) == "$4,000"
@@ -97,7 +95,7 @@ test "a lost date counts toward a release in calendar days, but not one in shoot
 }
 
 test "a lost date outside the working week isn't paid" {
-  tab = open_film(film_on([5, 6, 8]))
+  tab = open_film(park_shop_bank([5, 6, 8]))
   expect cost(tab) == "$4,000"
   lose(tab, "Shop")
   expect headings(tab) == ["Park, Fri Mar 5", "Shop, Mon Mar 8", "Bank, Tue Mar 9"]
@@ -138,33 +136,33 @@ fn expect_refused(film: Plan, reason: Str) {
 }
 
 test "a pin stops the slip" {
-  var film = film_on([1, 2, 3])
+  var film = park_shop_bank([1, 2, 3])
   film.days[1].is_pinned = true
   expect_refused(film, "“Shop” is pinned to its date.")
 }
 
 test "so does someone who's unavailable, though another order would suit them" {
-  var film = film_on([1, 2, 3])
+  var film = park_shop_bank([1, 2, 3])
   film.cast[0].unavailable = [march(4)]
   expect_refused(film, "That would put “Bank” on Thu Mar 4, when Ann is unavailable.")
 }
 
 test "so does a closed date" {
   expect_refused(
-    with_closure(film_on([1, 2, 3]), 1, 3, 3),
+    with_closure(park_shop_bank([1, 2, 3]), 1, 3, 3),
     "That would put “Shop” on Wed Mar 3, which is one of its closed dates.",
   )
 }
 
 test "so does a night that would lose its rest" {
   expect_refused(
-    with_nights(film_on([4, 5, 8]), [1]),
+    with_nights(park_shop_bank([4, 5, 8]), [1]),
     "That would put the day shoot “Bank” on Tue Mar 9, with no rest after the night shoot “Shop” on Mon Mar 8.",
   )
 }
 
 test "a second loss is priced by itself, and a new first date forgets both" {
-  tab = open_film(film_on([1, 2, 3]))
+  tab = open_film(park_shop_bank([1, 2, 3]))
   lose(tab, "Shop")
   lose(tab, "Shop")
   expect cost(tab) == "$6,000" and has_notice(tab, "Wed Mar 3", "Fri Mar 5", "rose by $1,000")
@@ -175,7 +173,7 @@ test "a second loss is priced by itself, and a new first date forgets both" {
 }
 
 test "the notice counts a rate that another tab changed while the form was open" {
-  tab = open_film(film_on([1, 2, 3]))
+  tab = open_film(park_shop_bank([1, 2, 3]))
   other = open_tab("/")
   tab.click("Edit Shop")
   other.click("Edit Ann")
@@ -187,9 +185,9 @@ test "the notice counts a rate that another tab changed while the form was open"
 }
 
 test "there's no notice of a slip that's dropped for another tab's save" {
-  tab = open_film(film_on([1, 2, 3]))
+  tab = open_film(park_shop_bank([1, 2, 3]))
   tab.click("Edit Shop")
-  unheard = film_on([1, 2, 5])
+  unheard = park_shop_bank([1, 2, 5])
   save_unheard(tab, unheard)
   tab.click("Lose this date")
   expect tab.is_visible("Another tab had changed the film. It's up to date now, so try that again.")
@@ -198,7 +196,7 @@ test "there's no notice of a slip that's dropped for another tab's save" {
 }
 
 test "there's still a notice when the browser can't save" {
-  tab = open_film(film_on([1, 2, 3]))
+  tab = open_film(park_shop_bank([1, 2, 3]))
   tab.set_storage_full(true)
   lose(tab, "Shop")
   expect cost(tab) == "$5,000" and has_notice(tab, "Tue Mar 2", "Thu Mar 4", "rose by $1,000")
@@ -240,7 +238,7 @@ test "whatever is done, a notice shows just while its loss is the film's latest 
   set_time_limit(2m)
   first = each(Step.all)
   var rng = random.new(Int(first)), expected = 0
-  tab = open_film(film_on([1, 2, 3]))
+  tab = open_film(park_shop_bank([1, 2, 3]))
   other = open_tab("/")
   for step in [Step.lose, first][..] + List.filled_by(6, _ => Step.all[rng.below(Step.all.size)]) {
     before = tab.stored(:unsent, "film")
@@ -254,7 +252,7 @@ test "whatever is done, a notice shows just while its loss is the film's latest 
 }
 
 test "left alone, a notice stays for 20 seconds, with nothing to press but its ×" {
-  tab = open_film(film_on([1, 2, 3]))
+  tab = open_film(park_shop_bank([1, 2, 3]))
   lose(tab, "Shop")
   expect tab.texts(css("[data-kind=info] button")) == ["×"]
   tab.hover(css("h1"))

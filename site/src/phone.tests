@@ -32,9 +32,8 @@ test "the pay sheet shows hold pay and totals with no sideways scrolling" {
 }
 
 test "it does so for a long name and the highest rate" {
-  var film = plan_on([1, 31], ["WW"])
+  var film = plan_on([1, 31], ["WW"], day_rate: 999_999.99)
   film.cast[0].name = "Maximiliana Featherstonehaugh-Cholmondeley of Auchtermuchty"
-  film.cast[0].day_rate = 999_999.99
   tab = on_phone(open_film(film))
   expect tab.texts(css("#pay-sheet tbody td"))[5..] == ["$20,999,999.79", "$22,999,999.77"]
   expect fits(tab, css("#pay-sheet tbody td"), css("#pay-sheet"))
@@ -54,8 +53,7 @@ test "the terms under a name can be read to their end" {
 }
 
 test "the longest terms make their row taller, and its cells still fill it" {
-  var film = plan_on([1, 3], ["WW"])
-  film.cast[0].day_rate = 999_999.99
+  var film = plan_on([1, 3], ["WW"], day_rate: 999_999.99)
   film.cast[0].hold_rate = 999_999.99
   film.cast[0].release = :shooting_days(999)
   tab = on_phone(open_film(film))
