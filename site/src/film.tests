@@ -20,6 +20,13 @@ fn saved_days(tab: BrowserTab) -> Text {
     .join(" ")
 }
 
+test "the film is still there after a reload" {
+  tab = open_film(plan_of(["W.."]))
+  tab.click(cell(0, 2))
+  tab.reload()
+  expect row(tab, 0) == "SW H WF"
+}
+
 test "every way of moving days is saved, and Undo and Redo retrace them all" {
   var film = plan_of(["W.W.", "WW..", "W..W"], pinned: [0])
   film.cast[1].day_rate = 200
@@ -123,6 +130,15 @@ test "no way of changing the film erases a save that the tab hasn't seen" {
   }
 }
 
+test "painting goes on when the browser can't save" {
+  tab = open_film(plan_of(["W.."]))
+  tab.set_storage_full(true)
+  tab.click(cell(0, 2))
+  expect row(tab, 0) == "SW H WF"
+  tab.click(cell(0, 1))
+  expect row(tab, 0) == "SW W WF"
+}
+
 test "while the film isn't saved, the page says so and offers a file" {
   tab = open_film(plan_of(["W..."]))
   tab.set_storage_full(true)
@@ -176,6 +192,15 @@ test "the page says when an earlier version's film can't be read, until there's 
   expect tab.is_visible(css("#unreadable"))
   tab.click(cell(0, 2))
   expect not tab.is_visible(css("#unreadable"))
+}
+
+test "the page says when what was saved can't be read" {
+  tab = open_tab("/")
+  tab.store(:unsent, "film", "nonsense")
+  tab.reload()
+  expect tab.is_visible("The film that was saved here can't be read, so this is the example.")
+  tab.click(cell(0, 2))
+  expect row(tab, 0).starts_with("SW W W") and tab.stored(:unsent, "film.unread") == "nonsense"
 }
 
 test "a stored film that can't be read can be downloaded" {

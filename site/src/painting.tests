@@ -77,13 +77,6 @@ test "a right click, or a finger that scrolls, paints nothing" {
   expect tab.is_disabled("Undo")
 }
 
-test "the film is still there after a reload" {
-  tab = open_film(plan_of(["W.."]))
-  tab.click(cell(0, 2))
-  tab.reload()
-  expect row(tab, 0) == "SW H WF"
-}
-
 test "another tab's change ends this tab's stroke, and can't be undone from here" {
   tab = open_film(plan_of(["....."]))
   other = open_tab("/")
@@ -94,22 +87,4 @@ test "another tab's change ends this tab's stroke, and can't be undone from here
   tab.pointer_up()
   expect row(tab, 0) == "SW H H H WF" and row(other, 0) == "SW H H H WF"
   expect tab.is_disabled("Undo")
-}
-
-test "painting goes on when the browser can't save" {
-  tab = open_film(plan_of(["W.."]))
-  tab.set_storage_full(true)
-  tab.click(cell(0, 2))
-  expect row(tab, 0) == "SW H WF"
-  tab.click(cell(0, 1))
-  expect row(tab, 0) == "SW W WF"
-}
-
-test "the page says when what was saved can't be read" {
-  tab = open_tab("/")
-  tab.store(:unsent, "film", "nonsense")
-  tab.reload()
-  expect tab.is_visible("The film that was saved here can't be read, so this is the example.")
-  tab.click(cell(0, 2))
-  expect row(tab, 0).starts_with("SW W W") and tab.stored(:unsent, "film.unread") == "nonsense"
 }
