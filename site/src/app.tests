@@ -57,7 +57,7 @@ test "no sequence of clicks and keys makes the page panic" {
   simulate(only: [], () => open_film(plan_of(["W.UW", "UW.W"], pinned: [1])).run_random_steps(40))
 }
 
-test "nor does one on a film with rules of order" {
+test "no sequence of clicks and keys makes the page panic on a film with rules of order" {
   set_time_limit(10m)
   film = with_closure(with_links(with_nights(plan_of(["W.UW", "UW.W"]), [3]), [(0, 2)]), 1, 3, 4)
   simulate(only: [], () => open_film(film).run_random_steps(40))

@@ -129,8 +129,18 @@ fn expect_cheapest(plan: Plan) {
   expect cheapest_order(plan)?.hold_cents == costs.min()
 }
 
-test "it agrees with trying every order" (sketch: Sketch) { expect_cheapest(sketch.plan()) }
+test "the exact solver agrees with trying every order" (sketch: Sketch) {
+  expect_cheapest(sketch.plan())
+}
 
-test "it does with dark days too" (film: SpreadSketch) { expect_cheapest(film.plan()) }
+test "the exact solver agrees with trying every order on films with dark days" (
+  film: SpreadSketch,
+) {
+  expect_cheapest(film.plan())
+}
 
-test "it does with rules of order too" (film: RuledSketch) { expect_cheapest(film.plan()) }
+test "the exact solver agrees with trying every order on films with rules of order" (
+  film: RuledSketch,
+) {
+  expect_cheapest(film.plan())
+}

@@ -24,7 +24,7 @@ test "marking a working date as unavailable offers to move that day" {
   expect day_order(tab) == "0 1 2 3" and tab.count(css(".cell .unavailable")) == 0
 }
 
-test "declining leaves the film as it was" {
+test "declining an offer of room leaves the film as it was" {
   tab = open_film(plan_of(["W.U"]))
   tab.click(cell(0, 2))
   expect tab.texts(css("#effect")) == ["Moving them also saves $100."]

@@ -33,7 +33,7 @@ test "dark days are held unless the gap meets the actor's terms, and every figur
   ]
 }
 
-test "the CSV and the printout have the same column and the same costs" {
+test "the CSV and the printout have the chart's column of dark days, and its costs" {
   tab = open_four_terms()
   choose(tab, "Export the chart as CSV")
   expect csv_lines(tab) == [
@@ -66,7 +66,7 @@ test "a day that's removed from the example leaves a dark day" {
   expect tab.texts(css(".by-date td"))[7] == "3.7K"
 }
 
-test "another working day adds a dark one, through Undo, a reload and a file" {
+test "a longer working week adds a dark day, through Undo, a reload and a file" {
   tab = open_film(plan_on([4, 9], ["WW"], day_rate: 1000))
   expect (headings(tab)[1], cost(tab)) == ("2 dark days, Fri Mar 5", "$4,000")
   choose(tab, "Title and dates…")
@@ -100,7 +100,7 @@ test "the search moves calls to one side of the dark days" {
   expect headings(tab)[2..] == ["2 dark days, Wed Mar 3", "0, Fri Mar 5"]
 }
 
-test "the price of making room includes them" {
+test "the price of making room includes dark days" {
   var film = plan_on([1, 2, 5], ["WW."], day_rate: 1000)
   film.days[0].is_pinned = true
   tab = open_film(film)

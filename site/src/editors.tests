@@ -19,7 +19,7 @@ test "a cast list that's being typed outlasts a click beside its dialog" {
   expect tab.value("Cast, one to a line") == "Ada\nBo"
 }
 
-test "it outlasts a change in another tab too" {
+test "a cast list that's being typed outlasts a change in another tab" {
   tab = open_film(plan_of(["W.."]))
   choose(tab, "New film…")
   tab.type("Cast, one to a line", "Ada\nBo")
@@ -27,7 +27,7 @@ test "it outlasts a change in another tab too" {
   expect tab.value("Cast, one to a line") == "Ada\nBo"
 }
 
-test "every form keeps what's typed through both, and then saves it" {
+test "every form keeps what's typed through a click outside and another tab's edit, and saves it" {
   set_time_limit(3m)
   for opener in [
     "Add actor", "Edit Actor 0", "Add day", "Edit 0", "Title and dates…", "New film…",

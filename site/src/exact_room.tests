@@ -1,7 +1,9 @@
 import ./example
 import ./helpers { RuledSketch, count_moves, every_order, is_shootable, plan_of, with_links }
 
-test "it moves as few days as any order that can be shot, if there is one" (film: RuledSketch) {
+test "room is made by moving as few days as any order that can be shot, if there is one" (
+  film: RuledSketch,
+) {
   plan = film.plan()
   fewest = every_order(plan.days.size).filter(it => is_shootable(plan, it)).map(count_moves).min()
   match fewest_moves(plan, none) {
@@ -10,7 +12,7 @@ test "it moves as few days as any order that can be shot, if there is one" (film
   }
 }
 
-test "of two orders that move as many days, it takes the one that moves them less far" {
+test "of two orders that move as many days, room is made by the one that moves them less far" {
   expect fewest_moves(with_links(plan_of(["......"], pinned: [2]), [(2, 1)]), none)
     == :found([0, 3, 2, 1, 4, 5])
 }

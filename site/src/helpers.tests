@@ -33,13 +33,18 @@ pub fn plan_of(rows: [Str], pinned: [Int] = []) -> Plan {
 // The same, with the days on these dates in March.
 pub fn plan_on(dates: [Int], rows: [Str], day_rate: Rate = 100) -> Plan {
   plan = plan_of(rows)
-  Plan { ..plan, dates: dates.map(march), cast: plan.cast.map(actor => Actor { ..actor, day_rate }) }
+  Plan {
+    ..plan,
+    dates: dates.map(march),
+    cast: plan.cast.map(actor => Actor { ..actor, day_rate }),
+  }
 }
 
 // A film with these days on these dates in March, whose actors cost $1,000 a day. `cast` names the
 // actors of its rows.
 pub fn named_film(days: [Str], dates: [Int], rows: [Str] = [], cast: [Str] = []) -> Plan {
-  var plan = plan_on(dates, if rows.is_empty() { [".".repeat(days.size)[..]] } else { rows }, day_rate: 1000)
+  var plan =
+    plan_on(dates, if rows.is_empty() { [".".repeat(days.size)[..]] } else { rows }, day_rate: 1000)
   for slot, name in days { plan.days[slot].name = name }
   for line, name in cast { plan.cast[line].name = name }
   plan

@@ -141,20 +141,20 @@ test "a pin stops the slip" {
   expect_refused(film, "“Shop” is pinned to its date.")
 }
 
-test "so does someone who's unavailable, though another order would suit them" {
+test "someone who's unavailable stops the slip, though another order would suit them" {
   var film = park_shop_bank([1, 2, 3])
   film.cast[0].unavailable = [march(4)]
   expect_refused(film, "That would put “Bank” on Thu Mar 4, when Ann is unavailable.")
 }
 
-test "so does a closed date" {
+test "a closed date stops the slip" {
   expect_refused(
     with_closure(park_shop_bank([1, 2, 3]), 1, 3, 3),
     "That would put “Shop” on Wed Mar 3, which is one of its closed dates.",
   )
 }
 
-test "so does a night that would lose its rest" {
+test "a night that would lose its rest stops the slip" {
   expect_refused(
     with_nights(park_shop_bank([4, 5, 8]), [1]),
     "That would put the day shoot “Bank” on Tue Mar 9, with no rest after the night shoot “Shop” on Mon Mar 8.",
@@ -195,7 +195,7 @@ test "there's no notice of a slip that's dropped for another tab's save" {
   expect tab.stored(:unsent, "film") == stored_text(unheard)
 }
 
-test "there's still a notice when the browser can't save" {
+test "a lost date gets its notice even when the browser can't save" {
   tab = open_film(park_shop_bank([1, 2, 3]))
   tab.set_storage_full(true)
   lose(tab, "Shop")

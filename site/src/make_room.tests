@@ -18,7 +18,7 @@ test "three days go round when no two can trade" {
   expect find_order(plan_of(["!.U", "UW."])) == [2, 0, 1]
 }
 
-test "the obstacle is named" {
+test "a plan that has no order fails with the pin or the crowded days at fault" {
   expect find_order(plan_of([".!."], pinned: [1])) fails Obstacle.pinned(1)
   expect find_order(plan_of(["U!U"])) fails Obstacle.crowded([1], [])
   expect find_order(plan_of(["W!U"])) fails Obstacle.crowded([0, 1], [0])
@@ -75,7 +75,7 @@ test "a crowded film of 40 days gets an order, or an obstacle that's real" (seed
   }
 }
 
-test "with rules of order too, room is offered just when there is some" (film: RuledSketch) {
+test "with rules of order, room is offered just when there is some" (film: RuledSketch) {
   plan = film.plan()
   match remedy_for(plan) {
     :reorder(revision) => expect is_shootable(plan, revision.order)
@@ -95,7 +95,7 @@ fn hopeless(size: Size, pinned: [Int]) -> Plan {
   with_links(plan_of([".".repeat(size)], pinned: pinned + [size - 1]), [(size - 1, 0)])
 }
 
-test "with 12 unpinned days it's sure that there's no order, and with many more it gives up" {
+test "making room is sure that 12 unpinned days have no order, and gives up on many more" {
   set_time_limit(2m)
   expect remedy_for(hopeless(200, List.filled_by(187, at => 6 + at))) == :impossible(:sequence)
   expect remedy_for(hopeless(40, [])) == :not_found

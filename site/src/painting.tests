@@ -42,7 +42,7 @@ test "Escape abandons a stroke" {
   expect row(tab, 0) == ". . . . ." and tab.is_disabled("Undo")
 }
 
-test "the other brush marks dates as unavailable" {
+test "the Unavailable brush marks dates as unavailable" {
   tab = open_film(plan_of(["W..W."]))
   tab.click("Unavailable")
   tab.drag(cell(0, 1), cell(0, 2))

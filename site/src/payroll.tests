@@ -54,7 +54,9 @@ test "whatever the week and the dates, each actor's figures are the calendar's" 
   }
 }
 
-test "so are the totals, the waits, the CSV and the search's score" (film: SpreadSketch) {
+test "the totals, the waits, the CSV and the search's score agree with the calendar" (
+  film: SpreadSketch,
+) {
   plan = film.plan()
   chart = Chart.of(plan)
   waiting = plan.cast.sum(actor => hold_pay(plan, actor))
@@ -66,7 +68,7 @@ test "so are the totals, the waits, the CSV and the search's score" (film: Sprea
     == waiting.units
 }
 
-test "so is what any new order saves" (film: SpreadSketch, choice: u16) {
+test "what any new order saves agrees with the calendar" (film: SpreadSketch, choice: u16) {
   plan = film.plan()
   revisions = every_order(plan.days.size).filter_map(order => Revision.of(plan, order))
   if revisions.is_empty() { return }
@@ -74,7 +76,7 @@ test "so is what any new order saves" (film: SpreadSketch, choice: u16) {
   expect revision.saving == payroll(plan) - payroll(revision.after.plan)
 }
 
-test "so is what losing a date costs" (film: SpreadSketch) {
+test "what losing a date costs agrees with the calendar" (film: SpreadSketch) {
   plan = film.plan()
   for slot in 0..plan.days.size {
     slipped = without_date(plan, slot) catch _ { continue }

@@ -31,7 +31,7 @@ test "the pay sheet shows hold pay and totals with no sideways scrolling" {
   expect not tab.overflows_horizontally(css("html"))
 }
 
-test "it does so for a long name and the highest rate" {
+test "the pay sheet fits a phone with a long name and the highest rate" {
   var film = plan_on([1, 31], ["WW"], day_rate: 999_999.99)
   film.cast[0].name = "Maximiliana Featherstonehaugh-Cholmondeley of Auchtermuchty"
   tab = on_phone(open_film(film))
@@ -39,7 +39,7 @@ test "it does so for a long name and the highest rate" {
   expect fits(tab, css("#pay-sheet tbody td"), css("#pay-sheet"))
 }
 
-test "it has a card for everyone in a large cast" {
+test "on a phone, the pay sheet has a card for everyone in a large cast" {
   tab = on_phone(open_film(tangled_film(6, 40, 1)))
   expect tab.count(css("#pay-sheet tbody b")) == 40
 }

@@ -52,7 +52,7 @@ test "a proposal is dropped when another tab changes the film" {
   expect not tab.is_visible("Keep this order") and row(tab, 1) == "SW H W H WF"
 }
 
-test "the page says when it found nothing, until the film changes" {
+test "the page says when a search found nothing, until the film changes" {
   tab = open_film(plan_of(["WUW"]))
   run_search(tab)
   expect tab.has_text(css(".search"), "The search found no cheaper order.")

@@ -10,7 +10,7 @@ fn moves_offered(plan: Plan) -> Int? {
   count_moves(revision.order)
 }
 
-test "on scrambled films of 14 unpinned days it moves as few as any order does" {
+test "on scrambled films of 14 unpinned days, making room moves as few as any order does" {
   set_time_limit(3m)
   for strictness in strictnesses {
     for seed in 0..4 {
@@ -22,7 +22,7 @@ test "on scrambled films of 14 unpinned days it moves as few as any order does" 
   }
 }
 
-test "it finds an order for scrambled films of up to 200 days, however strict their rules" {
+test "room is made in scrambled films of up to 200 days, however strict their rules" {
   set_time_limit(3m)
   for size in [24, 40, 80, 200] {
     for seed, strictness in strictnesses {
@@ -33,7 +33,7 @@ test "it finds an order for scrambled films of up to 200 days, however strict th
   }
 }
 
-test "where two trades have spoiled a long film's order, it moves no more than those four days" {
+test "where two trades have spoiled a long film's order, making room moves at most four days" {
   set_time_limit(3m)
   for size in [24, 40, 80, 200] {
     for seed, strictness in strictnesses {
@@ -47,7 +47,7 @@ test "where two trades have spoiled a long film's order, it moves no more than t
   }
 }
 
-test "it takes a whole chain of links past a pin, and gathers nights before the weekends" {
+test "making room takes a whole chain of links past a pin, and gathers nights before the weekends" {
   chain = List.filled_by(18, at => (at, at + 1)) + [(20, 0)]
   expect moves_offered(with_links(plan_of([".".repeat(40)], pinned: [20]), chain)) == 38
   expect moves_offered(with_nights(plan_of([".".repeat(40)]), List.filled_by(20, at => 2 * at)))

@@ -7,7 +7,7 @@ import ./reading { cost, day_order, has_rest, headings }
 
 with test_tabs
 
-test "it starts on for a new film and off for the example, and lasts through Undo and a reload" {
+test "rest starts on for a new film and off for the example, and lasts through Undo and a reload" {
   tab = open_tab("/")
   expect not has_rest(tab)
   choose(tab, "New film…")
@@ -21,7 +21,7 @@ test "it starts on for a new film and off for the example, and lasts through Und
   expect has_rest(tab)
 }
 
-test "ticking it offers room, and then no drag or new date puts a day straight after a night" {
+test "ticking rest offers room, and then no drag or new date puts a day straight after a night" {
   var film = with_nights(named_film(["Roof", "Park", "Shop"], [4, 5, 8]), [0])
   film.days[2].is_pinned = true
   tab = open_film(Plan { ..film, rests_after_nights: false })
@@ -78,7 +78,7 @@ test "a new setting or an added day waits for room" {
   expect day_order(tab) == "Park Shop Roof"
 }
 
-test "in the example it moves four days, and the search then reaches $38,850" {
+test "rest moves four days in the example, and the search then reaches $38,850" {
   set_time_limit(2m)
   tab = open_tab("/")
   toggle_rest(tab)

@@ -15,7 +15,7 @@ test "a score agrees with the chart of the same order" (sketch: Sketch, choice: 
     == chart.rows.any(row => row.cells.any(cell => cell.mark == :work and cell.is_unavailable))
 }
 
-test "it agrees on a film of 40 days too" (seed: u16) {
+test "a score agrees with the chart on a film of 40 days" (seed: u16) {
   plan = tangled_film(40, 16, seed)
   var order = List.filled_by(40, slot => slot), rng = random.new(seed)
   rng.shuffle(edit order)

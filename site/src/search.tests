@@ -21,24 +21,24 @@ fn revised_names(plan: Plan) -> Text? {
   search_fully(plan).map(found => day_names(found.after.plan))
 }
 
-test "there's nothing to offer when nothing can be saved" {
+test "the search offers nothing when nothing can be saved" {
   expect search_fully(plan_of([""])) is none
   expect search_fully(plan_of(["WW.."])) is none
   expect search_fully(plan_of(["W.W"], pinned: [0, 2])) is none
   expect search_fully(plan_of(["WUW"])) is none
 }
 
-test "it moves no more days than it has to" {
+test "the search moves no more days than it has to" {
   expect revised_names(plan_of(["W.W...", "....WW"], pinned: [0])) == "021345"
 }
 
-test "it pushes calls apart when that earns a release" {
+test "the search pushes calls apart when that earns a release" {
   var plan = plan_of(["WUWU."], pinned: [0])
   plan.cast[0].release = :shooting_days(3)
   expect revised_names(plan) == "01432"
 }
 
-test "it reaches an order that no single swap leads to" {
+test "the search reaches an order that no single swap leads to" {
   // Each day can only stay or move one date on, so all four have to go round together.
   plan = plan_of(["W.UU", "UW.U", "UUW.", ".UUW", "W..W"])
   expect revised_names(plan) == "3012"
@@ -51,17 +51,21 @@ fn expect_best_of_every_order(drawn: Plan) {
   expect (search_fully(plan)?.saving else 0) == savings.max()
 }
 
-test "on a small film it finds the cheapest order there is" (sketch: Sketch) {
+test "on a small film, the search finds the cheapest order" (sketch: Sketch) {
   set_time_limit(2m)
   expect_best_of_every_order(sketch.plan())
 }
 
-test "it does whatever the week and the dates" (film: SpreadSketch) {
+test "whatever the week and the dates, the search finds a small film's cheapest order" (
+  film: SpreadSketch,
+) {
   set_time_limit(2m)
   expect_best_of_every_order(film.plan())
 }
 
-test "it does whatever the rules of order" (film: RuledSketch) {
+test "whatever the rules of order, the search finds a small film's cheapest order" (
+  film: RuledSketch,
+) {
   set_time_limit(2m)
   expect_best_of_every_order(film.plan())
 }
@@ -72,14 +76,14 @@ fn hold_cents_left(plan: Plan, seed: Int) -> Int {
   hold_cents(search_fully(plan, seed)?.after.plan else plan)
 }
 
-test "on the example it finds the cheapest order there is" {
+test "on the example, the search finds the cheapest order" {
   set_time_limit(5m)
   plan = example.schedule().plan
   expect cheapest_order(plan)?.hold_cents == 615_000
   for seed in 0..5 { expect hold_cents_left(plan, seed) == 615_000 }
 }
 
-test "on films of 16 days it finds the cheapest order there is" {
+test "on films of 16 days, the search finds the cheapest order" {
   set_time_limit(2m)
   for seed in 0..15 {
     film = short_film(16, seed)
@@ -87,7 +91,7 @@ test "on films of 16 days it finds the cheapest order there is" {
   }
 }
 
-test "on films of 30 days in two stories it finds the cheapest order there is" {
+test "on films of 30 days in two stories, the search finds the cheapest order" {
   set_time_limit(2m)
   for seed in 0..8 {
     film = long_film(2, 15, seed)
@@ -96,7 +100,7 @@ test "on films of 30 days in two stories it finds the cheapest order there is" {
 }
 
 // It missed the cheapest order on 2 of the first 40 of these films.
-test "on films of 40 days in four stories it mostly finds the cheapest order, and is never far off" {
+test "on 40 days in four stories, the search mostly finds the cheapest order, and is always close" {
   set_time_limit(3m)
   var misses = 0
   for seed in 0..12 {
@@ -123,7 +127,7 @@ const records = [
   Record { days: 40, actors: 16, seed: 3, start: 196_150, best: 91_750 },
 ]
 
-test "on films of 30 and 40 days with tangled casts it comes close to the best orders known" {
+test "on 30 and 40 days with tangled casts, the search comes close to the best orders known" {
   set_time_limit(3m)
   var total_cents = 0
   for record in records {
@@ -139,7 +143,7 @@ test "on films of 30 and 40 days with tangled casts it comes close to the best o
   expect total_cents <= 103 * records.sum(record => record.best)
 }
 
-test "it finds a saving when the cast is often unavailable" {
+test "the search finds a saving when the cast is often unavailable" {
   set_time_limit(2m)
   plan = with_absences(tangled_film(40, 16, 1), 40, 5)
 
@@ -162,7 +166,7 @@ fn best_trade_cents(plan: Plan) -> Int {
   most
 }
 
-test "however busy the cast is, no trade of two days beats the order that it ends with" {
+test "however busy the cast is, no trade of two days beats the search's order" {
   set_time_limit(5m)
   for percent in 0..=90 by 10 {
     plan = with_absences(tangled_film(36, 14, percent), percent, 1)
@@ -171,7 +175,7 @@ test "however busy the cast is, no trade of two days beats the order that it end
   }
 }
 
-test "on films of 20 days with busy casts it finds the cheapest order there is" {
+test "on films of 20 days with busy casts, the search finds the cheapest order" {
   set_time_limit(5m)
   for seed in 0..12 {
     plan = with_absences(tangled_film(20, 10, seed), 40 + 3 * seed, seed)
@@ -184,7 +188,7 @@ test "a star's one day doesn't spoil the search for everyone else" {
   expect hold_cents_left(with_player(example.schedule().plan, 100_000, [3]), 1) == 615_000
 }
 
-test "whatever one actor is paid, from a cent to the most allowed, it finds the cheapest order" {
+test "the search finds the cheapest order with one rate from a cent to the most allowed" {
   set_time_limit(5m)
   for power in 0..=8 {
     plan = with_player(tangled_film(16, 8, power), Money.units(10.pow(power)), [1, 5, 9, 13])
@@ -193,7 +197,7 @@ test "whatever one actor is paid, from a cent to the most allowed, it finds the 
 }
 
 // With up to 20 dark days before every date, it missed the cheapest order on 2 of 20 such films.
-test "on films of 16 days with short breaks or a long one it finds the cheapest order there is" {
+test "on films of 16 days with short breaks or a long one, the search finds the cheapest order" {
   set_time_limit(5m)
   for (percent, longest) in [(20, 2), (100, 4), (15, 20), (10, 260)] {
     for seed in 0..4 {
@@ -204,7 +208,7 @@ test "on films of 16 days with short breaks or a long one it finds the cheapest 
   }
 }
 
-test "with dark days and a busy cast, no trade of two days beats the order that it ends with" {
+test "with dark days and a busy cast, no trade of two days beats the search's order" {
   set_time_limit(5m)
   for seed, longest in [1, 4, 20, 260] {
     plan = with_dark_days(with_absences(tangled_film(36, 14, seed), 30, 1), 20, longest, seed)
@@ -219,7 +223,7 @@ fn with_room(plan: Plan) -> Plan {
 }
 
 // The example's work costs $31,550, so these are the ticket's $38,850 and $42,800.
-test "on the example with rules of order it finds the cheapest order there is" {
+test "on the example with rules of order, the search finds the cheapest order" {
   set_time_limit(5m)
   rested = Plan { ..example.schedule().plan, rests_after_nights: true }
   linked = with_links(with_closure(rested, 3, 8, 24), [(2, 11), (11, 17)])
@@ -229,7 +233,7 @@ test "on the example with rules of order it finds the cheapest order there is" {
   }
 }
 
-test "on films of 16 days with rules of order, loose or strict, it finds the cheapest order there is" {
+test "on films of 16 days with loose or strict rules, the search finds the cheapest order" {
   set_time_limit(5m)
   for strictness in strictnesses {
     for seed in 0..3 {
@@ -240,7 +244,7 @@ test "on films of 16 days with rules of order, loose or strict, it finds the che
   }
 }
 
-test "on films of 36 days with rules, each order that it shows can be shot, and no trade beats the last" {
+test "on 36 days with rules, each of the search's orders can be shot, and no trade beats its last" {
   set_time_limit(5m)
   for seed, strictness in strictnesses {
     plan = with_rules(tangled_film(36, 14, seed), strictness, seed)

@@ -59,12 +59,12 @@ fn by_button(plan: Plan, slot: Int) -> Plan? {
   without_date(plan, slot) catch _ { return none }
 }
 
-test "whatever the week and the dates, it's the same as by hand" (film: SpreadSketch) {
+test "whatever the week and the dates, a slip is the same as by hand" (film: SpreadSketch) {
   plan = film.plan()
   for slot in 0..plan.days.size { expect by_button(plan, slot) == by_hand(plan, slot) }
 }
 
-test "and whatever the rules of order" (film: RuledSketch) {
+test "whatever the rules of order, a slip is the same as by hand" (film: RuledSketch) {
   plan = film.plan()
   for slot in 0..plan.days.size { expect by_button(plan, slot) == by_hand(plan, slot) }
 }

@@ -31,7 +31,7 @@ test "a day that's typed but not picked stops Save, until it's picked" {
   expect listed_rules(tab) == ["Galley is shot after Harbor"]
 }
 
-test "or until the field is cleared" {
+test "a day that's typed but not picked stops Save, until the field is cleared" {
   tab = open_refused_form()
   tab.type("Shoot after", "")
   tab.click("Save")
