@@ -1,7 +1,7 @@
 import json
 import test_tabs { css, open_tab }
 import ./acting { cell, open_film, open_text }
-import ./helpers { plan_of, with_closure, with_links }
+import ./helpers { named_film, plan_of, with_closure, with_links }
 import ./plan { Plan }
 import ./reading { cost, day_order, row }
 
@@ -41,6 +41,72 @@ test "a change that no order allows is refused, with the reason" {
   expect tab.has_text(css("#obstacle"), "“0”, “1”, and “2” need 3 dates")
   expect tab.has_text(css("#obstacle"), "can only make Mon Mar 1 and Tue Mar 2.")
   expect not tab.is_visible("Move the days")
+}
+
+test "the first four clashes are listed, and the rest are counted" {
+  tab = open_tab("/")
+  tab.click("Unavailable")
+  tab.drag(cell(0, 0), cell(0, 8))
+  expect tab.texts(css("dialog h2, .clash, #obstacle")) == [
+    "No order of the days allows that",
+    "Nora Vale can't make Mon Mar 1, when “Harbor” is shot.",
+    "Nora Vale can't make Tue Mar 2, when “Kitchen” is shot.",
+    "Nora Vale can't make Thu Mar 4, when “Schoolhouse” is shot.",
+    "Nora Vale can't make Mon Mar 8, when “Cliff path” is shot.",
+    "And 2 more.",
+    "“Ferry” is pinned to that date. Unpin it, and try again.",
+  ]
+  tab.click("Cancel my change")
+  expect cost(tab) == "$69,925" and tab.is_disabled("Undo")
+}
+
+test "room that costs nothing says so, and a day that no date suits gets no offer" {
+  tab = open_film(named_film(["Park", "Shop"], [1, 2], rows: ["W."], cast: ["Ann"]))
+  tab.click("Unavailable")
+  tab.click(cell(0, 0))
+  expect tab.texts(css(".moves li")) == ["Shop Tue Mar 2 → Mon Mar 1", "Park Mon Mar 1 → Tue Mar 2"]
+  expect tab.texts(css("#effect")) == ["Moving them costs nothing."]
+  tab.click("Move the days")
+  expect (day_order(tab), cost(tab)) == ("Shop Park", "$1,000")
+
+  tab.click(cell(0, 1))
+  expect not tab.is_visible("Move the days")
+  expect tab.texts(css("#obstacle")) == [
+    "No unpinned date suits everyone in “Park”. Free up a date, unpin a day or add one, and try again.",
+  ]
+}
+
+test "dropping a rule is among the ways out just when a rule may be in the way" {
+  set_time_limit(2m)
+  for_casts = "Free up a date, unpin a day or add one, and try again."
+  for_rules = "Drop a rule, free up a date, unpin a day or add one, and try again."
+  tab = open_tab("/")
+  for (film, reason) in [
+    (
+      with_closure(plan_of(["W!U"]), 2, 9, 9),
+      "“0” and “1” need 2 dates, and of the unpinned ones their casts can only make Mon Mar 1. {for_casts}",
+    ),
+    (
+      with_closure(plan_of(["W!U"]), 0, 9, 9),
+      "“0” and “1” need 2 dates, and of the unpinned ones their closed dates and casts leave only Mon Mar 1. {for_rules}",
+    ),
+    (
+      with_closure(plan_of([".."]), 0, 1, 2),
+      "Every unpinned date is closed to “0”, or doesn't suit its cast. {for_rules}",
+    ),
+    (
+      with_links(plan_of(["..."], pinned: [2]), [(2, 0)]),
+      "No order keeps all the rules, with the pins and everyone's availability. {for_rules}",
+    ),
+    (
+      with_links(plan_of([".".repeat(40)], pinned: [39]), [(39, 0)]),
+      "There may be one, but there are too many to try them all. {for_rules}",
+    ),
+  ] {
+    open_text(tab, json.encode(film))
+    expect tab.texts(css("#obstacle")) == [reason]
+    tab.click("Cancel my change")
+  }
 }
 
 test "the offer is withdrawn when another tab changes the film" {

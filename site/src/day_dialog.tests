@@ -1,7 +1,7 @@
 import test_tabs { css, open_tab }
-import ./acting { open_film, run_search, set_date }
-import ./helpers { plan_of }
-import ./reading { day_order, headings, row }
+import ./acting { open_film, pick, run_search, set_after, set_date }
+import ./helpers { named_film, plan_of }
+import ./reading { alerts, cost, day_order, headings, listed_rules, row }
 
 with test_tabs
 
@@ -64,4 +64,61 @@ test "a day's dialog closes when another tab removes that day" {
   other.click("Edit 2")
   other.click("Remove this day")
   expect day_order(tab) == "0 1" and not tab.is_visible("Save")
+}
+
+test "a day's form gives one problem at a time, from the top, and each stays until the next Save" {
+  tab = open_tab("/")
+  tab.click("Edit Kitchen")
+  tab.type("Name", "")
+  tab.type("Date", "")
+  tab.click("Add closed dates")
+  tab.type("Shoot after", "Harb")
+  tab.click("Save")
+  expect alerts(tab) == ["Enter a name, such as the day's main set."]
+  tab.type("Name", "Galley")
+  expect alerts(tab) == ["Enter a name, such as the day's main set."]
+  tab.click("Save")
+  expect alerts(tab) == ["Enter a date."]
+  tab.type("Date", "2027-03-02")
+  tab.click("Save")
+  expect alerts(tab) == ["Enter the first date of each closed range, or remove it."]
+  tab.click("Remove range 1")
+  tab.click("Save")
+  expect alerts(tab) == ["Pick the day from the list in “Shoot after”, or clear the field."]
+  tab.type("Shoot after", "")
+  tab.click("Save")
+  expect headings(tab)[1] == "Galley, Tue Mar 2" and not tab.is_visible("Save")
+  expect listed_rules(tab) == [] and cost(tab) == "$69,925"
+}
+
+test "a loop is named as soon as it's picked, and a Save that it stops doesn't name it again" {
+  tab = open_tab("/")
+  set_after(tab, "Kitchen", "Harbor, Mon Mar 1")
+  tab.click("Edit Harbor")
+  tab.type("Name", "")
+  pick(tab, "Kitchen, Tue Mar 2")
+  makes_a_loop: Text = "That can't be saved, since it makes a loop: “Harbor” is shot after “Kitchen”, which is after “Harbor”."
+  expect alerts(tab) == [makes_a_loop]
+  tab.click("Save")
+  expect alerts(tab) == [makes_a_loop, "Enter a name, such as the day's main set."]
+  tab.type("Name", "Quay")
+  tab.click("Save")
+  expect alerts(tab) == [makes_a_loop] and tab.value("Name") == "Quay"
+
+  tab.click(css(".chip-remove"))
+  expect alerts(tab) == [] and day_order(tab).starts_with("Harbor Kitchen")
+}
+
+test "removing the only day leaves a film with none, on the page and on paper, until Undo" {
+  tab = open_film(named_film(["Park"], [1], rows: ["W"], cast: ["Ann"]))
+  tab.click("Edit Park")
+  tab.click("Remove this day")
+  expect cost(tab) == "$0"
+  expect tab.is_visible("There are no shooting days yet. Add a day to start painting.")
+  tab.set_printing(true)
+  expect tab.texts(css(".printout header p"))
+    == ["No shooting days", "Cast cost $0, of which holds are $0"]
+  tab.set_printing(false)
+  tab.click("Undo")
+  expect (day_order(tab), cost(tab)) == ("Park", "$1,000")
 }

@@ -1,7 +1,7 @@
 import test_tabs { css, open_tab }
 import ./acting { cell, choose, open_film, set_date }
 import ./helpers { plan_of, plan_on }
-import ./reading { cost, day_order, figures, headings, ticked_week }
+import ./reading { alerts, cost, day_order, figures, headings, ticked_week }
 
 with test_tabs
 
@@ -43,6 +43,29 @@ test "a new film needs a title, a date and a working week, but no cast" {
   tab.type("First date", "2027-06-04")
   tab.click("Start")
   expect tab.is_visible("There's nobody in the cast yet. Add an actor to start painting.")
+}
+
+test "a new film needs a number of days that the calendar has room for, and a rate for any cast" {
+  tab = open_tab("/")
+  choose(tab, "New film…")
+  tab.type("Title", "Orchard")
+  tab.type("Cast, one to a line", "Ada")
+  tab.type("First date", "9999-12-27")
+  tab.type("Shooting days", "")
+  tab.type("Starting day rate", "")
+  tab.click("Start")
+  expect alerts(tab) == ["Enter the number of shooting days."]
+  tab.type("Shooting days", "10")
+  tab.click("Start")
+  expect alerts(tab) == ["Choose an earlier first date."]
+  tab.type("First date", "2027-03-01")
+  tab.click("Start")
+  expect alerts(tab) == ["Enter a day rate for the cast to start with."]
+  tab.type("Cast, one to a line", "")
+  tab.click("Start")
+  dates = tab.texts(css(".date"))
+  expect (dates.size, dates[0], dates[9]) == (10, "Mon Mar 1", "Fri Mar 12")
+  expect tab.texts(css("h1")) == ["Orchard"] and tab.count(css(".actor")) == 0
 }
 
 test "renaming a film leaves its dates alone" {

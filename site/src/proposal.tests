@@ -1,6 +1,6 @@
 import test_tabs { BrowserTab, becomes_true, css, open_tab, wait }
 import ./acting { cell, open_film, run_search, search_button }
-import ./helpers { plan_of }
+import ./helpers { named_film, plan_of, with_links }
 import ./reading { cost, day_order, figures, row }
 
 with test_tabs
@@ -46,6 +46,20 @@ test "a proposal can't be painted on, pinned or edited" {
   expect row(tab, 1) == "SW H H H WF" and tab.is_disabled("Undo")
 }
 
+test "a click on the chart during a search is refused, and the search goes on to its end" {
+  set_time_limit(2m)
+  tab = open_tab("/")
+  before = tab.texts(css("#board .cell"))
+  tab.click(search_button)
+  tab.click(cell(7, 17))
+  expect tab.is_visible("Stop the search before you change the chart.") and tab.is_visible("Stop")
+  wait(5s)
+  expect cost(tab) == "$37,700"
+  tab.click("Discard")
+  expect cost(tab) == "$69,925" and tab.texts(css("#board .cell")) == before
+  expect tab.is_disabled("Undo")
+}
+
 test "a proposal is dropped when another tab changes the film" {
   tab = open_and_search()
   open_tab("/").click(cell(1, 2))
@@ -59,6 +73,18 @@ test "the page says when a search found nothing, until the film changes" {
   tab.click(cell(0, 2))
   expect tab.has_text(css(".search"), "Nobody is paid to wait")
   expect tab.is_disabled(search_button)
+}
+
+test "in a film with rules of order, the search's panel speaks of them before and after" {
+  film = named_film(["Park", "Shop", "Bank"], [1, 2, 3], rows: ["W.W"], cast: ["Ann"])
+  tab = open_film(with_links(film, [(0, 1), (1, 2)]))
+  expect cost(tab) == "$3,000"
+  expect tab.texts(css(".search .words"))
+    == ["The search keeps the rules of order, the pins and everyone's availability."]
+  run_search(tab)
+  expect tab.texts(css(".search .words")) == [
+    "The search found no cheaper order. Fewer pins, fewer rules or shorter release terms may allow one.",
+  ]
 }
 
 test "a search that's stopped offers the best order so far" {

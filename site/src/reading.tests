@@ -50,3 +50,6 @@ pub fn printed_rules(tab: BrowserTab) -> List<Text> {
   tab.set_printing(false)
   found
 }
+
+// What the open form says is wrong, from top to bottom.
+pub fn alerts(tab: BrowserTab) -> List<Text> { tab.texts(css("dialog .alert")) }

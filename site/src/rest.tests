@@ -3,7 +3,7 @@ import test_tabs { css, open_tab }
 import ./acting { carry, cell, choose, open_film, run_search, set_date, toggle_rest }
 import ./helpers { named_film, with_nights }
 import ./plan { Plan }
-import ./reading { cost, day_order, has_rest, headings }
+import ./reading { alerts, cost, day_order, has_rest, headings }
 
 with test_tabs
 
@@ -37,7 +37,7 @@ test "ticking rest offers room, and then no drag or new date puts a day straight
 
   tab.click("Pin Shop")
   set_date(tab, "Shop", "2027-03-06")
-  expect tab.texts(css("dialog .alert")) == [
+  expect alerts(tab) == [
     "That would put the day shoot “Shop” on Sat Mar 6, with no rest after the night shoot “Roof” on Fri Mar 5.",
   ]
   tab.type("Setting", "Int. night")

@@ -5,7 +5,7 @@ import ./acting {
   toggle_rest,
 }
 import ./helpers { named_film, with_closure, with_links, with_nights }
-import ./reading { cost, day_order, headings, listed_rules, printed_rules }
+import ./reading { alerts, cost, day_order, headings, listed_rules, printed_rules }
 
 with test_tabs
 
@@ -32,7 +32,7 @@ test "links hold the search back, can't make a loop, and go with a day that's re
   expect tab.has_text(css(".search"), "found no cheaper order") and cost(tab) == "$4,000"
 
   set_after(tab, "Long hair", "Short hair, Wed Mar 3")
-  expect tab.texts(css("dialog .alert")) == [
+  expect alerts(tab) == [
     "That can't be saved, since it makes a loop: “Long hair” is shot after “Short hair”, which is after “Barber”, which is after “Long hair”.",
   ]
   tab.click("Cancel")
@@ -51,7 +51,7 @@ test "links hold the search back, can't make a loop, and go with a day that's re
 
 fn expect_fire_refused(tab: BrowserTab, leader: Str) {
   set_date(tab, "Fire", "2027-03-01")
-  expect tab.texts(css("dialog .alert"))
+  expect alerts(tab)
     == ["That would put “Fire” on Mon Mar 1, but it has to be shot after “{leader}” on Tue Mar 2."]
   tab.click("Cancel")
 }
