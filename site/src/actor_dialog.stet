@@ -2,7 +2,7 @@
 import unicode
 import ./casting
 import ./film
-import ./form_dialog { FormDialog }
+import ./form_dialog { FormDialog, Problem, open_form }
 import ./plan { Actor, GapLength, Rate, Release }
 
 const usual_gap = 10
@@ -36,16 +36,15 @@ pub view ActorDialog(actor: Actor?, on.close) {
   var hold_rate: Rate? = actor?.hold_rate
   var terms = split_release(actor?.release else :not_allowed).0
   var gap: GapLength? = split_release(actor?.release else :not_allowed).1
-  var problem = ""
 
-  fn refuse(reason: Str) { @problem = reason }
+  live form = open_form(on.close: on.close())
 
   fn save() {
     trimmed = unicode.trim(@name)
-    if trimmed.is_empty() { return refuse("Enter the actor's name.") }
-    rate = @day_rate else return refuse("Enter a day rate, even if it's 0.")
+    if trimmed.is_empty() { fail Problem.says("Enter the actor's name.") }
+    rate = @day_rate else fail Problem.says("Enter a day rate, even if it's 0.")
     release =
-      join_release(@terms, @gap) else return refuse("Enter the shortest gap that goes unpaid.")
+      join_release(@terms, @gap) else fail Problem.says("Enter the shortest gap that goes unpaid.")
     saved = Actor {
       id: actor?.id else casting.unused_id(film.plan),
       name: trimmed,
@@ -56,39 +55,31 @@ pub view ActorDialog(actor: Actor?, on.close) {
     }
 
     film.change(:save_actor(saved))
-    on.close()
   }
 
-  fn remove(id: Int) {
-    film.change(:remove_actor(id))
-    on.close()
-  }
+  fn remove(id: Int) { film.change(:remove_actor(id)) }
 
-  <FormDialog label="Actor" on.close={on.close()}>
-    <form class="stack" on.submit={save()}>
-      <h2>
-        if actor is none { "Add an actor" } else { "Rates and terms" }
-      </h2>
-      <label>"Name" <input autocomplete="off" value={edit @name}/></label>
-      <div class="pair">
-        <label>"Day rate" <input inputmode="decimal" value={edit @day_rate}/></label>
-        <label>
-          "Hold rate"
-          <input inputmode="decimal" placeholder="Same as the day rate" value={edit @hold_rate}/>
-        </label>
-      </div>
-      <ReleaseFields terms={edit @terms} gap={edit @gap}/>
-      if not @problem.is_empty() { <p class="alert danger" role="alert">{@problem}</p> }
-      <footer>
-        if actor is some(existing) {
-          <button type="button" class="ghost remove" on.click={remove(existing.id)}>
-            "Remove from the cast"
-          </button>
-        }
-        <button type="button" on.click={on.close()}>"Cancel"</button>
-        <button class="primary">"Save"</button>
-      </footer>
-    </form>
+  <FormDialog
+    form={@form}
+    label="Actor"
+    heading={if actor is none { "Add an actor" } else { "Rates and terms" }}
+    on.submit={@form.attempt(() => save())}
+  >
+    <label>"Name" <input autocomplete="off" value={edit @name}/></label>
+    <div class="pair">
+      <label>"Day rate" <input inputmode="decimal" value={edit @day_rate}/></label>
+      <label>
+        "Hold rate"
+        <input inputmode="decimal" placeholder="Same as the day rate" value={edit @hold_rate}/>
+      </label>
+    </div>
+    <ReleaseFields terms={edit @terms} gap={edit @gap}/>
+    view other_buttons() {
+      id = actor?.id else return
+      <button type="button" class="ghost remove" on.click={@form.attempt(() => remove(id))}>
+        "Remove from the cast"
+      </button>
+    }
   </FormDialog>
 }
 

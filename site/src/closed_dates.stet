@@ -1,12 +1,11 @@
 // The part of a day's form that takes the ranges on which it can't be shot.
 import icons { Icon }
 import time { Date }
+import ./form_dialog { Problem }
 import ./plan { Closure }
 
 // A range as it stands while someone is filling it in.
 pub data Draft { key id: Int, first: Date? = none, last: Date? = none }
-
-pub type BadRange = no_first_date | backward
 
 pub fn drafts_of(closed: [Closure]) -> List<Draft> {
   List.filled_by(closed.size, id => Draft { id, first: closed[id].first, last: closed[id].last })
@@ -14,15 +13,13 @@ pub fn drafts_of(closed: [Closure]) -> List<Draft> {
 
 // A range with no last date is one date.
 pub fn Draft.closure(self) -> Closure {
-  first = @first else fail BadRange.no_first_date
+  first = @first else fail Problem.says("Enter the first date of each closed range, or remove it.")
   last = @last else first
-  if last < first { fail BadRange.backward }
-  Closure { first, last }
-}
+  if last < first {
+    fail Problem.says("A closed range can't end before it starts.")
+  }
 
-pub table advice(problem: BadRange) -> Str {
-  :no_first_date => "Enter the first date of each closed range, or remove it."
-  :backward      => "A closed range can't end before it starts."
+  Closure { first, last }
 }
 
 pub view ClosedDates(edit drafts: List<Draft>) {

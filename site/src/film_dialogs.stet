@@ -3,7 +3,7 @@ import locale
 import time { Date }
 import unicode
 import ./film
-import ./form_dialog { FormDialog }
+import ./form_dialog { FormDialog, Problem, open_form }
 import ./plan { Actor, Currency, Day, Plan, Rate, Week, usual_week }
 import ./week
 import ./words
@@ -19,33 +19,30 @@ data Basics {
   rests_after_nights: Bool,
 }
 
-// What to tell someone whose form can't be saved.
-data Problem { sentence: Text }
-
 fn Basics.checked_title(self) -> Text {
   title = unicode.trim(@title)
-  if title.is_empty() { fail Problem { sentence: "Enter the film's title." } }
+  if title.is_empty() { fail Problem.says("Enter the film's title.") }
   title
 }
 
 fn Basics.checked_week(self) -> Week {
-  Week.of(@weekdays) else fail Problem { sentence: "Choose at least one day of the week." }
+  Week.of(@weekdays) else fail Problem.says("Choose at least one day of the week.")
 }
 
 fn Basics.dates(self, count: Int) -> List<Date> {
-  start = @start else fail Problem { sentence: "Enter the first date." }
+  start = @start else fail Problem.says("Enter the first date.")
   week.lay_out(start, @checked_week(), count)
-    else fail Problem { sentence: "Choose an earlier first date." }
+    else fail Problem.says("Choose an earlier first date.")
 }
 
 fn new_plan(basics: Basics, count: DayCount?, names: Str, rate: Rate?) -> Plan {
   title = basics.checked_title()
-  dates = basics.dates(count else fail Problem { sentence: "Enter the number of shooting days." })
+  dates = basics.dates(count else fail Problem.says("Enter the number of shooting days."))
   var cast = List<Actor>()
   for line in names.lines() {
     name = unicode.trim(line)
     if name.is_empty() { continue }
-    day_rate = rate else fail Problem { sentence: "Enter a day rate for the cast to start with." }
+    day_rate = rate else fail Problem.says("Enter a day rate for the cast to start with.")
     cast.push(Actor { id: cast.size + 1, name, day_rate })
   }
 
@@ -73,36 +70,27 @@ pub view NewFilmDialog(on.close) {
   var count: DayCount? = 10
   var names = ""
   var rate: Rate? = 250
-  var problem = ""
 
-  fn start() {
-    plan = new_plan(@basics, @count, @names, @rate) catch found {
-      @problem = found.sentence
-      return
-    }
+  live form = open_form(on.close: on.close())
 
-    film.replace_with(plan)
-    on.close()
-  }
+  fn start() { film.replace_with(new_plan(@basics, @count, @names, @rate)) }
 
-  <FormDialog label="New film" on.close={on.close()}>
-    <form class="stack" on.submit={start()}>
-      <h2>"Start a new film"</h2>
-      <BasicFields basics={edit @basics}/>
-      <label>"Cast, one to a line" <textarea rows="3" value={edit @names}></textarea></label>
-      <div class="pair">
-        <label>"Shooting days" <input inputmode="numeric" value={edit @count}/></label>
-        <label>"Starting day rate" <input inputmode="decimal" value={edit @rate}/></label>
-      </div>
-      <p class="muted">
-        "This takes the place of “{film.plan.title}”. To keep that, save it to a file first."
-      </p>
-      if not @problem.is_empty() { <p class="alert danger" role="alert">{@problem}</p> }
-      <footer>
-        <button type="button" on.click={on.close()}>"Cancel"</button>
-        <button class="primary">"Start"</button>
-      </footer>
-    </form>
+  <FormDialog
+    form={@form}
+    label="New film"
+    heading="Start a new film"
+    submit_label="Start"
+    on.submit={@form.attempt(() => start())}
+  >
+    <BasicFields basics={edit @basics}/>
+    <label>"Cast, one to a line" <textarea rows="3" value={edit @names}></textarea></label>
+    <div class="pair">
+      <label>"Shooting days" <input inputmode="numeric" value={edit @count}/></label>
+      <label>"Starting day rate" <input inputmode="decimal" value={edit @rate}/></label>
+    </div>
+    <p class="muted">
+      "This takes the place of “{film.plan.title}”. To keep that, save it to a file first."
+    </p>
   </FormDialog>
 }
 
@@ -122,55 +110,41 @@ fn save_basics(plan: Plan, basics: Basics, lays_out: Bool) {
   weekdays = basics.checked_week()
   rests = basics.rests_after_nights
   film.change(:set_basics(title, basics.currency, weekdays, dates, rests)) catch refusal {
-    fail Problem { sentence: "{words.refusal(refusal)} Unpin it to move the shoot." }
+    fail Problem.says("{words.refusal(refusal)} Unpin it to move the shoot.")
   }
 }
 
 pub view SettingsDialog(plan: Plan, on.close) {
   var basics = basics_of(plan)
   var leaves_dates = false
-  var problem = ""
 
+  live form = open_form(on.close: on.close())
   live has_new_start = @basics.start != plan.dates.first()
   live has_new_week = @basics.weekdays != plan.week
 
   // Dates that were set one by one are left alone, unless the start or the week has been changed.
   live lays_out = @has_new_start or (@has_new_week and not @leaves_dates)
 
-  fn save() {
-    save_basics(plan, @basics, @lays_out) catch found {
-      @problem = found.sentence
-      return
+  <FormDialog
+    form={@form}
+    label="Title and dates"
+    heading="Title and dates"
+    on.submit={@form.attempt(() => save_basics(plan, @basics, @lays_out))}
+  >
+    <BasicFields basics={edit @basics}/>
+    if @has_new_week and not @has_new_start {
+      <label>
+        <input type="checkbox" checked={edit @leaves_dates}/>
+        "Leave every date where it is"
+      </label>
     }
-
-    on.close()
-  }
-
-  <FormDialog label="Title and dates" on.close={on.close()}>
-    <form class="stack" on.submit={save()}>
-      <h2>"Title and dates"</h2>
-      <BasicFields basics={edit @basics}/>
-      if @has_new_week and not @has_new_start {
-        <label>
-          <input type="checkbox" checked={edit @leaves_dates}/>
-          "Leave every date where it is"
-        </label>
-      }
-      if @lays_out and plan.days.is_empty() {
-        <p class="alert warning" role="status">
-          "There are no shooting days to lay out yet, so the first date isn't kept."
-        </p>
-      } else if @lays_out {
-        <p class="muted">
-          "The days will be laid out again from the first date, in the same order."
-        </p>
-      }
-      if not @problem.is_empty() { <p class="alert danger" role="alert">{@problem}</p> }
-      <footer>
-        <button type="button" on.click={on.close()}>"Cancel"</button>
-        <button class="primary">"Save"</button>
-      </footer>
-    </form>
+    if @lays_out and plan.days.is_empty() {
+      <p class="alert warning" role="status">
+        "There are no shooting days to lay out yet, so the first date isn't kept."
+      </p>
+    } else if @lays_out {
+      <p class="muted">"The days will be laid out again from the first date, in the same order."</p>
+    }
   </FormDialog>
 }
 
