@@ -30,7 +30,7 @@ small { display: block; color: var(--muted-foreground); font-size: 0.7rem; line-
 .who button > * { overflow: hidden; text-overflow: ellipsis; white-space: nowrap }
 .who .name { display: block; color: var(--foreground); font-weight: 600; line-height: 1.3 }
 
-/* These are wide enough that a stroke's new totals don't move the cells under the pointer. */
+/* These have room for most totals. A longer one moves the cells, which painting.stet allows for. */
 .figure { width: 3.2rem; min-width: 3.2rem; padding: 0 8px; font-variant-numeric: tabular-nums; text-align: right }
 .figure:last-child { width: 7rem; min-width: 7rem; padding-right: 20px }
 .cost { font-weight: 600 }

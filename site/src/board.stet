@@ -6,7 +6,6 @@ import ./columns { Column }
 import ./editors
 import ./key { Key }
 import ./paint_cell { DarkCell, PaintCell }
-import ./painting
 import ./rules
 import ./strip { DarkStrip, Strip }
 import ./words
@@ -16,7 +15,7 @@ pub view Board(chart: Chart) {
   live at_fault = rules.breaches(chart.plan).flat_map(breach => breach.slots())
 
   <div id="scroller" class="scroller">
-    <table id="board" aria-label="Who works on each day" on.pointermove={painting.follow(event)}>
+    <table id="board" aria-label="Who works on each day">
       <thead>
         <tr class="strips">
           <td id="corner" class="who"><div class="wide-only"><Key/></div></td>

@@ -1,42 +1,35 @@
-// One cell of the chart, which is painted by a drag, a tap or a key.
+// One cell of the chart, and the arrow keys between cells. painting.stet says when a press paints.
 import time { Date }
 import extra/data_table/cells
 import ./chart { Cell }
 import ./film
 import ./painting
 import ./plan { Actor }
+import ./stroke { Position }
 import ./words
 
-var last_focused = cells.Cell { line: 0, column: 0 }
+var last_focused = Position { line: 0, column: 0 }
 
-// A finger or a pen that moves is scrolling, so it paints only when it has tapped.
-var is_tapping = false
-
-live last_cell = cells.Cell {
+live last_position = Position {
   line: max(0, film.plan.cast.size - 1),
   column: max(0, film.plan.days.size - 1),
 }
 
 // Tab stops at one cell, and the arrows go to the others.
-live tab_stop = cells.Cell {
-  line: min(@last_focused.line, @last_cell.line),
-  column: min(@last_focused.column, @last_cell.column),
+live tab_stop = Position {
+  line: min(@last_focused.line, @last_position.line),
+  column: min(@last_focused.column, @last_position.column),
 }
 
 fn move_focus(event: KeyEvent) {
   move = cells.move_for(event.key, event.ctrl or event.meta, false) else return
   event.prevent_default()
-  target = @tab_stop.after(move, @last_cell, 10)
+  target = @tab_stop.after(move, @last_position, 10)
   Window.focus("cell-{target.line}-{target.column}")
 }
 
-// This is for mousedown, since pointerdown can't tell the rest of a double click from a fresh one.
-fn press(place: cells.Cell, event: PointerEvent) {
-  if event.button == 0 and not @is_tapping { painting.begin(place, event) }
-}
-
 pub view PaintCell(cell: Cell, actor: Actor, date: Date, line: Size, slot: Size) {
-  live place = cells.Cell { line, column: slot }
+  live position = Position { line, column: slot }
   live absence = if cell.is_unavailable { ", unavailable" } else { "" }
 
   <button
@@ -44,13 +37,13 @@ pub view PaintCell(cell: Cell, actor: Actor, date: Date, line: Size, slot: Size)
     class="plain"
     class.unavailable={cell.is_unavailable}
     aria-label="{actor.name}, {words.date(date)}: {words.mark(cell.mark)}{@absence}"
-    tabindex={if @place == @tab_stop { 0 } else { -1 }}
-    on.focus={@last_focused = @place}
+    tabindex={if @position == @tab_stop { 0 } else { -1 }}
+    on.focus={@last_focused = @position}
     on.keydown={move_focus(event)}
-    on.pointerdown={@is_tapping = event.touch or event.pen}
-    on.mousedown={press(@place, event)}
-    on.pointerenter={painting.extend(@place)}
-    on.click={if @is_tapping or event.click_count == 0 { painting.dab(@place) }}
+    on.pointerdown={painting.pointer_down(event)}
+    on.mousedown={painting.mouse_down(@position, event)}
+    on.pointerenter={painting.pointer_enter(@position)}
+    on.click={painting.click(@position, event)}
   >
     <span class="mark" data-mark={cell.mark}>{cell.code}</span>
   </button>

@@ -1,6 +1,6 @@
 // What a stroke of a brush does to a plan. It covers a rectangle of the chart.
 import time { Date }
-import extra/data_table/cells { Block, Cell }
+import extra/data_table/cells { Block }
 import ./plan { Actor, Day, Plan }
 
 pub table Brush | label: Str {
@@ -8,19 +8,22 @@ pub table Brush | label: Str {
   unavailable   | "Unavailable"
 }
 
-// A cell's `line` is the actor's place in the cast, and its `column` is a slot.
-pub data Stroke { brush: Brush, is_erasing: Bool, from: Cell, to: Cell }
+// Where a cell is in the chart. Its `line` is the actor's place in the cast, and its `column` is a
+// slot.
+pub type Position = cells.Cell
+
+pub data Stroke { brush: Brush, is_erasing: Bool, from: Position, to: Position }
 
 // A stroke that begins on the brush's own paint takes it off.
-pub fn Stroke.begin(plan: Plan, brush: Brush, cell: Cell) -> Stroke {
-  Stroke { brush, is_erasing: is_painted(plan, brush, cell), from: cell, to: cell }
+pub fn Stroke.begin(plan: Plan, brush: Brush, position: Position) -> Stroke {
+  Stroke { brush, is_erasing: is_painted(plan, brush, position), from: position, to: position }
 }
 
-fn is_painted(plan: Plan, brush: Brush, cell: Cell) -> Bool {
-  actor = plan.cast[cell.line]
+fn is_painted(plan: Plan, brush: Brush, position: Position) -> Bool {
+  actor = plan.cast[position.line]
   match brush {
-    :work => plan.days[cell.column].calls(actor)
-    :unavailable => actor.unavailable.has(plan.dates[cell.column])
+    :work => plan.days[position.column].calls(actor)
+    :unavailable => actor.unavailable.has(plan.dates[position.column])
   }
 }
 

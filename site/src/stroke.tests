@@ -1,8 +1,8 @@
 import ./helpers { plan_of }
 
 fn painted(plan: Plan, brush: Brush, from: (Size, Size), to: (Size, Size)) -> Plan {
-  first = Stroke.begin(plan, brush, Cell { line: from.0, column: from.1 })
-  Stroke { ..first, to: Cell { line: to.0, column: to.1 } }.applied_to(plan)
+  first = Stroke.begin(plan, brush, Position { line: from.0, column: from.1 })
+  Stroke { ..first, to: Position { line: to.0, column: to.1 } }.applied_to(plan)
 }
 
 test "a stroke fills its rectangle, whichever way it's drawn" {
