@@ -1,6 +1,7 @@
 import test_tabs { css, open_tab }
-import ./acting { open_film }
+import ./acting { open_film, run_search }
 import ./helpers { plan_of, plan_on, with_closure, with_links, with_nights }
+import ./plan { Plan }
 import ./reading { figures, row }
 
 with test_tabs
@@ -44,6 +45,17 @@ test "the example's bars are drawn to scale, and its weekends are ruled off" {
 test "someone with no release is paid for the working days on which nothing is shot" {
   film = plan_on([1, 5], ["WW"], day_rate: 1000)
   expect figures(open_film(film)) == ["$5,000", "$2,000", "$3,000"]
+}
+
+test "every amount on the page and on paper is in the film's currency" {
+  tab = open_film(Plan { ..plan_of(["W.W."]), currency: :eur })
+  tab.click("Edit 1")
+  tab.click("Lose this date")
+  expect tab.screen().contains("rose by €100") and not tab.screen().contains("$")
+  run_search(tab)
+  expect tab.screen().contains("Saves €200") and not tab.screen().contains("$")
+  tab.set_printing(true)
+  expect tab.screen().contains("It saves €200") and not tab.screen().contains("$")
 }
 
 test "the page fits a phone, where only the chart scrolls sideways" {

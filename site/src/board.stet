@@ -88,7 +88,7 @@ view ActorRow(chart: Chart, line: Size, row: Row) {
         on.click={editors.open(:actor(row.actor.id))}
       >
         <span class="name">{row.actor.name}</span>
-        <small>{words.terms(row.actor)}</small>
+        <small>{words.terms(row.actor, chart.plan.currency)}</small>
       </button>
     </th>
     for at, cell in row.cells key at {
@@ -109,7 +109,7 @@ view ActorRow(chart: Chart, line: Size, row: Row) {
     }
     <td class="figure">{row.work_days}</td>
     <td class="figure" class.waiting={row.hold_days > 0}>{row.hold_days}</td>
-    <td class="figure cost">{words.money(row.total)}</td>
+    <td class="figure cost">{words.money(row.total, chart.plan.currency)}</td>
   </tr>
 }
 
@@ -121,7 +121,7 @@ view Totals(chart: Chart) {
     }
     <td class="figure">{chart.work_days()}</td>
     <td class="figure" class.waiting={chart.hold_days() > 0}>{chart.hold_days()}</td>
-    <td class="figure cost">{words.money(chart.total())}</td>
+    <td class="figure cost">{words.money(chart.total(), chart.plan.currency)}</td>
   </tr>
 }
 
@@ -139,6 +139,6 @@ view WaitingByDate(chart: Chart) {
         }
       </td>
     }
-    <td class="figure waiting" colspan="3">{words.money(chart.hold_pay())}</td>
+    <td class="figure waiting" colspan="3">{words.money(chart.hold_pay(), chart.plan.currency)}</td>
   </tr>
 }

@@ -4,7 +4,7 @@ import fields
 import extra/data_table
 import ./chart { Chart, Row }
 import ./move_list { MoveList }
-import ./plan { Money }
+import ./plan { Currency, Money }
 import ./proposal
 import ./rule_list { RuleList }
 import ./rules
@@ -57,13 +57,14 @@ pub view Details(chart: Chart) {
         <MoveList moves={revision.moves()}/>
       } else {
         <h2>"Costliest waits"</h2>
-        <Waits all={waits.costliest_first(chart)}/>
+        <Waits all={waits.costliest_first(chart)} currency={chart.plan.currency}/>
       }
     </section>
   </div>
 }
 
 view PaySheet(chart: Chart) {
+  live currency = chart.plan.currency
   live columns = [
     data_table.column("name", "Actor"),
     data_table.column("day_rate", "Day rate", width: 100),
@@ -90,16 +91,18 @@ view PaySheet(chart: Chart) {
   >
     view cell(line, field) {
       match field {
-        "day_rate" => "{words.money(line.day_rate)}"
-        "hold_pay" => <span class.waiting={line.hold_pay > 0}>{words.money(line.hold_pay)}</span>
-        "total" => <b>{words.money(line.total)}</b>
+        "day_rate" => "{words.money(line.day_rate, @currency)}"
+        "hold_pay" => <span class.waiting={line.hold_pay > 0}>
+          {words.money(line.hold_pay, @currency)}
+        </span>
+        "total" => <b>{words.money(line.total, @currency)}</b>
         else => "{@sheet.cell_text(line, field)}"
       }
     }
   </data_table.Table>
 }
 
-view Waits(all: [Wait]) {
+view Waits(all: [Wait], currency: Currency) {
   if all.is_empty() { <p class="muted">"Nobody is paid to wait."</p> }
   <ul class="waits">
     for wait in all[..min(all.size, most_waits_shown)] key (wait.actor.id, wait.first) {
@@ -109,7 +112,7 @@ view Waits(all: [Wait]) {
           " waits {words.days(wait.days)}, {words.date_span(wait.first, wait.last)}"
           <small>{why_paid(wait)}</small>
         </div>
-        <span class="waiting">{words.money(wait.cost)}</span>
+        <span class="waiting">{words.money(wait.cost, currency)}</span>
       </li>
     }
   </ul>

@@ -41,6 +41,8 @@ fn shoot_dates(dates: [Date]) -> Text {
 }
 
 view Heading(chart: Chart, revision: Revision?) {
+  currency = chart.plan.currency
+
   <header>
     <div>
       <h2>"{chart.plan.title}: Day Out of Days"</h2>
@@ -49,11 +51,14 @@ view Heading(chart: Chart, revision: Revision?) {
     <div class="cost">
       <p>
         "Cast cost "
-        <b>{words.money(chart.total())}</b>
-        ", of which holds are {words.money(chart.hold_pay())}"
+        <b>{words.money(chart.total(), currency)}</b>
+        ", of which holds are {words.money(chart.hold_pay(), currency)}"
       </p>
       if revision is some(proposed) {
-        <p><b>"Revised order, not yet kept."</b> " It saves {words.money(proposed.saving)}."</p>
+        <p>
+          <b>"Revised order, not yet kept."</b>
+          " It saves {words.money(proposed.saving, currency)}."
+        </p>
       }
     </div>
   </header>
@@ -74,6 +79,8 @@ view DayName(name: Str) {
 }
 
 view Sheet(chart: Chart, start: Int, end: Int) {
+  currency = chart.plan.currency
+
   <table>
     <thead>
       <tr>
@@ -107,7 +114,7 @@ view Sheet(chart: Chart, start: Int, end: Int) {
     <tbody>
       for row in chart.rows key row.actor.id {
         <tr>
-          <th class="who">{row.actor.name}<small>{words.terms(row.actor)}</small></th>
+          <th class="who">{row.actor.name}<small>{words.terms(row.actor, currency)}</small></th>
           for at in start..end {
             cell = row.cells[at]
             <td class="code" class.unavailable={cell.is_unavailable} data-mark={cell.mark}>
@@ -116,7 +123,7 @@ view Sheet(chart: Chart, start: Int, end: Int) {
           }
           <td class="figure">{row.work_days}</td>
           <td class="figure">{row.hold_days}</td>
-          <td class="figure">{words.money(row.total)}</td>
+          <td class="figure">{words.money(row.total, currency)}</td>
         </tr>
       }
     </tbody>

@@ -22,11 +22,10 @@ pub view SearchPanel(has_holds: Bool) {
         "Stop"
       </button>
     } else if proposal.found is some(revision) {
+      cost_before = words.money(pay.total_cost(revision.before), revision.before.currency)
       <div class="words" role="status">
         <Saving revision={revision}/>
-        <p>
-          "{words.money(pay.total_cost(revision.before))} before, and {revision.moves().size} days move."
-        </p>
+        <p>"{cost_before} before, and {revision.moves().size} days move."</p>
       </div>
       <button on.click={proposal.discard()}>"Discard"</button>
       <button class="primary" autofocus on.click={if is_fresh(event) { proposal.accept() }}>
@@ -50,7 +49,7 @@ pub view SearchPanel(has_holds: Bool) {
 fn is_fresh(click: PointerEvent) -> Bool { click.click_count < 2 }
 
 view Saving(revision: Revision) {
-  <strong id="saving">"Saves {words.money(revision.saving)}"</strong>
+  <strong id="saving">"Saves {words.money(revision.saving, revision.before.currency)}"</strong>
 }
 
 fn prospects(has_holds: Bool) -> Text {

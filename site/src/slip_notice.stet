@@ -15,9 +15,10 @@ pub action show(notice: Notice) {
   restart if running
 
   @slipped = film.plan
+  sentence = words.notice(notice, film.plan.currency)
 
   // Only a toast with a button goes when its caller is stopped. style.css hides one with no label.
-  _ = await toasts.show_with_button(words.notice(notice), "", duration: notice_time)
+  _ = await toasts.show_with_button(sentence, "", duration: notice_time)
 }
 
 task drop_when_stale {

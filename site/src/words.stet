@@ -2,17 +2,14 @@
 import locale
 import time { Date }
 import ./calendar { Refusal }
-import ./film
 import ./make_room { Obstacle }
 import ./pay { Mark }
 import ./plan { Actor, Currency, Money, Plan, Release }
 import ./rules { Breach }
 import ./slip { Notice }
 
-pub fn money(amount: Money) -> Text { money_in(film.plan.currency, amount) }
-
 // Cents are left out when there are none.
-pub fn money_in(currency: Currency, amount: Money) -> Text {
+pub fn money(amount: Money, currency: Currency) -> Text {
   locale.money(amount, currency.code(), decimals: if amount.units % 100 == 0 { 0 } else { 2 })
 }
 
@@ -44,9 +41,9 @@ fn day_names(plan: Plan, slots: [Int]) -> Text {
   locale.list(slots.map(slot => "“{plan.days[slot].name}”"))
 }
 
-pub fn terms(actor: Actor) -> Text {
-  holds = actor.hold_rate.map(rate => " ({money(rate)} held)") else ""
-  "{money(actor.day_rate)}{holds} · {release(actor.release)}"
+pub fn terms(actor: Actor, currency: Currency) -> Text {
+  holds = actor.hold_rate.map(rate => " ({money(rate, currency)} held)") else ""
+  "{money(actor.day_rate, currency)}{holds} · {release(actor.release)}"
 }
 
 fn release(allowed: Release) -> Text {
@@ -64,11 +61,11 @@ pub table mark(kind: Mark) -> Str {
   :released => "released without pay"
 }
 
-pub fn notice(told: Notice) -> Text {
+pub fn notice(told: Notice, currency: Currency) -> Text {
   effect = if told.rise == 0 {
     "is the same"
   } else {
-    "{if told.rise > 0 { "rose" } else { "fell" }} by {money(told.rise.abs())}"
+    "{if told.rise > 0 { "rose" } else { "fell" }} by {money(told.rise.abs(), currency)}"
   }
 
   "{date(told.lost)} is lost, so the shoot now ends on {date(told.last)}. The cast's cost {effect}."
@@ -111,7 +108,7 @@ fn day_on_date(plan: Plan, slot: Int) -> Text {
 }
 
 pub fn price_of_room(saving: Money, currency: Currency) -> Text {
-  amount = money_in(currency, saving.abs())
+  amount = money(saving.abs(), currency)
   if saving == 0 { return "Moving them costs nothing." }
   if saving > 0 { return "Moving them also saves {amount}." }
   "Moving them adds {amount} in holds. A search afterward may win that back."
