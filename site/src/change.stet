@@ -1,8 +1,8 @@
 // Everything that someone can do to a film by hand. A handler asks for one of these, and doesn't
 // work out the new plan itself, so the claims here hold whichever handler asked.
 import time { Date }
-import ./calendar
 import ./casting
+import ./day_edits
 import ./plan { Actor, Closure, Currency, Day, Plan, Setting, Week }
 import ./schedule { is_shot_on }
 import ./slip
@@ -40,7 +40,7 @@ pub type Change =
     rests_after_nights: Bool,
   )
 
-// Fails with a calendar.Refusal. The plan that it returns may have a clash.
+// Fails with a day_edits.Refusal. The plan that it returns may have a clash.
 pub fn Change.applied_to(self, plan: Plan) -> Plan {
   claim if succeeds { @is_harmless(plan, result) }
   claim if succeeds and self is :paint(stroke) { stroke.turns(plan, result) }
@@ -61,7 +61,7 @@ pub fn Change.applied_to(self, plan: Plan) -> Plan {
       and every at, day in plan.days { is_shot_on(result, day, plan.dates[at]) }
   }
 
-  claim if succeeds and self is :remove_day(slot) { calendar.is_removal(plan, slot, result) }
+  claim if succeeds and self is :remove_day(slot) { day_edits.is_removal(plan, slot, result) }
 
   claim if succeeds and self is :toggle_pin(slot) {
     toggled = Day { ..plan.days[slot], is_pinned: not plan.days[slot].is_pinned }
@@ -76,8 +76,8 @@ pub fn Change.applied_to(self, plan: Plan) -> Plan {
   }
 
   claim if succeeds and self is :edit_day(slot, entries, date) {
-    edited = calendar.with_day(plan, slot, entries.applied_to(plan.days[slot]))
-    schedule.keeps_days(edited, result) and calendar.is_move(edited, slot, date, result)
+    edited = day_edits.with_day(plan, slot, entries.applied_to(plan.days[slot]))
+    schedule.keeps_days(edited, result) and day_edits.is_move(edited, slot, date, result)
   }
 
   claim if succeeds and self is :lose_date(slot) { slip.is_slip(plan, slot, result) }
@@ -106,17 +106,17 @@ pub fn Change.applied_to(self, plan: Plan) -> Plan {
     :paint(stroke) => stroke.applied_to(plan)
     :save_actor(actor) => casting.with_actor(plan, actor)
     :remove_actor(id) => casting.without_actor(plan, id)
-    :add_day(day, date) => calendar.with_new_day(plan, day, date)
-    :remove_day(slot) => calendar.without_day(plan, slot)
+    :add_day(day, date) => day_edits.with_new_day(plan, day, date)
+    :remove_day(slot) => day_edits.without_day(plan, slot)
     :toggle_pin(slot) => {
       day = plan.days[slot]
-      calendar.with_day(plan, slot, Day { ..day, is_pinned: not day.is_pinned })
+      day_edits.with_day(plan, slot, Day { ..day, is_pinned: not day.is_pinned })
     }
     :edit_day(slot, entries, date) => {
-      edited = calendar.with_day(plan, slot, entries.applied_to(plan.days[slot]))
-      calendar.move_to_date(edited, slot, date)
+      edited = day_edits.with_day(plan, slot, entries.applied_to(plan.days[slot]))
+      day_edits.move_to_date(edited, slot, date)
     }
-    :slide(from, to) => calendar.reorder(plan, calendar.slid_order(plan, from, to)).plan
+    :slide(from, to) => day_edits.reorder(plan, day_edits.slid_order(plan, from, to)).plan
     :lose_date(slot) => slip.without_date(plan, slot)
     :set_basics(title, currency, weekdays, dates, rests_after_nights) =>
       week.with_dates(Plan { ..plan, title, currency, week: weekdays, rests_after_nights }, dates)

@@ -1,4 +1,4 @@
-import ./calendar { Refusal }
+import ./day_edits { Refusal }
 import ./helpers { day_names, march, plan_of }
 
 test "a pin goes in and comes out, and holds its day meanwhile" {

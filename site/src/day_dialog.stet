@@ -2,9 +2,9 @@
 import locale
 import time { Date }
 import unicode
-import ./calendar
 import ./change { Entries }
 import ./closed_dates { ClosedDates }
+import ./day_edits
 import ./film
 import ./form_dialog { FormDialog, Problem, open_form }
 import ./loops
@@ -100,7 +100,7 @@ fn add_day(plan: Plan, entries: Entries, date: Date) {
     fail Problem.says("Another day is already shot on {words.date(date)}.")
   }
 
-  film.change(:add_day(entries.applied_to(Day { id: calendar.unused_id(plan), name: "" }), date))
+  film.change(:add_day(entries.applied_to(Day { id: day_edits.unused_id(plan), name: "" }), date))
 }
 
 fn edit_day(slot: Int, entries: Entries, date: Date) {

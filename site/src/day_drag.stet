@@ -3,7 +3,7 @@ import browser
 import page
 import extra/sortable/dragging
 import widgets/toasts
-import ./calendar
+import ./day_edits
 import ./film
 import ./plan { Plan }
 import ./proposal
@@ -22,7 +22,7 @@ var held: Held? = none
 live drag =
   dragging.drag<Int>(on.lift: lift(value), on.follow: aim(), on.drop: drop(), on.cancel: cancel())
 
-live order = @held.map(it => calendar.slid_order(it.plan, it.from, it.to))
+live order = @held.map(it => day_edits.slid_order(it.plan, it.from, it.to))
 
 pub live is_lifted = @drag.is_lifted
 

@@ -40,7 +40,7 @@ pub live is_unsaved = @store.has_failed
 pub live can_undo = @history.can_undo()
 pub live can_redo = @history.can_redo()
 
-// Fails with a calendar.Refusal.
+// Fails with a day_edits.Refusal.
 pub fn change(wanted: Change) {
   claim before offer(next) {
     wanted.is_harmless(@plan, next) and identical(next, wanted.applied_to(@plan))
@@ -51,7 +51,7 @@ pub fn change(wanted: Change) {
   offer(wanted.applied_to(@plan))
 }
 
-// Fails with a calendar.Refusal. There's no notice if the change is dropped for another tab's.
+// Fails with a day_edits.Refusal. There's no notice if the change is dropped for another tab's.
 pub fn lose_date(slot: Int) -> Notice? {
   claim before change(wanted) { wanted == :lose_date(slot) }
   claim if succeeds { offer.calls.size == 1 }

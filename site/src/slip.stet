@@ -1,12 +1,12 @@
 // Losing a date, as to the weather, so that the rest of the shoot slips.
 import time { Date }
-import ./calendar { Refusal }
+import ./day_edits { Refusal }
 import ./pay
 import ./plan { Money, Plan }
 import ./schedule { has_no_clash }
 import ./week
 
-// Gives up the date in this slot. Fails with a calendar.Refusal.
+// Gives up the date in this slot. Fails with a day_edits.Refusal.
 pub fn without_date(plan: Plan, slot: Int) -> Plan {
   require 0 <= slot < plan.days.size
   claim never panics
@@ -34,7 +34,7 @@ pub fn without_date(plan: Plan, slot: Int) -> Plan {
   _ = dates.remove(slot)
   dates.push(week.next_date(plan) else fail Refusal.no_later_date)
   slipped = week.with_dates(plan, dates)
-  calendar.check_clashes(slipped)
+  day_edits.check_clashes(slipped)
   slipped
 }
 

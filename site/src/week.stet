@@ -1,6 +1,6 @@
 // Lays shooting dates out on the calendar, by the days of the week that the unit works.
 import time { Date }
-import ./calendar { Refusal }
+import ./day_edits { Refusal }
 import ./plan { Plan, is_rising }
 import ./schedule
 

@@ -1,4 +1,4 @@
-import ./calendar { with_new_day }
+import ./day_edits { with_new_day }
 import ./helpers { march, plan_of, plan_on }
 import ./plan { Day }
 

@@ -1,7 +1,7 @@
 // How amounts, dates, terms and clashes are worded, so that all of the page words them alike.
 import locale
 import time { Date }
-import ./calendar { Refusal }
+import ./day_edits { Refusal }
 import ./make_room { Obstacle }
 import ./pay { Mark }
 import ./plan { Actor, Currency, Money, Plan, Release }
