@@ -57,7 +57,7 @@ fn choices_for(plan: Plan, slot: Int) -> List<Int> {
   require 0 <= slot < plan.days.size
   claim are_choices(plan, slot, result)
 
-  schedule.same_order(plan.days.size).filter(day => {
+  plan.slots().filter(day => {
     (day == slot or not (plan.days[day].is_pinned or plan.days[slot].is_pinned))
       and plan.can_shoot(plan.days[day], plan.dates[slot])
   })

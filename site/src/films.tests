@@ -6,7 +6,6 @@ import ./cheapest { cheapest_order }
 import ./helpers { march, on_dates }
 import ./make_room
 import ./plan { Actor, Closure, Day, Money, Plan, Rate, Release, usual_week }
-import ./schedule
 import ./week
 
 // A film, with what its holds cost in its cheapest order.
@@ -158,7 +157,7 @@ pub fn with_rules(plan: Plan, strictness: Strictness, seed: Int) -> Plan {
 
 // The same days in any order that keeps the pins, whatever else it breaks.
 pub fn scrambled(plan: Plan, edit rng: random.Rng) -> Plan {
-  free_slots = schedule.same_order(plan.days.size).filter(slot => not plan.days[slot].is_pinned)
+  free_slots = plan.slots().filter(slot => not plan.days[slot].is_pinned)
   var sources = copy free_slots, days = plan.days
   rng.shuffle(edit sources)
   for at, slot in free_slots { days[slot] = plan.days[sources[at]] }

@@ -164,7 +164,7 @@ fn open_slots(plan: Plan, day: Int) -> List<Int> {
     if is_open(plan, day, slot) { result.has(slot) }
   }
 
-  schedule.same_order(plan.days.size)
+  plan.slots()
     .filter(
       slot => not plan.days[slot].is_pinned and plan.can_shoot(plan.days[day], plan.dates[slot])
     )

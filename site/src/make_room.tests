@@ -49,7 +49,7 @@ test "a chain of moves can run the length of a film" {
     plan.days[slot] = Day { id: slot, name: "{slot}", cast: [slot] }
   }
 
-  expect find_order(plan) == [39] + schedule.same_order(39)
+  expect find_order(plan) == [39] + plan.slots()[..39]
 }
 
 // The proof doesn't say that the search for room ends, or what an obstacle names.
@@ -67,7 +67,7 @@ test "a crowded film of 40 days gets an order, or an obstacle that's real" (seed
       expect plan.days[slot].is_pinned and not plan.can_shoot(plan.days[slot], plan.dates[slot])
     :impossible(:crowded(slots, open)) => {
       expect Set.of(slots).size == open.size + 1
-      expect open == schedule.same_order(40).filter(at => {
+      expect open == plan.slots().filter(at => {
         not plan.days[at].is_pinned
           and slots.any(slot => plan.can_shoot(plan.days[slot], plan.dates[at]))
       })

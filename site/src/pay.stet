@@ -162,7 +162,7 @@ pub fn actor_cost(plan: Plan, actor: Actor) -> Money {
     result == range_list(0, plan.days.size).sum(slot => pay_for(actor, mark_at(plan, actor, slot)))
   }
 
-  List.filled_by(plan.days.size, slot => slot).sum(slot => {
+  plan.slots().sum(slot => {
     on_date = pay_for(actor, mark_at(plan, actor, slot))
     dark_days = dark_days_before(plan, slot)
     if dark_days == 0 { return on_date }

@@ -102,6 +102,13 @@ pub fn Day.is_closed_on(self, date: Date) -> Bool {
 // Whether this day has a link that says to shoot it after the other.
 pub fn Day.follows(self, other: Day) -> Bool { @after.has(other.id) }
 
+// Every slot, from the first date to the last.
+pub fn Plan.slots(self) -> List<Int> {
+  claim result == range_list(0, @days.size)
+
+  List.filled_by(@days.size, slot => slot)
+}
+
 pub fn Plan.can_shoot(self, day: Day, date: Date) -> Bool {
   @is_cast_free(day, date) and not day.is_closed_on(date)
 }

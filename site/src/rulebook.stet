@@ -2,7 +2,6 @@
 // here could only make that code worse, since schedule.stet judges whatever it finds.
 import ./plan { Plan }
 import ./rules
-import ./schedule
 
 // A day is known by its slot in the plan.
 pub type Rulebook {
@@ -39,7 +38,7 @@ pub fn Rulebook.new(plan: Plan) -> Rulebook {
   claim never panics
   claim result.size == plan.days.size
 
-  slots = schedule.same_order(plan.days.size)
+  slots = plan.slots()
   free_slots = slots.filter(slot => not plan.days[slot].is_pinned)
   can_shoot = plan.days.map(day => plan.dates.map(date => plan.can_shoot(day, date)))
   leaders = slots.map(slot => rules.leaders_of(plan, slot))

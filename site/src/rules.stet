@@ -87,9 +87,7 @@ pub fn leaders_of(plan: Plan, slot: Int) -> List<Int> {
   claim every leader in result { 0 <= leader < plan.days.size }
   claim every other, day in plan.days { result.has(other) == plan.days[slot].follows(day) }
 
-  List
-    .filled_by(plan.days.size, other => other)
-    .filter(other => plan.days[slot].follows(plan.days[other]))
+  plan.slots().filter(other => plan.days[slot].follows(plan.days[other]))
 }
 
 // Whether only a night may be shot in this slot, if the one before it has a night.

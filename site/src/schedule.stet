@@ -126,7 +126,7 @@ pub fn arrange(plan: Plan, order: [Int]) -> Schedule? {
     every slot, source in order { identical(revised.plan.days[slot], plan.days[source]) }
   }
 
-  if order.sorted() != same_order(plan.days.size) { return none }
+  if order.sorted() != plan.slots() { return none }
   for slot, source in order {
     if plan.days[slot].is_pinned and source != slot { return none }
   }

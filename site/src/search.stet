@@ -58,7 +58,7 @@ pub fn Search.new(plan: Plan, seed: Int) -> Search {
   scorer = Scorer(plan)
   order = schedule.same_order(plan.days.size)
   start = Candidate { order, score: scorer.score(order) }
-  free_slots = order.filter(slot => not plan.days[slot].is_pinned)
+  free_slots = plan.slots().filter(slot => not plan.days[slot].is_pinned)
   most_steps = most_effort.ceil_div(scorer.effort())
   splits = if scorer.book.ties_days() { splits_with_rules } else { 1 }
   steps_per_run = min(100 * free_slots.size * free_slots.size / splits, most_steps)

@@ -2,13 +2,12 @@
 import text_search
 import widgets/combobox { Option }
 import ./plan { Plan }
-import ./schedule
 import ./words
 
 // `slot` is the form's own day, and `picks` has the ids of the others. `query` is what's been typed
 // in the field since the last pick.
 pub view ShootAfter(plan: Plan, slot: Int?, edit picks: List<Int>, edit query: Text) {
-  live others = schedule.same_order(plan.days.size).filter(other => other != slot)
+  live others = plan.slots().filter(other => other != slot)
   live chosen = @others.filter(it => @picks.has(plan.days[it].id)).map(it => option_for(plan, it))
   live matches = @others
     .map(other => option_for(plan, other))
