@@ -27,7 +27,7 @@ test "a plan that has no order fails with the pin or the crowded days at fault" 
 test "an order is found whenever there is one" (sketch: Sketch) {
   plan = sketch.plan()
   order = find_order(plan) catch obstacle {
-    expect not every_order(sketch.size).any(other => schedule.is_allowed(plan, other))
+    expect every_order(sketch.size).all(other => schedule.arrange(plan, other) is none)
     if obstacle is :crowded(slots, open) {
       expect slots.size == open.size + 1
       expect slots.all(slot => open_slots(plan, slot).all(other => open.has(other)))
@@ -36,7 +36,7 @@ test "an order is found whenever there is one" (sketch: Sketch) {
     return
   }
 
-  expect schedule.is_allowed(plan, order)
+  expect schedule.arrange(plan, order) is not none
 }
 
 test "a chain of moves can run the length of a film" {
@@ -61,7 +61,7 @@ test "a crowded film of 40 days gets an order, or an obstacle that's real" (seed
 
   for edit day in plan.days { day.is_pinned = day.is_pinned and rng.below(4) == 0 }
   match remedy_for(plan) {
-    :reorder(revision) => expect schedule.is_allowed(plan, revision.order)
+    :reorder(revision) => expect schedule.arrange(plan, revision.order) is not none
     :not_found | :impossible(:pinned_together(_) | :sequence) => panic("it has no rules of order")
     :impossible(:pinned(slot)) =>
       expect plan.days[slot].is_pinned and not plan.can_shoot(plan.days[slot], plan.dates[slot])

@@ -109,14 +109,6 @@ pub spec fn may_take(plan: Plan, source: Int, slot: Int) -> Bool {
     and plan.can_shoot(plan.days[source], plan.dates[slot])
 }
 
-// Whether the order uses each day once, leaves the pinned ones alone and has no clash.
-pub fn is_allowed(plan: Plan, order: [Int]) -> Bool {
-  claim never panics
-  claim result == obeys_rules(plan, order)
-
-  arrange(plan, order) is not none
-}
-
 // Puts the plan's days in a new order, or returns none if that would break a rule.
 pub fn arrange(plan: Plan, order: [Int]) -> Schedule? {
   claim never panics
