@@ -80,17 +80,15 @@ task watch_for_drag {
   run while @press?.phase is some(:click(area))
 
   board = document.get_element_by_id("board") else panic("the pressed cell is on the board")
-  board.on_pointermove(move => if not is_within(area, move.client_x, move.client_y) {
-    begin_drag()
-  })
-
+  board.on_pointermove(move => drag_if_outside(area, move))
   await Window.wait_for(["wheel"])
   begin_drag()
 }
 
-// The pointer is a pixel wide, so it's on an area from just before that starts.
-fn is_within(area: Rect, x: F64, y: F64) -> Bool {
-  -1.0 < x - area.x < area.width and -1.0 < y - area.y < area.height
+fn drag_if_outside(area: Rect, move: MouseEvent) {
+  // The pointer is a pixel wide, so it's on a cell from just before that starts.
+  (x, y) = (move.client_x - area.x, move.client_y - area.y)
+  if not (-1.0 < x < area.width and -1.0 < y < area.height) { begin_drag() }
 }
 
 // The button may be let go anywhere, so this listens to the whole window.
