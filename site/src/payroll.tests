@@ -12,11 +12,11 @@ import ./spreadsheet
 import ./waits
 
 // The dates that an actor is paid to work, paid to wait, and released.
-pub data Slip { worked: List<Date>, held: List<Date> = [], released: List<Date> = [] }
+pub data Timesheet { worked: List<Date>, held: List<Date> = [], released: List<Date> = [] }
 
-pub fn slip_for(plan: Plan, actor: Actor) -> Slip {
+pub fn timesheet_for(plan: Plan, actor: Actor) -> Timesheet {
   worked = plan.dates.filter(date => plan.days[plan.dates.find(date) else never].calls(actor))
-  var slip = Slip { worked }
+  var timesheet = Timesheet { worked }
   for next in 1..worked.size {
     gap = worked[next - 1].through(worked[next]).filter(date => not worked.has(date))
     is_released = match actor.release {
@@ -26,18 +26,18 @@ pub fn slip_for(plan: Plan, actor: Actor) -> Slip {
     }
 
     idle = gap.filter(date => plan.dates.has(date) or plan.week.has(date.weekday()))
-    if is_released { slip.released.extend(idle) } else { slip.held.extend(idle) }
+    if is_released { timesheet.released.extend(idle) } else { timesheet.held.extend(idle) }
   }
 
-  slip
+  timesheet
 }
 
 fn hold_pay(plan: Plan, actor: Actor) -> Money {
-  (actor.hold_rate else actor.day_rate) * slip_for(plan, actor).held.size
+  (actor.hold_rate else actor.day_rate) * timesheet_for(plan, actor).held.size
 }
 
 fn owed(plan: Plan, actor: Actor) -> Money {
-  actor.day_rate * slip_for(plan, actor).worked.size + hold_pay(plan, actor)
+  actor.day_rate * timesheet_for(plan, actor).worked.size + hold_pay(plan, actor)
 }
 
 fn payroll(plan: Plan) -> Money { plan.cast.sum(actor => owed(plan, actor)) }
@@ -47,9 +47,9 @@ test "whatever the week and the dates, each actor's figures are the calendar's" 
 ) {
   plan = film.plan()
   for row in Chart.of(plan).rows {
-    slip = slip_for(plan, row.actor)
+    timesheet = timesheet_for(plan, row.actor)
     expect (row.work_days, row.hold_days, row.released_days)
-      == (slip.worked.size, slip.held.size, slip.released.size)
+      == (timesheet.worked.size, timesheet.held.size, timesheet.released.size)
     expect (row.hold_pay, row.total) == (hold_pay(plan, row.actor), owed(plan, row.actor))
   }
 }

@@ -1,5 +1,5 @@
-// A plan's rules as tables that are made once, for the code that tries a great many orders. A slip
-// here could only make that code worse, since schedule.stet judges whatever it finds.
+// A plan's rules as tables that are made once, for the code that tries a great many orders. A
+// mistake here could only make that code worse, since schedule.stet judges whatever it finds.
 import ./plan { Plan }
 import ./rules
 

@@ -1,5 +1,5 @@
-// Prices an order quickly, for the search, from tables that are made once. A slip here could only
-// make the search worse, since what it finds is priced again by pay.stet before it's shown.
+// Prices an order quickly, for the search, from tables that are made once. A mistake here could
+// only make the search worse, since what it finds is priced again by pay.stet before it's shown.
 import ./columns { dark_days_before }
 import ./pay
 import ./plan { Actor, Plan }

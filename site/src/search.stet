@@ -10,7 +10,8 @@ import ./rulebook { Rulebook }
 import ./schedule
 import ./scoring { Score, Scorer }
 
-// Efforts are counted as Scorer.effort counts them. They limit a search to some seconds.
+// Efforts are counted as Scorer.effort counts them. They limit a search's work and not its time,
+// which is about a minute for 200 days and 40 actors.
 const most_effort = 600_000_000
 const most_effort_per_slice = 3_000_000
 const fewest_slices = 60

@@ -222,7 +222,7 @@ fn with_room(plan: Plan) -> Plan {
   revision.after.plan
 }
 
-// The example's work costs $31,550, so these are the ticket's $38,850 and $42,800.
+// These are the holds alone. With the example's $31,550 of work, they make $38,850 and $42,800.
 test "on the example with rules of order, the search finds the cheapest order" {
   set_time_limit(5m)
   rested = Plan { ..example.schedule().plan, rests_after_nights: true }

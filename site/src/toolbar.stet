@@ -1,4 +1,5 @@
-// The brushes, and the key to the chart.
+// What's over the chart: the brushes and the buttons that add an actor or a day, or else the switch
+// between the current order and a revised one.
 import icons { Icon }
 import ./editors
 import ./painting
