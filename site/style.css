@@ -44,6 +44,12 @@
   }
 }
 
+/* The strips, the key and the printout all take a setting's color from here. */
+[data-setting=interior_day] { --setting-color: var(--interior-day) }
+[data-setting=exterior_day] { --setting-color: var(--exterior-day) }
+[data-setting=interior_night] { --setting-color: var(--interior-night) }
+[data-setting=exterior_night] { --setting-color: var(--exterior-night) }
+
 html, body { background: var(--desk) }
 
 .page {

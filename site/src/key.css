@@ -11,7 +11,4 @@ b { color: var(--foreground) }
 
 .settings { flex-wrap: wrap; gap: 0 6px; max-width: var(--key-settings-width, none) }
 .setting { display: flex; align-items: center; gap: 4px; min-width: 4.1rem }
-.color { width: 13px; height: 13px; border: 1px solid var(--input); border-radius: 2px; background: var(--interior-day) }
-.color[data-setting=exterior_day] { background: var(--exterior-day) }
-.color[data-setting=interior_night] { background: var(--interior-night) }
-.color[data-setting=exterior_night] { background: var(--exterior-night) }
+.color { width: 13px; height: 13px; border: 1px solid var(--input); border-radius: 2px; background: var(--setting-color) }

@@ -27,9 +27,9 @@ thead th { vertical-align: bottom }
 /* Without a width, Chromium's first print makes the column as wide as the name is long. */
 .day span { display: block; align-content: unsafe center; width: 8mm; margin: 1mm auto; line-height: 1; white-space: normal; text-align: left; writing-mode: vertical-rl; rotate: 180deg }
 .dark-days { background: #e6e6e6; font-style: italic; font-weight: 400 }
-.day[data-setting=exterior_day] { background: var(--exterior-day) }
-.day[data-setting=interior_night] { background: var(--interior-night) }
-.day[data-setting=exterior_night] { background: var(--exterior-night) }
+
+/* An interior day is white, which on paper takes no ink. */
+.day[data-setting]:not([data-setting=interior_day]) { background: var(--setting-color) }
 
 .code { font-weight: 700 }
 .code[data-mark=work] { background: var(--work); color: var(--on-work) }

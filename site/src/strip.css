@@ -3,13 +3,10 @@
   grid-template: 28px 96px / 100%;
   border: 1px solid var(--strip-edge);
   border-radius: 6px;
-  background: var(--interior-day);
+  background: var(--setting-color);
   color: var(--foreground);
 }
 
-.strip[data-setting=exterior_day] { background: var(--exterior-day) }
-.strip[data-setting=interior_night] { background: var(--interior-night) }
-.strip[data-setting=exterior_night] { background: var(--exterior-night) }
 .strip:hover { border-color: var(--input) }
 
 .strip.lifted { border-color: var(--primary); box-shadow: 0 6px 14px #0004; translate: 0 -6px }
