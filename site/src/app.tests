@@ -2,7 +2,7 @@ import test_tabs { css, open_tab }
 import ./acting { open_film, run_search }
 import ./helpers { plan_of, plan_on, with_closure, with_links, with_nights }
 import ./plan { Plan }
-import ./reading { figures, row }
+import ./reading { cost, figures, row }
 
 with test_tabs
 
@@ -28,6 +28,17 @@ test "the example's totals are those worked out by hand" {
   expect tab.texts(css(".totals td"))[..3] == ["3", "2", "3"]
   expect tab.texts(css(".by-date .figure")) == ["$38,375"]
   expect tab.texts(css(".by-date td"))[..5] == ["", "1.1K", "2.4K", "3.5K", "3.5K"]
+}
+
+test "the example goes from $69,925 to $37,700 and onto paper, as README.md says" {
+  set_time_limit(2m)
+  tab = open_tab("/")
+  expect cost(tab) == "$69,925"
+  run_search(tab)
+  expect (cost(tab), tab.texts(css("#saving"))[0]) == ("$37,700", "Saves $32,225")
+  tab.click("Keep this order")
+  tab.set_printing(true)
+  expect tab.texts(css(".printout .cost")) == ["Cast cost $37,700, of which holds are $6,150"]
 }
 
 test "the example's bars are drawn to scale, and its weekends are ruled off" {
